@@ -1,0 +1,81 @@
+// Works out which tap was meant for which beat, much as a diff matches the lines of two files. It
+// compares the gaps between taps and never their times from the start, so one accident doesn't
+// move everything that follows it.
+import ./steady { her_pulse }
+
+// A tap, and the slot of the beat that it answers.
+pub data Pair { slot: Int, time: Int }
+
+// The pairs are in order, and `pulse` is the tempo that explains them best.
+pub data Lineup { pairs: List<Pair>, pulse: Int }
+
+// The price of a beat with no tap, or of a tap with no beat.
+const unpaired_cost = 100
+
+pub fn line_up(beats: [Int], taps: [Int]) -> Lineup {
+  var best = Lineup { pairs: [], pulse: her_pulse }
+  var least = Int.max_value()
+  for pulse in her_pulse / 2..=her_pulse * 2 by 8 {
+    (pairs, cost) = pair_at(beats, taps, pulse)
+
+    // A strange tempo has to earn its place, or half speed could explain away missing taps.
+    total = cost + (pulse - her_pulse).abs() / 4
+    if total < least {
+      least = total
+      best = Lineup { pairs, pulse }
+    }
+  }
+
+  best
+}
+
+// The cheapest chain of pairs that ends by giving one tap to one beat. `previous` is where the link
+// before it is, in the list of all links.
+data Link { beat: Int, tap: Int, cost: Int, previous: Int? }
+
+fn pair_at(beats: [Int], taps: [Int], pulse: Int) -> (List<Pair>, Int) {
+  var links = List<Link>()
+  for beat in 0..beats.size {
+    for tap in 0..taps.size {
+      links.push(cheapest_link(links, beats, taps, pulse, beat, tap))
+    }
+  }
+
+  // Of equal chains this takes the first, since people trail off more often than they start late.
+  last = links.min_by(link => finished_cost(link, beats.size, taps.size)) else return ([], 0)
+  var pairs = List<Pair>()
+  var link = last
+  loop {
+    pairs.push(Pair { slot: beats[link.beat], time: taps[link.tap] })
+    link = links[link.previous else break]
+  }
+
+  (pairs.reversed(), finished_cost(last, beats.size, taps.size))
+}
+
+fn cheapest_link(
+  links: [Link],
+  beats: [Int],
+  taps: [Int],
+  pulse: Int,
+  beat: Int,
+  tap: Int,
+) -> Link {
+  var best = Link { beat, tap, cost: (beat + tap) * unpaired_cost, previous: none }
+  for i, before in links {
+    if before.beat >= beat or before.tap >= tap { continue }
+    skipped = (beat - before.beat - 1) + (tap - before.tap - 1)
+    error = (taps[tap] - taps[before.tap]) - (beats[beat] - beats[before.beat]) * pulse
+    cost = before.cost + skipped * unpaired_cost + gap_cost(error.abs())
+    if cost < best.cost { best = Link { beat, tap, cost, previous: i } }
+  }
+
+  best
+}
+
+// This levels off, so that a rest that's left out altogether costs about as much as one mistake.
+fn gap_cost(error: Int) -> Int { min(error / 2, 85 + error / 40) }
+
+fn finished_cost(link: Link, beat_count: Int, tap_count: Int) -> Int {
+  link.cost + ((beat_count - link.beat - 1) + (tap_count - link.tap - 1)) * unpaired_cost
+}
