@@ -1,19 +1,26 @@
 // Works out which tap was meant for which beat, much as a diff matches the lines of two files. It
 // compares the gaps between taps and never their times from the start, so one accident doesn't
 // move everything that follows it.
-import ./steady { her_pulse }
+import ./steady { Pace, her_pulse, steady_fit }
 
 // A tap, and the slot of the beat that it answers.
 pub data Pair { slot: Int, time: Int }
 
-// The pairs are in order, and `pulse` is the tempo that explains them best.
-pub data Lineup { pairs: List<Pair>, pulse: Int }
+// The pairs are in order, and `pulse` is the tempo that explains them best. `extras` are the times
+// of the taps that answer no beat.
+pub data Lineup { pairs: List<Pair>, extras: List<Int>, pulse: Int }
+
+// An acceptable pace that the paired taps keep to. With fewer than two, any pace will do.
+pub fn Lineup.steady_pace(self) -> Pace? {
+  if @pairs.is_empty() { return Pace { start: 0, pulse: her_pulse } }
+  steady_fit(@pairs.map(pair => pair.slot), @pairs.map(pair => pair.time))?.pace
+}
 
 // The price of a beat with no tap, or of a tap with no beat.
 const unpaired_cost = 100
 
 pub fn line_up(beats: [Int], taps: [Int]) -> Lineup {
-  var best = Lineup { pairs: [], pulse: her_pulse }
+  var best = Lineup { pairs: [], extras: [], pulse: her_pulse }
   var least = Int.max_value()
   for pulse in her_pulse / 2..=her_pulse * 2 by 8 {
     (pairs, cost) = pair_at(beats, taps, pulse)
@@ -22,11 +29,15 @@ pub fn line_up(beats: [Int], taps: [Int]) -> Lineup {
     total = cost + (pulse - her_pulse).abs() / 4
     if total < least {
       least = total
-      best = Lineup { pairs, pulse }
+      best = Lineup { pairs, extras: unpaired(taps, pairs), pulse }
     }
   }
 
   best
+}
+
+fn unpaired(taps: [Int], pairs: [Pair]) -> List<Int> {
+  taps.filter(time => not pairs.any(pair => pair.time == time))
 }
 
 // The cheapest chain of pairs that ends by giving one tap to one beat. `previous` is where the link
@@ -74,7 +85,7 @@ fn cheapest_link(
 }
 
 // This levels off, so that a rest that's left out altogether costs about as much as one mistake.
-fn gap_cost(error: Int) -> Int { min(error / 2, 85 + error / 40) }
+fn gap_cost(error: Int) -> Int { min(error / 2, 70 + error / 40) }
 
 fn finished_cost(link: Link, beat_count: Int, tap_count: Int) -> Int {
   link.cost + ((beat_count - link.beat - 1) + (tap_count - link.tap - 1)) * unpaired_cost

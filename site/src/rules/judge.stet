@@ -1,0 +1,137 @@
+// Mabel's ear. She tries the kindest explanation of an answer first.
+import ./lineup { Lineup, Pair, line_up }
+import ./mistake { Mistake }
+import ./phrase { Phrase }
+import ./steady { Fit, Pace, is_steady, steady_fit }
+import ./timing { explain_timing }
+
+// `extras` are the times of the taps that answer no beat. `pace` lays the taps beside her beats.
+pub data Verdict { mistakes: List<Mistake>, pairs: List<Pair>, extras: List<Int>, pace: Pace }
+
+pub fn Verdict.is_accepted(self) -> Bool { @mistakes.is_empty() }
+
+// Whether the taps are a right answer but for this one beat. Someone who misses a beat may leave a
+// hole where it was, or may lose count and go straight on.
+spec fn lacks_only(beats: [Int], taps: [Int], index: Int) -> Bool {
+  0 <= index < beats.size
+    and (is_steady(beats[..index] + beats[index + 1..], taps) or skips(beats, taps, index))
+}
+
+spec fn skips(beats: [Int], taps: [Int], index: Int) -> Bool {
+  0 <= index < beats.size - 1
+    and is_steady(
+      beats[..index] + beats[index + 1..].map(slot => slot - (beats[index + 1] - beats[index])),
+      taps,
+    )
+}
+
+pub fn judge(phrase: Phrase, taps: [Int]) -> Verdict {
+  spec beats = phrase.beats()
+
+  // A right answer at a slightly different steady tempo is accepted, and nothing else is.
+  claim result.is_accepted() == is_steady(beats, taps)
+
+  // One missing tap is one mistake, and every tap that was made is paired with a beat.
+  claim if any index in 0..beats.size { lacks_only(beats, taps, index) } {
+    result.extras.is_empty() and result.pairs.size == taps.size and any index in 0..beats.size {
+      lacks_only(beats, taps, index)
+        and result.mistakes == [Mistake { fault: :dropped, slot: beats[index] }]
+    }
+  }
+
+  hers = phrase.beats()
+  if steady_fit(hers, taps) is some(fit) {
+    return Verdict { mistakes: [], pairs: paired(hers, taps), extras: [], pace: fit.pace }
+  }
+
+  (index, fit) =
+    (find_hole(hers, taps) else find_skip(hers, taps)) else return diagnose(phrase, taps)
+  Verdict {
+    mistakes: [Mistake { fault: :dropped, slot: hers[index] }],
+    pairs: paired(without(hers, index), taps),
+    extras: [],
+    pace: fit.pace,
+  }
+}
+
+fn paired(beats: [Int], taps: [Int]) -> List<Pair> {
+  List.filled_by(taps.size, i => Pair { slot: beats[i], time: taps[i] })
+}
+
+fn without(beats: [Int], index: Int) -> List<Int> { beats[..index] + beats[index + 1..] }
+
+// Finds the beat whose absence makes the taps fit best. In an even run of beats, nothing shows
+// whether the first was missed or the last, so this goes backward to blame the last.
+fn find_hole(beats: [Int], taps: [Int]) -> (Int, Fit)? {
+  require beats.size >= 2
+  claim if result is some((index, _)) { lacks_only(beats, taps, index) }
+  claim if result is none {
+    every index in 0..beats.size { not is_steady(beats[..index] + beats[index + 1..], taps) }
+  }
+
+  var best: (Int, Fit)? = none
+  for index in reverse 0..beats.size {
+    invariant if best is some((found, _)) { lacks_only(beats, taps, found) }
+    invariant if best is none {
+      every later in index + 1..beats.size {
+        not is_steady(beats[..later] + beats[later + 1..], taps)
+      }
+    }
+
+    fit = steady_fit(without(beats, index), taps) else continue
+    if fit.is_better_than(best.map(found => found.1)) { best = (index, fit) }
+  }
+
+  best
+}
+
+// Finds a beat that was left out along with the time that it takes.
+fn find_skip(beats: [Int], taps: [Int]) -> (Int, Fit)? {
+  claim if result is some((index, _)) { skips(beats, taps, index) }
+  claim if result is none {
+    every index in 0..beats.size { not skips(beats, taps, index) }
+  }
+
+  for index in reverse 0..beats.size - 1 {
+    invariant every later in index + 1..beats.size { not skips(beats, taps, later) }
+
+    closed_up =
+      beats[..index] + beats[index + 1..].map(slot => slot - (beats[index + 1] - beats[index]))
+    if steady_fit(closed_up, taps) is some(fit) { return (index, fit) }
+  }
+
+  none
+}
+
+// Explains an answer that's wrong in some other way than one missing tap.
+fn diagnose(phrase: Phrase, taps: [Int]) -> Verdict {
+  claim not result.is_accepted()
+
+  lineup = line_up(phrase.beats(), taps)
+  var mistakes = phrase.beats()
+    .filter(slot => not lineup.pairs.any(pair => pair.slot == slot))
+    .map(slot => Mistake { fault: :dropped, slot })
+  for time in lineup.extras { mistakes.push(blame_extra(phrase, lineup, time)) }
+
+  // Once there's something to blame, the taps that are left get the same leeway as a right answer.
+  if not mistakes.is_empty() and lineup.steady_pace() is some(pace) {
+    return Verdict { mistakes, pairs: lineup.pairs, extras: lineup.extras, pace }
+  }
+
+  story = explain_timing(phrase, lineup)
+  first = lineup.pairs[0]
+  pace = Pace { start: first.time - first.slot * story.pulse, pulse: story.pulse }
+  Verdict { mistakes: mistakes + story.mistakes, pairs: lineup.pairs, extras: lineup.extras, pace }
+}
+
+fn blame_extra(phrase: Phrase, lineup: Lineup, time: Int) -> Mistake {
+  before = lineup.pairs.last_where(pair => pair.time <= time)
+    else return Mistake { fault: :extra, slot: lineup.pairs[0].slot }
+  nearest = before.slot + (time - before.time + lineup.pulse / 2) / lineup.pulse
+  if phrase.rests().first_where(rest => (nearest - rest).abs() <= 1) is some(rest)
+      and not phrase.beats().has(nearest) {
+    return Mistake { fault: :rest_filled, slot: rest }
+  }
+
+  Mistake { fault: :extra, slot: before.slot }
+}

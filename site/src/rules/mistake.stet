@@ -1,0 +1,40 @@
+// The mistakes that Mabel can tell apart.
+import json { Json }
+
+pub table Habit | title: Str {
+  rushing       | "Rushing"
+  dragging      | "Dragging"
+  dropping      | "Dropped beats"
+  swallowing    | "Swallowed rests"
+  adding        | "Extra thumps"
+}
+
+// A rest can be swallowed in two ways, which are to cut it short and to thump in the middle of it.
+pub table Fault  | habit: Habit {
+  early          | :rushing
+  speeding_up    | :rushing
+  too_fast       | :rushing
+  late           | :dragging
+  slowing_down   | :dragging
+  too_slow       | :dragging
+  dropped        | :dropping
+  rest_cut_short | :swallowing
+  rest_filled    | :swallowing
+  extra          | :adding
+}
+
+pub Fault is Json
+
+// `slot` is the beat or the rest that went wrong. For an extra thump it's the beat before, and for
+// a fault of the whole answer it's the beat where that was worst.
+pub data Mistake { fault: Fault, slot: Int }
+
+// The one mistake to work on, which is the first of the kind that came up most.
+pub fn main_mistake(mistakes: [Mistake]) -> Mistake? {
+  claim (result is none) == mistakes.is_empty()
+  claim if result is some(mistake) { mistakes.has(mistake) }
+
+  mistakes.min_by(mistake => {
+    (-mistakes.count(other => other.fault.habit == mistake.fault.habit), mistake.slot)
+  })
+}

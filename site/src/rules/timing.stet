@@ -1,0 +1,133 @@
+// Says what's wrong with the timing of taps that have been lined up but don't keep time.
+import ./lineup { Lineup }
+import ./mistake { Mistake }
+import ./phrase { Phrase }
+import ./steady { her_pulse, longest_pulse, shortest_pulse }
+
+// A gap that's wrong by no more than this isn't worth a remark of its own.
+const slack = 110
+
+// A rest counts as swallowed once about two thirds of a slot has gone from it.
+const swallowed_by = 200
+
+// The stretch between two taps that follow each other. `error` is how much too long it was.
+data Gap { from: Int, to: Int, error: Int }
+
+// One account of an answer. `pulse` is the tempo that it set out at, and `unexplained` is the sum
+// of the squares of the errors that its mistakes don't account for.
+pub data Story { mistakes: List<Mistake>, pulse: Int, unexplained: F64 = 0.0 }
+
+// A story pays for each mistake as it would for leaving 90 ms unexplained.
+fn Story.cost(self) -> F64 { @unexplained + F64(max(@mistakes.size, 1)) * square(90.0) }
+
+pub fn explain_timing(phrase: Phrase, lineup: Lineup) -> Story {
+  require lineup.pairs.size >= 2
+  claim not result.mistakes.is_empty()
+
+  gaps = gaps_of(lineup)
+  var story = accidents(phrase, gaps, lineup.pulse)
+  if drift(gaps, lineup.pulse) is some(drifting) and drifting.cost() < story.cost() {
+    return drifting
+  }
+
+  if wrong_tempo(gaps, lineup.pulse) is some(mistake) {
+    story.mistakes.push(mistake)
+    story.pulse = her_pulse
+  }
+
+  // Small errors can add up to an unsteady answer, and then the largest takes the blame.
+  if story.mistakes.is_empty() and gaps.max_by(gap => gap.error.abs()) is some(worst) {
+    story.mistakes.push(mistimed(phrase, worst))
+  }
+
+  story
+}
+
+fn gaps_of(lineup: Lineup) -> List<Gap> {
+  List.filled_by(lineup.pairs.size - 1, i => {
+    (from, to) = (lineup.pairs[i], lineup.pairs[i + 1])
+    Gap {
+      from: from.slot,
+      to: to.slot,
+      error: to.time - from.time - (to.slot - from.slot) * lineup.pulse,
+    }
+  })
+}
+
+// The story in which the tempo held, and a few gaps went wrong.
+fn accidents(phrase: Phrase, gaps: [Gap], pulse: Int) -> Story {
+  var story = Story { mistakes: [], pulse }
+  var i = 0
+  while i < gaps.size {
+    gap = gaps[i]
+    if gaps.get(i + 1) is some(next) and is_one_stray_tap(gap, next) {
+      story.mistakes.push(mistimed(phrase, gap))
+      story.unexplained += square(F64(gap.error + next.error))
+      i += 1
+    } else if gap.error.abs() > slack {
+      story.mistakes.push(mistimed(phrase, gap))
+    } else {
+      story.unexplained += square(F64(gap.error))
+    }
+
+    i += 1
+  }
+
+  story
+}
+
+// A tap that's out of place shortens the gap on one side and lengthens the other, and that's one
+// mistake and not two.
+fn is_one_stray_tap(gap: Gap, next: Gap) -> Bool {
+  (smaller, larger) =
+    (min(gap.error.abs(), next.error.abs()), max(gap.error.abs(), next.error.abs()))
+  larger > slack and smaller > slack / 2 and (gap.error + next.error).abs() <= slack
+}
+
+fn mistimed(phrase: Phrase, gap: Gap) -> Mistake {
+  if gap.error <= -swallowed_by and phrase.rest_between(gap.from, gap.to) is some(rest) {
+    return Mistake { fault: :rest_cut_short, slot: rest }
+  }
+
+  Mistake { fault: if gap.error < 0 { :early } else { :late }, slot: gap.to }
+}
+
+fn wrong_tempo(gaps: [Gap], pulse: Int) -> Mistake? {
+  if pulse < shortest_pulse {
+    return Mistake { fault: :too_fast, slot: (try gaps.min_by(gap => gap.error)).to }
+  }
+
+  if pulse > longest_pulse {
+    return Mistake { fault: :too_slow, slot: (try gaps.max_by(gap => gap.error)).to }
+  }
+
+  none
+}
+
+// The story in which the tempo slid one way all through. It's a straight line through the tempos of
+// the gaps, fitted by least squares, and it's none unless the tempo changed by a tenth.
+fn drift(gaps: [Gap], pulse: Int) -> Story? {
+  if gaps.size < 3 { return none }
+  (first, last) = (gaps[0], gaps[gaps.size - 1])
+  weight = gaps.sum(gap => square(gap.slots()))
+  center = gaps.sum(gap => square(gap.slots()) * gap.middle()) / weight
+  level = gaps.sum(gap => gap.slots() * F64(gap.error)) / weight
+  slope = gaps.sum(gap => gap.slots() * F64(gap.error) * (gap.middle() - center))
+    / gaps.sum(gap => square(gap.slots() * (gap.middle() - center)))
+  if slope.abs() * F64(last.to - first.from) < F64(pulse) / 10.0 { return none }
+
+  opening = F64(pulse) + level + slope * (first.middle() - center)
+  Story {
+    mistakes: [
+      Mistake { fault: if slope < 0.0 { :speeding_up } else { :slowing_down }, slot: last.to },
+    ],
+    pulse: opening.to_int_clamped(her_pulse / 2, her_pulse * 2),
+    unexplained: gaps.sum(gap => {
+      square(F64(gap.error) - gap.slots() * (level + slope * (gap.middle() - center)))
+    }),
+  }
+}
+
+fn Gap.slots(self) -> F64 { F64(@to - @from) }
+fn Gap.middle(self) -> F64 { F64(@from + @to) / 2.0 }
+fn square(x: F64) -> F64 { x * x }
