@@ -1,0 +1,46 @@
+// An answer that's still being played, and when it counts as over.
+import ./phrase { Phrase }
+import ./steady { keeps_time, longest_pulse, wobble }
+
+// Two presses as close as this are one thump, made by a bouncing key or by two fingers.
+pub const bounce = 50
+
+// That's about twice as many as any phrase has beats.
+pub const most_taps = 32
+
+pub type Answer { pub readonly taps: List<Int> = [] }
+  claim @taps.size <= most_taps
+  claim every i in 1..@taps.size { @taps[i] - @taps[i - 1] >= bounce }
+
+pub fn Answer.new() -> Answer { Answer {} }
+
+pub fn Answer.tap(edit self, time: Int) {
+  spec is_new = old @taps.size < most_taps and (old @taps).all(before => time - before >= bounce)
+  claim if is_new { @taps == old @taps + [time] }
+
+  if @taps.size == most_taps { return }
+  if @taps.last() is some(last) and time - last < bounce { return }
+  @taps.push(time)
+}
+
+// When she stops listening, unless there's another tap first. Until the first, she waits for ever.
+pub fn Answer.deadline(self, phrase: Phrase) -> Int? {
+  claim (result is none) == @taps.is_empty()
+
+  // She never cuts off a player who is keeping time, however long a hole their missing taps leave.
+  // Whichever beat the answer began on, every later beat is due before this.
+  claim if result is some(deadline) {
+    every start: Int, pulse: Int, began: Int, later: Int {
+      not (0 <= began <= later <= phrase.last_slot())
+        or not keeps_time([began], [@taps[0]], start, pulse)
+        or start + later * pulse + wobble < deadline
+    }
+  }
+
+  (first, last) = (try @taps.first(), try @taps.last())
+  slowest_end = first + phrase.last_slot() * longest_pulse + 2 * wobble + 1
+
+  // Someone who still has taps to make may just be slow, so they get longer.
+  pause = if @taps.size < phrase.beats().size { 2300 } else { 750 }
+  max(slowest_end, last + pause)
+}

@@ -1,0 +1,20 @@
+// A pretend player, for the tests of the rules.
+import ./judge { judge }
+import ./notebook { Notebook }
+import ./phrase { Figure, Phrase }
+
+pub fn exact_taps(phrase: Phrase) -> List<Int> { phrase.beats().map(slot => slot * 320) }
+
+pub fn play_right(edit notebook: Notebook, phrase: Phrase) {
+  notebook.record(phrase, judge(phrase, exact_taps(phrase)))
+}
+
+// The notebook of a player who has won this many bananas and never slipped.
+pub fn flawless(bananas: Int) -> Notebook {
+  var notebook = Notebook()
+  for i in 0..bananas {
+    play_right(edit notebook, Phrase { figures: [Figure.all[i / 2]] })
+  }
+
+  notebook
+}
