@@ -1,0 +1,101 @@
+// How Mabel invents the next phrase.
+import ./notebook { Notebook, Slip }
+import ./phrase { Figure, Phrase, figure_slots }
+
+// A cure treats the mistake that was just made. A lesson teaches a figure, and goes back over an
+// older mistake as it does.
+pub type Purpose = cure | lesson(Figure)
+
+// `target` is none only for a player who has never made a mistake.
+pub data Exercise { phrase: Phrase, purpose: Purpose, target: Slip? }
+
+// The slots at which the phrase gives a chance to make the targeted mistake again.
+pub fn Exercise.trouble_spots(self) -> List<Int> {
+  slip = @target else return []
+  var spots = List<Int>()
+  for index, figure in @phrase.figures {
+    if figure == slip.figure { spots.push(index * figure_slots + slip.step) }
+  }
+
+  spots
+}
+
+// `luck` makes the choices that could go either way.
+pub fn invent(notebook: Notebook, luck: Size) -> Exercise {
+  // Every exercise targets a mistake that the player has made, as soon as they've made one, and has
+  // the figure that they made it in. The newest mistake comes first.
+  claim (result.target is none) == notebook.slips.is_empty()
+  claim if result.target is some(slip) {
+    notebook.slips.has(slip) and result.phrase.figures.has(slip.figure)
+  }
+
+  claim if notebook.worry is some(slip) { result.target == slip and result.purpose == :cure }
+
+  // Nobody is kept on cures for ever, or given a figure that they haven't come to yet.
+  claim if notebook.worry is none and notebook.learning() is some(figure) {
+    result.phrase.figures.has(figure)
+  }
+
+  claim every figure in result.phrase.figures {
+    Int(figure) <= notebook.bananas / 2 or result.target?.figure == figure
+  }
+
+  if notebook.worry is some(slip) {
+    return Exercise { phrase: cure_for(slip, notebook, luck), purpose: :cure, target: slip }
+  }
+
+  slips = notebook.slips.keys()
+  target = if slips.is_empty() { none } else { some(slips[luck % slips.size]) }
+  topic = notebook.learning() else familiar(notebook, luck)
+  partner = target?.figure else familiar(notebook, luck / 8)
+  Exercise { phrase: lesson_on(topic, partner, notebook, luck), purpose: :lesson(topic), target }
+}
+
+// A figure is met in a short phrase, and then has to be played twice in a longer one.
+fn lesson_on(topic: Figure, partner: Figure, notebook: Notebook, luck: Size) -> Phrase {
+  if notebook.learning() is not none and notebook.bananas_for(topic) == 0 {
+    return Phrase { figures: [partner, topic] }
+  }
+
+  if notebook.mastered().size < 5 { return Phrase { figures: [topic, partner, topic] } }
+  Phrase { figures: [topic, partner, familiar(notebook, luck / 64), topic] }
+}
+
+// A beginner gets the short form of a cure, and so does every second try at the same slip.
+fn cure_for(slip: Slip, notebook: Notebook, luck: Size) -> Phrase {
+  trouble = slip.figure
+  other = familiar(notebook, luck)
+  (short, long): (List<Figure>, List<Figure>) = match slip.fault.habit {
+    // Plain beats on each side give a hurrying hand something to hold on to.
+    :rushing => ([:big_ape, trouble], [:big_ape, trouble, :big_ape])
+
+    // The busiest figure that the player knows pushes them along.
+    :dragging => ([busiest(notebook), trouble], [busiest(notebook), trouble, trouble])
+
+    // The lost beat comes round again and again.
+    :dropping => ([trouble, trouble], [trouble, trouble, other])
+
+    // Plain beats after the rest make it clear where it ends.
+    :swallowing => ([trouble, :big_ape], [trouble, :big_ape, trouble])
+
+    // The emptiest figure that the player knows is practice at keeping still.
+    :adding => ([trouble, emptiest(notebook)], [trouble, emptiest(notebook), trouble])
+  }
+
+  is_short = notebook.mastered().size < 2 or (notebook.slips.get(slip) else 0) % 2 == 0
+  Phrase { figures: if is_short { short } else { long } }
+}
+
+// One of the figures that have been mastered, or the first one if none has.
+fn familiar(notebook: Notebook, luck: Size) -> Figure {
+  Figure.all[luck % max(1, notebook.bananas / 2)]
+}
+
+fn busiest(notebook: Notebook) -> Figure {
+  if notebook.has_mastered(:caterpillar) { return :caterpillar }
+  if notebook.has_mastered(:coconut) { :coconut } else { :big_ape }
+}
+
+fn emptiest(notebook: Notebook) -> Figure {
+  if notebook.has_mastered(:nap) { :nap } else { :big_ape }
+}

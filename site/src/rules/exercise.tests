@@ -1,0 +1,79 @@
+import ./helpers { exact_taps, flawless, play_right }
+import ./judge { judge }
+
+const lunch = Phrase { figures: [:coconut, :nap, :fruit_salad] }
+
+fn after(taps: [Int]) -> Notebook {
+  var notebook = flawless(6)
+  notebook.record(lunch, judge(lunch, taps))
+  notebook
+}
+
+test "the first phrase is four plain beats and the closing thump" (luck: Size) {
+  expect invent(Notebook(), luck).phrase.beats() == [0, 2, 4, 6, 8]
+}
+
+test "each kind of mistake gets a cure of its own, around the figure that it was made in" {
+  rushed = invent(after([0, 320, 640, 1280, 2560, 2900, 3220, 3540]), 1)
+  expect rushed.phrase.figures == [:big_ape, :fruit_salad, :big_ape]
+  expect rushed.trouble_spots() == [6]
+
+  dragged = invent(after([0, 320, 640, 1280, 2560, 3370, 3520, 3840]), 1)
+  expect dragged.phrase.figures == [:coconut, :fruit_salad, :fruit_salad]
+
+  dropped = invent(after([0, 640, 1280, 2560, 3200, 3520, 3840]), 2)
+  expect dropped.phrase.figures == [:coconut, :coconut, :nap]
+  expect dropped.trouble_spots() == [1, 5]
+
+  swallowed = invent(after([0, 320, 640, 1280, 1920, 2560, 2880, 3200]), 1)
+  expect swallowed.phrase.figures == [:nap, :big_ape, :nap]
+  expect swallowed.trouble_spots() == [2, 10]
+
+  added = invent(after([0, 320, 640, 960, 1280, 2560, 3200, 3520, 3840]), 1)
+  expect added.phrase.figures == [:coconut, :nap, :coconut]
+}
+
+test "the same slip again gets a shorter cure" {
+  taps = [0, 320, 640, 1280, 1920, 2560, 2880, 3200]
+  var notebook = after(taps)
+  notebook.record(lunch, judge(lunch, taps))
+  expect invent(notebook, 0).phrase.figures == [:nap, :big_ape]
+}
+
+test "once a slip is cured, the next lesson goes back over it" (luck: Size) {
+  var notebook = after([0, 640, 1280, 2560, 3200, 3520, 3840])
+  play_right(edit notebook, invent(notebook, 0).phrase)
+  lesson = invent(notebook, luck)
+  expect lesson.purpose == :lesson(:fruit_salad)
+  expect lesson.phrase.figures == [:coconut, :fruit_salad]
+  expect lesson.target == Slip { fault: :dropped, figure: :coconut, step: 1 }
+}
+
+test "sixteen right answers master everything, and the lessons go on" (luck: Size) {
+  var notebook = Notebook()
+  for _ in 0..16 { play_right(edit notebook, invent(notebook, luck).phrase) }
+  expect notebook.mastered().size == 8
+  expect invent(notebook, luck).phrase.figures.size == 4
+}
+
+test "whatever a player drops, the next exercise has that very word in a trouble spot" (
+  turns: [(u8, u16)],
+) {
+  var notebook = Notebook()
+  for (index, luck) in turns[..min(turns.size, 12)] {
+    phrase = invent(notebook, luck).phrase
+    var taps = exact_taps(phrase)
+    if not (1 <= index < taps.size - 1) {
+      play_right(edit notebook, phrase)
+      continue
+    }
+
+    _ = taps.remove(index)
+    notebook.record(phrase, judge(phrase, taps))
+    cure = invent(notebook, luck)
+    expect cure.trouble_spots().size > 0
+    for spot in cure.trouble_spots() {
+      expect cure.phrase.word_at(spot) == phrase.word_at(phrase.beats()[index])
+    }
+  }
+}
