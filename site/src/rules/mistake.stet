@@ -25,6 +25,11 @@ pub table Fault  | habit: Habit {
 
 pub Fault is Json
 
+// Whether it's a fault of the whole answer, and not of one place in it.
+pub fn Fault.is_throughout(self) -> Bool {
+  self is :speeding_up | :too_fast | :slowing_down | :too_slow
+}
+
 // `slot` is the beat or the rest that went wrong. For an extra thump it's the beat before, and for
 // a fault of the whole answer it's the beat where that was worst.
 pub data Mistake { fault: Fault, slot: Int }

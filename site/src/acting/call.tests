@@ -1,0 +1,39 @@
+import ./show { Sound }
+import ../rules/mistake { Fault }
+import ../rules/notebook { Slip }
+
+const lunch = Phrase { figures: [:coconut, :nap] }
+
+fn times(show: Show, sound: Sound) -> List<Int> {
+  show.notes.filter(note => note.sound == sound).map(note => note.at - lead_in)
+}
+
+fn cure(fault: Fault) -> Show {
+  call(Exercise {
+    phrase: lunch,
+    purpose: :cure,
+    target: Slip { fault, figure: :coconut, step: 1 },
+  })
+}
+
+test "she thumps each beat and hushes each rest, at her own tempo" {
+  show = call(Exercise { phrase: lunch, purpose: :lesson(:nap), target: none })
+  expect times(show, :thump) == [0, 320, 640, 1280, 2560]
+  expect times(show, :shh) == [1920]
+  expect times(show, :shaker) == []
+}
+
+test "her hands take turns, and lift between thumps" {
+  show = cure(:dropped)
+  expect [0, 200, 320, 640].map(time => show.pose_at(lead_in + time).hand)
+    == [some(:left), none, some(:right), some(:left)]
+  expect show.pose_at(lead_in + 640).word == "NUT"
+  expect show.pose_at(lead_in + 2000).mood == :hushing
+}
+
+test "a cure stresses the beat that was dropped, and counts the slots for someone who rushed" {
+  expect cure(:dropped).notes.filter(note => note.volume > 1.0).map(note => note.at - lead_in)
+    == [320]
+  expect times(cure(:dropped), :shaker) == []
+  expect times(cure(:early), :shaker) == List.filled_by(9, slot => slot * 320)
+}
