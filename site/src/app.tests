@@ -1,5 +1,156 @@
-import test_tabs { open_tab, role }
+import test_tabs { BrowserTab, becomes_true, css, wait }
+import ./player {
+  answer, await_turn, await_verdict, detail, drum, headline, next_phrase, open_with,
+}
 
-test "both gorillas are there to begin with" with test_tabs {
-  expect open_tab("/").count(role(:img)) == 2
+with test_tabs
+
+// The first phrase is BIG APE BIG APE HOO!
+const right = [0, 640, 1280, 1920, 2560]
+
+fn first_turn() -> BrowserTab {
+  tab = open_with("\{}")
+  next_phrase(tab)
+  tab
+}
+
+test "she plays, waits as long as it takes, and accepts a right answer" {
+  tab = open_with("\{}")
+  expect headline(tab) == "No rhythm? Nonsense."
+  tab.click("Start")
+  wait(1550ms)
+  expect tab.texts(css(".shout")) == ["BIG"]
+  wait(640ms)
+  expect tab.texts(css(".shout")) == ["APE"]
+  wait(10m)
+  expect headline(tab) == "Your turn."
+  answer(tab, right)
+  expect headline(tab) == "That's it!"
+  expect detail(tab) == "Every thump in its place, and right at my tempo."
+}
+
+test "a steady answer at another tempo is accepted" {
+  tab = first_turn()
+  answer(tab, [0, 720, 1440, 2160, 2880])
+  expect headline(tab) == "That's it!" and detail(tab).starts_with("About 11% slower")
+  next_phrase(tab)
+  answer(tab, List.filled_by(7, i => i * 580))
+  expect headline(tab) == "You've mastered Big ape!"
+    and detail(tab).starts_with("About 10% quicker")
+}
+
+test "a dropped beat is named, mimicked, played properly and cured" {
+  tab = first_turn()
+  answer(tab, [0, 640, 1920, 2560])
+  expect headline(tab) == "Aha. Dropped beats."
+  expect detail(tab).starts_with("You dropped the second “BIG”.")
+  expect becomes_true(5s, () => tab.texts(css(".shout")) == ["BONK"])
+  expect headline(tab) == "You went like this…"
+  expect becomes_true(5s, () => headline(tab) == "…and I go like this.")
+  expect becomes_true(5s, () => headline(tab) == "I know just the cure.")
+  tab.press_in("Hear the cure", "enter")
+  expect detail(tab).starts_with("The beat you dropped keeps coming round")
+  await_turn(tab)
+  answer(tab, right)
+  expect headline(tab) == "Cured!"
+  tab.press_in("Next", "enter")
+  expect detail(tab) == "I've worked in some Big ape, where you once dropped a beat."
+}
+
+test "drumming along with her isn't part of the answer" {
+  tab = open_with("\{}")
+  tab.press("space")
+  drum(tab, right.map(time => time + 1600))
+  await_turn(tab)
+  answer(tab, right)
+  expect headline(tab) == "That's it!"
+}
+
+test "a lone thump is a false start, and isn't held against anyone" {
+  tab = first_turn()
+  drum(tab, [0])
+  wait(4s)
+  expect headline(tab) == "Just the one?"
+  answer(tab, right)
+  expect headline(tab) == "That's it!"
+}
+
+test "a late tap doesn't skip the verdict" {
+  tab = first_turn()
+  drum(tab, right + [3700])
+  expect headline(tab) == "That's it!"
+}
+
+test "a held key is one thump" {
+  tab = first_turn()
+  tab.key_down("space")
+  wait(300ms)
+  tab.key_repeat("space")
+  tab.key_up("space")
+  answer(tab, [340, 980, 1620, 2260])
+  expect headline(tab) == "That's it!"
+}
+
+test "the mouse, a finger, Enter and a screen reader's click each make one thump" {
+  tab = first_turn()
+  for i in 0..5 {
+    match i {
+      0 | 3 => tab.click(css("#pad"))
+      1 => tab.tap(css("#pad"))
+      2 => tab.press_in(css("#pad"), "enter")
+      else => tab.fire_event(css("#pad"), "click")
+    }
+
+    wait(640ms)
+  }
+
+  await_verdict(tab)
+  expect headline(tab) == "That's it!"
+}
+
+test "hearing it again forgets a half-played answer, and gives the space bar back to the drum" {
+  tab = first_turn()
+  drum(tab, [0, 200])
+  tab.press_in("Hear it again", "space")
+  expect headline(tab) == "Listen: Big ape." and tab.is_focused(css("#pad"))
+  await_turn(tab)
+  answer(tab, right)
+  expect headline(tab) == "That's it!"
+}
+
+test "a wrong answer can be tried again" {
+  tab = first_turn()
+  answer(tab, [0, 400, 800, 1200, 1600])
+  expect headline(tab) == "Aha. Rushing."
+  tab.click("Try that again")
+  await_turn(tab)
+  answer(tab, right)
+  expect headline(tab) == "That's it!"
+}
+
+test "leaving the tab in the middle of an answer isn't a mistake" {
+  tab = first_turn()
+  drum(tab, [0, 640])
+  tab.hide()
+  wait(1m)
+  tab.show()
+  wait(1s)
+  expect headline(tab) == "I'll wait."
+  tab.click("Carry on")
+  expect headline(tab) == "Listen: Big ape."
+}
+
+test "hammering the button comes to an end" {
+  tab = first_turn()
+  drum(tab, List.filled_by(34, i => i * 150))
+  expect headline(tab) == "Aha. Extra thumps."
+}
+
+test "she remembers her worry after a reload" {
+  tab = first_turn()
+  answer(tab, [0, 640, 1920, 2560])
+  tab.reload()
+  expect headline(tab) == "There you are."
+  tab.click("Start")
+  expect headline(tab) == "I made this one for you."
 }

@@ -3,10 +3,10 @@ import ./phrase { Phrase }
 import ./steady { keeps_time, longest_pulse, wobble }
 
 // Two presses as close as this are one thump, made by a bouncing key or by two fingers.
-pub const bounce = 50
+const bounce = 50
 
 // That's about twice as many as any phrase has beats.
-pub const most_taps = 32
+const most_taps = 32
 
 pub type Answer { pub readonly taps: List<Int> = [] }
   claim @taps.size <= most_taps
@@ -14,11 +14,13 @@ pub type Answer { pub readonly taps: List<Int> = [] }
 
 pub fn Answer.new() -> Answer { Answer {} }
 
+pub fn Answer.is_full(self) -> Bool { @taps.size == most_taps }
+
 pub fn Answer.tap(edit self, time: Int) {
   spec is_new = old @taps.size < most_taps and (old @taps).all(before => time - before >= bounce)
   claim if is_new { @taps == old @taps + [time] }
 
-  if @taps.size == most_taps { return }
+  if @is_full() { return }
   if @taps.last() is some(last) and time - last < bounce { return }
   @taps.push(time)
 }

@@ -1,12 +1,12 @@
 // The mistakes that Mabel can tell apart.
 import json { Json }
 
-pub table Habit | title: Str {
-  rushing       | "Rushing"
-  dragging      | "Dragging"
-  dropping      | "Dropped beats"
-  swallowing    | "Swallowed rests"
-  adding        | "Extra thumps"
+pub table Habit | title: Str        | deed: Str {
+  rushing       | "Rushing"         | "rushed"
+  dragging      | "Dragging"        | "dragged"
+  dropping      | "Dropped beats"   | "dropped a beat"
+  swallowing    | "Swallowed rests" | "swallowed a rest"
+  adding        | "Extra thumps"    | "added a thump"
 }
 
 // A rest can be swallowed in two ways, which are to cut it short and to thump in the middle of it.

@@ -1,0 +1,44 @@
+// A pretend player, for the page tests.
+import test_tabs { BrowserTab, becomes_true, css, open_blank_tab, wait }
+
+// Opens the page with this JSON as the saved notebook.
+pub fn open_with(notebook: Str) -> BrowserTab {
+  tab = open_blank_tab()
+  tab.store(:local, "notebook", notebook)
+  tab.set_frame_rate(20)
+  tab.visit("/")
+  tab
+}
+
+pub fn headline(tab: BrowserTab) -> Text { tab.texts(css(".headline")).join("") }
+pub fn detail(tab: BrowserTab) -> Text { tab.texts(css(".detail")).join("") }
+
+// Goes on to her next phrase, and listens to it.
+pub fn next_phrase(tab: BrowserTab) {
+  tab.press("space")
+  await_turn(tab)
+}
+
+pub fn await_turn(tab: BrowserTab) {
+  expect becomes_true(10s, () => headline(tab) == "Your turn.")
+}
+
+// Taps at these times, in milliseconds from now.
+pub fn drum(tab: BrowserTab, times: [Int]) {
+  var now = 0
+  for time in times {
+    wait(Duration.from_ms(time - now))
+    tab.press("space")
+    now = time
+  }
+}
+
+// Drums, and then waits until there's a verdict and the button will go on from it.
+pub fn answer(tab: BrowserTab, times: [Int]) {
+  drum(tab, times)
+  await_verdict(tab)
+}
+
+pub fn await_verdict(tab: BrowserTab) {
+  expect becomes_true(10s, () => tab.texts(css("#pad span")) is ["Next"] | ["Hear the cure"])
+}

@@ -1,0 +1,40 @@
+.controls { display: grid; grid-template-columns: 1fr minmax(0, 22rem) 1fr; gap: 0.6rem 1rem; align-items: center; padding: 0.9rem 0 0.4rem }
+.side { display: flex; justify-content: end }
+.side:last-child { justify-content: start }
+
+button:not(.pad) { border: 2px solid #ffffff40; border-radius: 2rem; background: none; color: var(--paper); font-weight: 700; white-space: nowrap }
+button:not(.pad):hover { background: #ffffff1f }
+button:focus-visible { outline: 3px solid var(--paper); outline-offset: 2px }
+
+.pad {
+  --edge: #a79a78;
+  display: flex;
+  flex-direction: column;
+  gap: 0;
+  height: 4.5rem;
+  border: 0;
+  border-radius: 2.25rem;
+  background: var(--paper);
+  box-shadow: 0 7px 0 var(--edge);
+  color: var(--ink);
+  font-size: 1.55rem;
+  font-weight: 900;
+  line-height: 1.15;
+  touch-action: none;
+  user-select: none;
+  -webkit-user-select: none;
+  -webkit-tap-highlight-color: transparent;
+  transition: translate 40ms, box-shadow 40ms;
+}
+
+.pad small { color: inherit; font-size: 0.75rem; font-weight: 600; opacity: 0.75 }
+.drum { --edge: #b97c00; background: var(--mango) }
+.resting { --edge: #0a2a21; background: #27604d; color: #d5eadf }
+.hit, .pad:active { translate: 0 5px; box-shadow: 0 2px 0 var(--edge) }
+
+@media (max-width: 760px) {
+  .controls { grid-template: auto 2.5rem / 1fr 1fr; gap: 1rem 0.5rem }
+  .pad { grid-area: 1 / 1 / 2 / 3; height: 5.25rem }
+  .side { justify-content: start }
+  .side:last-child { justify-content: end }
+}

@@ -1,0 +1,81 @@
+// The one big button, and the small ones beside it.
+import icons { Icon }
+import ../lesson
+import ../playback { whole_ms }
+
+live label = match lesson.phase {
+  :welcome => "Start"
+  :calling(_) => "Listen…"
+  :listening(_, _) => "Thump"
+  :reviewing(_) if lesson.is_settling => "…"
+  :reviewing(attempt) if attempt.verdict.is_accepted() => "Next"
+  :reviewing(_) => "Hear the cure"
+  :paused(_) => "Carry on"
+}
+
+pub view Controls() {
+  <div class="controls">
+    <div class="side">
+      match lesson.phase {
+        :listening(_, _) => <SideButton on.choose={lesson.repeat(value)}>
+          <Icon name={icons.ear}/>"Hear it again"
+        </SideButton>
+        :reviewing(attempt) if not attempt.verdict.is_accepted() => {
+          <SideButton on.choose={lesson.repeat(value)}>
+            <Icon name={icons.rotate_ccw}/>"Try that again"
+          </SideButton>
+        }
+        else => {}
+      }
+    </div>
+    <Pad/>
+    <div class="side"></div>
+  </div>
+}
+
+// A drum has to sound as it's hit and not as it's let go, so this doesn't wait for a click.
+view Pad() {
+  var released_at: F64? = none
+
+  <button
+    id="pad"
+    class="pad"
+    class.drum={lesson.phase is :listening(_, _)}
+    class.resting={lesson.phase is :calling(_) or lesson.is_settling}
+    class.hit={playback.pupil_hand is not none}
+    data-allow-double-press=""
+    autofocus
+    on.pointerdown={if event.button == 0 { lesson.press(whole_ms(event.time_stamp)) }}
+    on.keydown={if event.key == "Enter" { press_by_key(event) }}
+    on.pointerup={@released_at = event.time_stamp}
+    on.click={
+      // A screen reader or a switch sends a click with no press before it.
+      if @released_at is some(time) and event.time_stamp - time < 400.0 { return }
+      lesson.press(whole_ms(event.time_stamp))
+    }
+  >
+    <span>{@label}</span>
+    <small class="wide-only" aria-hidden="true">"space bar"</small>
+  </button>
+}
+
+pub fn press_by_key(event: KeyEvent) {
+  event.prevent_default()
+  if not event.repeat { lesson.press(whole_ms(event.time_stamp)) }
+}
+
+// It keeps the space bar while it has the focus, and then hands both back to the big button. It
+// sends the time at which it was chosen.
+pub view SideButton(on.choose: Int, children: view(), ...button) {
+  <button
+    ...
+    on.keydown={event.stop_propagation()}
+    on.keyup={event.stop_propagation()}
+    on.click={
+      on.choose(whole_ms(event.time_stamp))
+      Window.focus("pad")
+    }
+  >
+    children()
+  </button>
+}
