@@ -16,3 +16,29 @@ header p { margin: 0; opacity: 0.85 }
 
 .headline { margin: 0 0 0.3rem; font-size: clamp(1.1rem, 2vw, 1.55rem); font-weight: 900; line-height: 1.15 }
 .detail { margin: 0; font-size: clamp(0.92rem, 1.4vw, 1.1rem); line-height: 1.35 }
+
+.sheet { height: 11.5rem; border-radius: 0 0 var(--panel-radius) var(--panel-radius); background: var(--paper); overflow: hidden }
+
+.steps { display: grid; grid-template-columns: repeat(3, 1fr); gap: 2rem; align-content: center; height: 100%; margin: 0; padding: 0 2rem; list-style: none }
+.steps li { position: relative; margin: 0; padding-left: 3.1rem; color: var(--faint); line-height: 1.35; counter-increment: step }
+.steps b { display: block; color: var(--ink); font-size: 1.2em }
+
+.steps li::before {
+  content: counter(step);
+  position: absolute;
+  left: 0;
+  display: grid;
+  place-items: center;
+  width: 2.3rem;
+  height: 2.3rem;
+  border-radius: 50%;
+  background: var(--mango);
+  color: var(--ink);
+  font-weight: 900;
+}
+
+@media (max-width: 640px) {
+  .page { height: auto; padding: 0.4rem 0.5rem 1rem }
+  .lesson { height: clamp(37rem, 100dvh - 3.5rem, 48rem) }
+  .steps { grid-template-columns: 1fr; gap: 0.35rem; padding: 0 0.9rem; font-size: 0.82rem }
+}

@@ -1,5 +1,7 @@
 import ./lesson
 import ./views/controls { Controls, press_by_key }
+import ./views/chart
+import ./views/score { Score }
 import ./views/stage { Stage }
 
 view Page() {
@@ -18,7 +20,28 @@ view Page() {
         <h2 class="headline">{lesson.words.headline}</h2>
         <p class="detail">{lesson.words.detail}</p>
       </Stage>
+      <div class="sheet"><Sheet/></div>
       <Controls/>
     </div>
   </main>
+}
+
+// Whatever belongs on the paper under the clearing.
+view Sheet() {
+  live drawing = match lesson.phase {
+    :calling(exercise) | :paused(exercise) => some(chart.while_playing(exercise, []))
+    :listening(exercise, answer) => some(chart.while_playing(exercise, answer.taps))
+    :reviewing(attempt) => some(chart.lined_up(attempt.exercise.phrase, attempt.verdict))
+    :welcome => none
+  }
+
+  if @drawing is some(drawing) {
+    <Score chart={drawing} lit={lesson.teacher_pose.slot}/>
+  } else {
+    <ol class="steps">
+      <li><b>"Listen"</b>"Mabel beats out a short phrase, and waits."</li>
+      <li><b>"Answer"</b>"Copy it with the big button. A little faster or slower is fine."</li>
+      <li><b>"Be cured"</b>"She works out what went wrong, and invents a phrase for it."</li>
+    </ol>
+  }
 }

@@ -17,7 +17,7 @@ fn first_turn() -> BrowserTab {
 test "she plays, waits as long as it takes, and accepts a right answer" {
   tab = open_with("\{}")
   expect headline(tab) == "No rhythm? Nonsense."
-  tab.click("Start")
+  tab.press_in("Start", "enter")
   wait(1550ms)
   expect tab.texts(css(".shout")) == ["BIG"]
   wait(640ms)
@@ -122,7 +122,7 @@ test "a wrong answer can be tried again" {
   tab = first_turn()
   answer(tab, [0, 400, 800, 1200, 1600])
   expect headline(tab) == "Aha. Rushing."
-  tab.click("Try that again")
+  tab.press_in("Try that again", "enter")
   await_turn(tab)
   answer(tab, right)
   expect headline(tab) == "That's it!"
@@ -136,7 +136,7 @@ test "leaving the tab in the middle of an answer isn't a mistake" {
   tab.show()
   wait(1s)
   expect headline(tab) == "I'll wait."
-  tab.click("Carry on")
+  tab.press_in("Carry on", "enter")
   expect headline(tab) == "Listen: Big ape."
 }
 
@@ -151,6 +151,6 @@ test "she remembers her worry after a reload" {
   answer(tab, [0, 640, 1920, 2560])
   tab.reload()
   expect headline(tab) == "There you are."
-  tab.click("Start")
+  tab.press_in("Start", "enter")
   expect headline(tab) == "I made this one for you."
 }

@@ -61,6 +61,11 @@ pub fn Phrase.rests(self) -> List<Int> {
   rests
 }
 
+// What she says aloud at a slot, which is empty if she says nothing.
+pub fn Phrase.said_at(self, slot: Int) -> Str {
+  if @rests().has(slot) { "shh" } else { @word_at(slot) }
+}
+
 // The first rest that lies between two slots.
 pub fn Phrase.rest_between(self, from: Int, to: Int) -> Int? {
   @rests().first_where(rest => from < rest < to)
