@@ -16,4 +16,4 @@
   --font-heading: var(--font-sans);
 }
 
-body { background: var(--forest); color: var(--ink) }
+html, body { background: var(--forest) }

@@ -1,16 +1,20 @@
 .page {
   display: grid;
-  grid-template: auto minmax(0, 1fr) / minmax(0, 1fr);
+  grid-template: auto minmax(0, 1fr) / minmax(0, 1fr) 18rem;
   gap: 0.6rem 1rem;
   max-width: 84rem;
   height: clamp(39rem, 100dvh, 56rem);
   margin: auto;
   padding: 0.6rem 1.25rem 1.1rem;
+  background: none;
+  color: var(--ink);
 }
 
 header { display: flex; grid-column: 1 / -1; align-items: center; gap: 1rem; color: var(--paper) }
 h1 { margin: 0; color: var(--mango); font-size: clamp(1.15rem, 4vw, 1.6rem); font-weight: 900 }
 header p { margin: 0; opacity: 0.85 }
+.tools { display: flex; gap: 0.5rem; margin-left: auto }
+aside { display: flex; flex-direction: column; gap: 1rem }
 
 .lesson { display: grid; grid-template: minmax(0, 1fr) auto auto / minmax(0, 1fr) }
 
@@ -37,8 +41,13 @@ header p { margin: 0; opacity: 0.85 }
   font-weight: 900;
 }
 
+@media (max-width: 1040px) {
+  .page { grid-template-columns: minmax(0, 1fr); height: auto }
+  .lesson { height: clamp(36rem, 100dvh - 4rem, 48rem) }
+  aside { display: grid; grid-template-columns: repeat(auto-fit, minmax(17rem, 1fr)) }
+}
+
 @media (max-width: 640px) {
-  .page { height: auto; padding: 0.4rem 0.5rem 1rem }
-  .lesson { height: clamp(37rem, 100dvh - 3.5rem, 48rem) }
+  .page { padding: 0.4rem 0.5rem 1rem }
   .steps { grid-template-columns: 1fr; gap: 0.35rem; padding: 0 0.9rem; font-size: 0.82rem }
 }

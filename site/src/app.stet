@@ -1,6 +1,9 @@
+import icons { Icon }
+import widgets/dialog
 import ./lesson
-import ./views/controls { Controls, press_by_key }
+import ./views/controls { Controls, SideButton, press_by_key }
 import ./views/chart
+import ./views/journal
 import ./views/score { Score }
 import ./views/stage { Stage }
 
@@ -14,6 +17,11 @@ view Page() {
     <header>
       <h1>"Chest Beating Lessons"</h1>
       <p class="wide-only">"for people who believe they have no rhythm"</p>
+      <div class="tools">
+        <SideButton aria-label="Start over" on.choose={lesson.start_over()}>
+          <Icon name={icons.eraser}/><span class="wide-only">"Start over"</span>
+        </SideButton>
+      </div>
     </header>
     <div class="lesson">
       <Stage teacher={lesson.teacher_pose} pupil={lesson.pupil_pose} is_night={false}>
@@ -23,6 +31,11 @@ view Page() {
       <div class="sheet"><Sheet/></div>
       <Controls/>
     </div>
+    <aside>
+      <journal.Figures notes={lesson.notes}/>
+      <journal.Habits notes={lesson.notes}/>
+    </aside>
+    <dialog.ConfirmDialog/>
   </main>
 }
 

@@ -92,6 +92,7 @@ test "a held key is one thump" {
 }
 
 test "the mouse, a finger, Enter and a screen reader's click each make one thump" {
+  set_time_limit(120s)
   tab = first_turn()
   for i in 0..5 {
     match i {

@@ -1,5 +1,6 @@
 // Where the lesson has got to, and how the button and the clock move it on.
 import storage
+import widgets/dialog
 import ./acting/call { call, cheer }
 import ./acting/parody { parody }
 import ./acting/show { Pose, Show }
@@ -63,6 +64,25 @@ pub fn pause() {
     @phase = :paused(current)
     playback.play(Show(), playback.now)
   }
+}
+
+pub action start_over() {
+  skip if running
+
+  pause()
+  is_sure = await dialog.confirm(
+    "Start over?",
+    detail: "Mabel will forget your figures, your bananas and your slips.",
+    accept: "Forget it all",
+    is_destructive: true,
+  )
+  if is_sure {
+    @saved.set(Notebook())
+    @phase = :welcome
+    playback.play(Show(), playback.now)
+  }
+
+  Window.focus("pad")
 }
 
 fn demonstrate(take next: Exercise, time: Int) {

@@ -5,6 +5,7 @@
 button:not(.pad) { border: 2px solid #ffffff40; border-radius: 2rem; background: none; color: var(--paper); font-weight: 700; white-space: nowrap }
 button:not(.pad):hover { background: #ffffff1f }
 button:focus-visible { outline: 3px solid var(--paper); outline-offset: 2px }
+.pad:focus-visible { outline-color: var(--edge); outline-offset: -9px }
 
 .pad {
   --edge: #a79a78;

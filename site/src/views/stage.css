@@ -1,7 +1,7 @@
 .stage {
   position: relative;
   display: grid;
-  grid-template: minmax(0, 1fr) / minmax(0, 38fr) minmax(0, 40fr) minmax(0, 22fr);
+  grid-template: minmax(0, 1fr) / minmax(0, 37fr) minmax(0, 42fr) minmax(0, 21fr);
   padding: 1.25rem 2.5rem 0.9rem 1.5rem;
   overflow: hidden;
   border-radius: var(--panel-radius) var(--panel-radius) 0 0;

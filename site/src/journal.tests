@@ -1,0 +1,68 @@
+import test_tabs { css, wait }
+import ./player { answer, drum, headline, next_phrase, open_with }
+
+with test_tabs
+
+const right = [0, 640, 1280, 1920, 2560]
+
+test "the figures show what's mastered, what's being learned and each banana" {
+  tab = open_with(`{"bananas":5}`)
+  expect tab.texts(css(".mastered")) == ["Big ape", "Coconut"]
+  expect tab.texts(css("[aria-current]")) == ["Nap"]
+  expect tab.is_visible("2 of 8 mastered") and tab.count(css(".won")) == 5
+  expect tab.count(css("[aria-current] .won")) == 1
+    and tab.count(css("[aria-current] .struck")) == 1
+}
+
+test "the notebook counts one slip for each wrong answer, and a right one wins a banana" {
+  tab = open_with("\{}")
+  expect tab.count(css(".habits li")) == 0
+  wrong: List<List<Int>> = [[0, 640, 1920, 2560], [0, 1280, 2560], [0, 400, 800, 1200, 1600]]
+  for taps in wrong {
+    next_phrase(tab)
+    answer(tab, taps)
+  }
+
+  expect tab.texts(css(".habits b")) == ["1", "0", "2", "0", "0"]
+  expect tab.texts(css(".worry span:first-child")) == ["Rushing"] and tab.count(css(".won")) == 0
+  next_phrase(tab)
+  answer(tab, right)
+  expect tab.count(css(".worry")) == 0 and tab.count(css(".won")) == 1
+}
+
+test "starting over asks first, and doesn't judge the answer that it interrupted" {
+  set_time_limit(120s)
+  tab = open_with(`{"bananas":5}`)
+  next_phrase(tab)
+  drum(tab, [0, 640])
+  tab.press_in("Start over", "enter")
+  wait(10s)
+  tab.press("escape")
+  expect headline(tab) == "I'll wait." and tab.is_focused(css("#pad"))
+  expect tab.count(css(".won")) == 5 and tab.count(css(".habits li")) == 0
+
+  tab.press_in("Start over", "enter")
+  tab.press_in("Forget it all", "enter")
+  expect headline(tab) == "No rhythm? Nonsense." and tab.count(css(".won")) == 0
+}
+
+test "a notebook that can't be read is replaced by a new one" {
+  tab = open_with(`{"bananas":99}`)
+  expect headline(tab) == "No rhythm? Nonsense." and tab.is_visible("0 of 8 mastered")
+}
+
+test "two tabs write in the same notebook" {
+  first = open_with("\{}")
+  second = open_with("\{}")
+  next_phrase(first)
+  next_phrase(second)
+  for _ in 0..5 {
+    first.press("space")
+    second.press("space")
+    wait(640ms)
+  }
+
+  wait(2s)
+  expect first.texts(css(".mastered")) == ["Big ape"]
+    and second.texts(css(".mastered")) == ["Big ape"]
+}
