@@ -60,7 +60,10 @@ pub fn while_playing(exercise: Exercise, taps: [Int]) -> Chart {
 // were played, so that each slides from where it was.
 pub fn lined_up(phrase: Phrase, verdict: Verdict) -> Chart {
   taps = (verdict.pairs.map(pair => pair.time) + verdict.extras).sorted()
-  ruler = Ruler(phrase, taps.map(time => slot_at(verdict.pace, time)))
+  holes = verdict.mistakes
+    .filter(mistake => mistake.fault == :dropped)
+    .map(mistake => place_of_hole(verdict, mistake.slot))
+  ruler = Ruler(phrase, taps.map(time => slot_at(verdict.pace, time)) + holes)
   trouble = main_mistake(verdict.mistakes).map(mistake => figure_at_fault(phrase, mistake))
   thumps = taps.map(time => {
     label = remark_on(verdict, time)
@@ -71,21 +74,30 @@ pub fn lined_up(phrase: Phrase, verdict: Verdict) -> Chart {
     }
   })
 
-  holes = verdict.mistakes
-    .filter(mistake => mistake.fault == :dropped)
-    .map(mistake => Dot { x: ruler.x(F64(mistake.slot)), kind: :hole, label: "dropped" })
-
   Chart {
     description: "Her phrase is: {spoken(phrase)} Your answer has {verdict.mistakes.size.with_noun("mistake", "mistakes")}.",
     bands: bands(phrase, ruler, index => trouble == index),
     cells: cells(phrase, ruler, []),
-    dots: thinned(thumps + holes),
+    dots: thinned(
+      thumps + holes.map(slot => Dot { x: ruler.x(slot), kind: :hole, label: "dropped" })
+    ),
     ties: verdict.pairs.map(pair => Tie {
       hers: ruler.x(F64(pair.slot)),
       yours: ruler.x(slot_at(verdict.pace, pair.time)),
       is_wrong: remark_on(verdict, pair.time) is not none,
     }),
   }
+}
+
+// A hole goes between the thumps on each side of it, wherever those have been moved to by other
+// mistakes.
+fn place_of_hole(verdict: Verdict, slot: Int) -> F64 {
+  before = verdict.pairs.last_where(pair => pair.slot < slot) else return F64(slot)
+  from = slot_at(verdict.pace, before.time)
+  after =
+    verdict.pairs.first_where(pair => pair.slot > slot) else return from + F64(slot - before.slot)
+  share = F64(slot - before.slot) / F64(after.slot - before.slot)
+  from + share * (slot_at(verdict.pace, after.time) - from)
 }
 
 // What's wrong with the thump at this time, if anything.

@@ -1,0 +1,15 @@
+import ../rules/judge { judge }
+
+test "a hole after a swallowed rest is drawn between its neighbors, and not under its beat" {
+  phrase = Phrase { figures: [:fruit_salad, :nap, :fruit_salad] }
+  chart = lined_up(phrase, judge(phrase, [0, 640, 960, 1280, 1920, 2880, 3200]))
+  expect chart.dots.map(dot => dot.kind)
+    == [:right, :right, :right, :right, :wrong, :right, :right, :hole]
+  expect chart.dots[7].x == chart.cells[8].x
+}
+
+test "everything is drawn inside the score, whatever the answer" (phrase: Phrase, gaps: [u8]) {
+  var taps = List<Int>()
+  for gap in gaps[..min(gaps.size, 10)] { taps.push((taps.last() else 0) + 50 + Int(gap) * 8) }
+  expect lined_up(phrase, judge(phrase, taps)).dots.all(dot => 0.0 < dot.x < 100.0)
+}
