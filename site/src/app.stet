@@ -2,10 +2,13 @@ import icons { Icon }
 import widgets/dialog
 import ./lesson
 import ./views/controls { Controls, SideButton, press_by_key }
+import ./sound/speaker { Speaker, WebAudio }
 import ./views/chart
 import ./views/journal
 import ./views/score { Score }
 import ./views/stage { Stage }
+
+with Speaker = WebAudio {}
 
 view Page() {
   // Firefox clicks a focused button as the space bar comes up, which would be a second thump.

@@ -1,9 +1,10 @@
 import test_tabs { BrowserTab, becomes_true, css, wait }
+import ./sound/speaker { Speaker }
 import ./player {
-  answer, await_turn, await_verdict, detail, drum, headline, next_phrase, open_with,
+  Ear, answer, await_turn, await_verdict, detail, drum, headline, next_phrase, open_with,
 }
 
-with test_tabs
+with test_tabs, Speaker = Ear {}
 
 // The first phrase is BIG APE BIG APE HOO!
 const right = [0, 640, 1280, 1920, 2560]

@@ -1,7 +1,8 @@
 import test_tabs { css, wait }
-import ./player { answer, drum, headline, next_phrase, open_with }
+import ./sound/speaker { Speaker }
+import ./player { Ear, answer, drum, headline, next_phrase, open_with }
 
-with test_tabs
+with test_tabs, Speaker = Ear {}
 
 const right = [0, 640, 1280, 1920, 2560]
 

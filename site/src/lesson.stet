@@ -1,6 +1,7 @@
 // Where the lesson has got to, and how the button and the clock move it on.
 import storage
 import widgets/dialog
+import ./sound/speaker { Speaker }
 import ./acting/call { call, cheer }
 import ./acting/parody { parody }
 import ./acting/show { Pose, Show }
@@ -43,6 +44,7 @@ pub live exercise: Exercise? = match @phase {
 
 // The one button. It's a drum while there's something to play, and otherwise it goes on.
 pub fn press(time: Int) {
+  Speaker.wake()
   catch_up(time)
   if edit @phase is :listening(_, answer) { answer.tap(time) }
   match @phase {

@@ -1,9 +1,16 @@
 // Runs one show at a time. Times are in milliseconds, on the clock that frames and events share.
-import ./acting/show { Hand, Show }
+import ./acting/show { Hand, Note, Show }
+import ./sound/speaker { Speaker }
+
+// Notes are handed to the speaker this far ahead, so that a late frame can't make one late.
+const lookahead = 400
 
 var show = Show()
 pub var began = 0
 pub var now = 0
+
+// The speaker has been given the show's notes up to here.
+var sent_until = 0
 
 pub live elapsed = @now - @began
 pub live is_playing = @elapsed < @show.length
@@ -13,10 +20,22 @@ pub fn play(take next: Show, time: Int) {
   @show = next
   @began = time
   @now = time
+  @sent_until = 0
+  Speaker.hush()
+  advance_to(time)
 }
 
-// An event can be stamped with a time before the latest frame, and the clock mustn't go back.
-pub fn advance_to(time: Int) { @now = max(@now, time) }
+pub fn advance_to(time: Int) {
+  // An event can be stamped with a time before the latest frame, and the clock mustn't go back.
+  @now = max(@now, time)
+
+  // If the page has stalled, the notes that it missed are left out, and don't come in a heap.
+  for note in @show.notes_between(max(@sent_until, @elapsed - 60), @elapsed + lookahead) {
+    Speaker.play(Note { ..note, at: @began + note.at })
+  }
+
+  @sent_until = @elapsed + lookahead
+}
 
 pub fn whole_ms(time_stamp: F64) -> Int { time_stamp.round().to_int_clamped(0, 1 << 52) }
 
@@ -28,5 +47,11 @@ pub action thump() {
   restart if running
 
   @last_hand = if @last_hand == :left { :right } else { :left }
+  Speaker.play(Note {
+    at: 0,
+    sound: :small_thump,
+    pitch: if @last_hand == :left { 1.0 } else { 1.06 },
+  })
+
   await sleep(130ms)
 }

@@ -1,5 +1,16 @@
 // A pretend player, for the page tests.
 import test_tabs { BrowserTab, becomes_true, css, open_blank_tab, wait }
+import ./acting/show { Note }
+import ./sound/speaker { Speaker }
+
+// This takes the place of the browser's audio, which only Chromium has.
+pub data Ear {}
+
+pub Ear is Speaker {
+  fn wake(self) {}
+  fn play(self, _note: Note) {}
+  fn hush(self) {}
+}
 
 // Opens the page with this JSON as the saved notebook.
 pub fn open_with(notebook: Str) -> BrowserTab {

@@ -1,7 +1,8 @@
 import test_tabs { BrowserTab, css, wait }
-import ./player { answer, drum, headline, next_phrase, open_with }
+import ./sound/speaker { Speaker }
+import ./player { Ear, answer, drum, headline, next_phrase, open_with }
 
-with test_tabs
+with test_tabs, Speaker = Ear {}
 
 // The cure for this is NAP shh BIG APE NAP shh HOO!, whose beats are at slots 0 4 6 8 12.
 fn nap_turn() -> BrowserTab {

@@ -1,5 +1,6 @@
 // The one big button, and the small ones beside it.
 import icons { Icon }
+import ../sound/speaker { Speaker }
 import ../lesson
 import ../playback { whole_ms }
 
@@ -47,7 +48,12 @@ view Pad() {
     autofocus
     on.pointerdown={if event.button == 0 { lesson.press(whole_ms(event.time_stamp)) }}
     on.keydown={if event.key == "Enter" { press_by_key(event) }}
-    on.pointerup={@released_at = event.time_stamp}
+    on.pointerup={
+      @released_at = event.time_stamp
+
+      // A finger only gives a page the right to make sound as it lifts.
+      Speaker.wake()
+    }
     on.click={
       // A screen reader or a switch sends a click with no press before it.
       if @released_at is some(time) and event.time_stamp - time < 400.0 { return }
