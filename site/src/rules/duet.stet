@@ -1,0 +1,100 @@
+// The duet, in which the two of them trade mastered figures and then play them all together. Unlike
+// a lesson it keeps to her tempo, and times are milliseconds from its first slot.
+import ./notebook { Notebook }
+import ./phrase { Figure, figure_slots }
+import ./steady { her_pulse }
+
+pub const figures_for_duet = 2
+
+// A tap lands a beat if it's this close to it. That's under half a slot, so it can't land two.
+const reach = 130
+
+pub type Player = mabel | pupil | both
+
+pub data Turn { figure: Figure, player: Player }
+pub data Duet { turns: List<Turn> }
+
+pub fn compose(notebook: Notebook, luck: Size) -> Duet? {
+  // It's made of the figures that have been mastered, and the player gets to play every one.
+  claim (result is not none) == (notebook.mastered().size >= 2)
+  claim if result is some(duet) {
+    every turn in duet.turns { notebook.has_mastered(turn.figure) }
+  }
+
+  claim if result is some(duet) {
+    every figure in notebook.mastered() { duet.turns.has(Turn { figure, player: :both }) }
+  }
+
+  figures = notebook.mastered()
+  if figures.size < figures_for_duet { return none }
+  var turns = List<Turn>()
+  for i, figure in figures {
+    invariant every turn in turns { notebook.has_mastered(turn.figure) }
+
+    partner = figures[(i + 1 + luck % (figures.size - 1)) % figures.size]
+    turns.push(Turn { figure, player: :mabel })
+    turns.push(Turn { figure: partner, player: :mabel })
+    turns.push(Turn { figure, player: :pupil })
+    turns.push(Turn { figure: partner, player: :pupil })
+  }
+
+  finale = figures.map(figure => Turn { figure, player: :both })
+  Duet { turns: if figures.size < 4 { turns + finale + finale } else { turns + finale } }
+}
+
+// The slot of the closing thump, which they play together.
+pub fn Duet.last_slot(self) -> Int { @turns.size * figure_slots }
+
+// Whose turn it is. That's nobody's before the duet and after it.
+pub fn Duet.player_at(self, slot: Int) -> Player? {
+  if slot == @last_slot() { return :both }
+  @turns.get(slot.floor_div(figure_slots))?.player
+}
+
+pub fn Duet.word_at(self, slot: Int) -> Str {
+  if slot == @last_slot() { return "HOO!" }
+  turn = @turns.get(slot.floor_div(figure_slots)) else return ""
+  turn.figure.words[slot.floor_mod(figure_slots)]
+}
+
+pub fn Duet.rests_at(self, slot: Int) -> Bool {
+  turn = @turns.get(slot.floor_div(figure_slots)) else return false
+  turn.figure.rests_at(slot.floor_mod(figure_slots))
+}
+
+pub fn Duet.is_pupils(self, slot: Int) -> Bool { @player_at(slot) is some(:pupil | :both) }
+
+pub fn Duet.pupil_beats(self) -> List<Int> {
+  var beats = List<Int>()
+  for slot in 0..=@last_slot() {
+    if @is_pupils(slot) and not @word_at(slot).is_empty() { beats.push(slot) }
+  }
+
+  beats
+}
+
+fn nearest_slot(time: Int) -> Int { (time + her_pulse / 2).floor_div(her_pulse) }
+
+// Whether it's too late to land a beat.
+pub fn has_passed(slot: Int, time: Int) -> Bool { time > slot * her_pulse + reach }
+
+// How the player's part is going. `landed` has the slots of the beats that they've hit.
+pub data Tally { landed: List<Int> = [], extras: Int = 0 }
+
+// Counts a tap, and returns the beat that it lands. Drumming along on her turn isn't counted.
+pub fn Tally.tap(edit self, duet: Duet, time: Int) -> Int? {
+  // Each beat is won by a tap near it, whatever became of the beats before, and stays won.
+  claim every slot in duet.pupil_beats() {
+    @landed.has(slot) == ((old @landed).has(slot) or -130 <= time - slot * 320 <= 130)
+  }
+
+  slot = nearest_slot(time)
+  is_on_a_beat = duet.pupil_beats().has(slot) and (time - slot * her_pulse).abs() <= reach
+  if is_on_a_beat and not @landed.has(slot) {
+    @landed.push(slot)
+    return slot
+  }
+
+  if duet.is_pupils(slot) { @extras += 1 }
+  none
+}

@@ -1,0 +1,41 @@
+import ./helpers { flawless }
+
+fn first_duet() -> Duet {
+  compose(flawless(4), 0) else panic("two figures make a duet")
+}
+
+fn tally_of(taps: [Int]) -> Tally {
+  var tally = Tally {}
+  for time in taps { _ = tally.tap(first_duet(), time) }
+  tally
+}
+
+test "there's no duet until two figures are mastered" { expect compose(flawless(3), 0) is none }
+
+test "the player echoes each of her calls, and then they play together" {
+  duet = first_duet()
+  expect duet.turns.map(turn => turn.player.name[..1]).join("") == "mmppmmppbbbb"
+  expect duet.pupil_beats()[..10] == [8, 10, 12, 13, 14, 24, 25, 26, 28, 30]
+  expect duet.pupil_beats().size == 21 and duet.pupil_beats().last() == 48
+}
+
+test "an echo is always the same as its call" (luck: Size) {
+  turns = (compose(flawless(16), luck) else panic("no duet")).turns
+  for i, turn in turns {
+    if turn.player == :pupil {
+      expect turns[i - 2] == Turn { figure: turn.figure, player: :mabel }
+    }
+  }
+}
+
+test "one missing tap costs one beat" {
+  beats = first_duet().pupil_beats()
+  for missing in beats {
+    played = beats.filter(slot => slot != missing)
+    expect tally_of(played.map(slot => slot * 320 + 100)) == Tally { landed: played }
+  }
+}
+
+test "a second tap on a beat is extra, as is one out of reach, but not one on her turn" {
+  expect tally_of([-500, 0, 640, 2430, 2600, 3331]) == Tally { landed: [8], extras: 2 }
+}
