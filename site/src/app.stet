@@ -1,10 +1,12 @@
 import icons { Icon }
 import widgets/dialog
+import ./cast
 import ./lesson
-import ./views/controls { Controls, SideButton, press_by_key }
 import ./sound/speaker { Speaker, WebAudio }
 import ./views/chart
+import ./views/controls { Controls, SideButton, press_by_key }
 import ./views/journal
+import ./views/lane { Lane, Recap }
 import ./views/score { Score }
 import ./views/stage { Stage }
 
@@ -27,9 +29,13 @@ view Page() {
       </div>
     </header>
     <div class="lesson">
-      <Stage teacher={lesson.teacher_pose} pupil={lesson.pupil_pose} is_night={false}>
-        <h2 class="headline">{lesson.words.headline}</h2>
-        <p class="detail">{lesson.words.detail}</p>
+      <Stage
+        teacher={cast.teacher}
+        pupil={cast.pupil}
+        is_night={lesson.phase is :duetting(_, _) | :bowing(_, _)}
+      >
+        <h2 class="headline">{cast.words.headline}</h2>
+        <p class="detail">{cast.words.detail}</p>
       </Stage>
       <div class="sheet"><Sheet/></div>
       <Controls/>
@@ -48,11 +54,15 @@ view Sheet() {
     :calling(exercise) | :paused(exercise) => some(chart.while_playing(exercise, []))
     :listening(exercise, answer) => some(chart.while_playing(exercise, answer.taps))
     :reviewing(attempt) => some(chart.lined_up(attempt.exercise.phrase, attempt.verdict))
-    :welcome => none
+    else => none
   }
 
   if @drawing is some(drawing) {
-    <Score chart={drawing} lit={lesson.teacher_pose.slot}/>
+    <Score chart={drawing} lit={cast.teacher.slot}/>
+  } else if lesson.phase is :duetting(duet, tally) {
+    <Lane duet={duet} tally={tally}/>
+  } else if lesson.phase is :bowing(duet, tally) {
+    <Recap duet={duet} tally={tally}/>
   } else {
     <ol class="steps">
       <li><b>"Listen"</b>"Mabel beats out a short phrase, and waits."</li>

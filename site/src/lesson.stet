@@ -1,18 +1,19 @@
 // Where the lesson has got to, and how the button and the clock move it on.
 import storage
 import widgets/dialog
-import ./sound/speaker { Speaker }
 import ./acting/call { call, cheer }
+import ./acting/concert { concert, count_in, tune }
 import ./acting/parody { parody }
-import ./acting/show { Pose, Show }
-import ./acting/speech { Speech }
+import ./acting/show { Show }
 import ./playback
 import ./rules/answer { Answer }
+import ./rules/duet { Duet, Tally, compose, figures_for_duet }
 import ./rules/exercise { Exercise, invent }
 import ./rules/judge { Verdict, judge }
 import ./rules/mistake { main_mistake }
 import ./rules/notebook { Notebook }
 import ./rules/phrase { Figure }
+import ./sound/speaker { Speaker }
 
 // `mastered` is the figure that this answer finished off, if any.
 pub data Attempt { exercise: Exercise, verdict: Verdict, mastered: Figure? }
@@ -23,6 +24,8 @@ pub type Phase =
   | listening(Exercise, Answer)
   | reviewing(Attempt)
   | paused(Exercise)
+  | duetting(Duet, Tally)
+  | bowing(Duet, Tally)
 
 // For this long after a verdict the button only thumps, so that a late tap can't skip it.
 const settling_time = 1200
@@ -31,15 +34,25 @@ live saved = storage.slot("notebook", Notebook())
 pub live notes = @saved.value
 
 pub var phase = Phase.welcome
-var was_false_start = false
+pub var was_false_start = false
 
-pub live is_settling = @phase is :reviewing(_) and playback.elapsed < settling_time
+pub live is_settling = @phase is :reviewing(_) | :bowing(_, _) and playback.elapsed < settling_time
 live is_answering = @phase is :listening(_, answer) and not answer.taps.is_empty()
 
-pub live exercise: Exercise? = match @phase {
+pub live can_duet = @notes.mastered().size >= figures_for_duet
+
+// She asks for a duet each time that two more figures have been mastered.
+pub live is_duet_due = @phase is :reviewing(attempt)
+  and attempt.mastered is not none
+  and @can_duet
+  and @notes.mastered().size % figures_for_duet == 0
+
+pub live duet_time = playback.elapsed - count_in
+
+live exercise: Exercise? = match @phase {
   :calling(current) | :listening(current, _) | :paused(current) => current
   :reviewing(attempt) => attempt.exercise
-  :welcome => none
+  :welcome | :duetting(_, _) | :bowing(_, _) => none
 }
 
 // The one button. It's a drum while there's something to play, and otherwise it goes on.
@@ -49,8 +62,11 @@ pub fn press(time: Int) {
   if edit @phase is :listening(_, answer) { answer.tap(time) }
   match @phase {
     :calling(_) | :listening(_, _) => playback.thump()
-    :reviewing(_) if @is_settling => playback.thump()
-    :welcome | :reviewing(_) => demonstrate(invent(@notes, Random.below(1 << 20)), time)
+    :duetting(_, _) => play_along(time)
+    _ if @is_settling => playback.thump()
+    _ if @is_duet_due => start_duet(time)
+    :welcome | :reviewing(_) | :bowing(_, _) =>
+      demonstrate(invent(@notes, Random.below(1 << 20)), time)
     :paused(_) => repeat(time)
   }
 }
@@ -60,12 +76,34 @@ pub fn repeat(time: Int) {
   if @exercise is some(current) { demonstrate(current, time) }
 }
 
+pub fn start_duet(time: Int) {
+  duet = compose(@notes, Random.below(1 << 20)) else return
+  Speaker.wake()
+  playback.play(concert(duet), time)
+  @phase = :duetting(duet, Tally {})
+}
+
+// A thump that lands on its beat also rings that beat's note of the tune.
+fn play_along(time: Int) {
+  playback.thump()
+  if edit @phase is :duetting(duet, tally)
+      and tally.tap(duet, time - playback.began - count_in) is some(slot) {
+    playback.ring(tune(duet, slot))
+  }
+}
+
 // Nobody is marked down for a phrase that they were called away from.
 pub fn pause() {
-  if @phase is :calling(current) | :listening(current, _) {
-    @phase = :paused(current)
-    playback.play(Show(), playback.now)
+  match @phase {
+    :calling(current) | :listening(current, _) => stop_at(:paused(current))
+    :duetting(_, _) => stop_at(:welcome)
+    else => {}
   }
+}
+
+fn stop_at(take next: Phase) {
+  @phase = next
+  playback.play(Show(), playback.now)
 }
 
 pub action start_over() {
@@ -80,8 +118,7 @@ pub action start_over() {
   )
   if is_sure {
     @saved.set(Notebook())
-    @phase = :welcome
-    playback.play(Show(), playback.now)
+    stop_at(:welcome)
   }
 
   Window.focus("pad")
@@ -101,6 +138,10 @@ fn catch_up(time: Int) {
     :listening(current, answer) => {
       deadline = answer.deadline(current.phrase) else return
       if time >= deadline or answer.is_full() { finish(current, answer, time) }
+    }
+    :duetting(duet, tally) if not playback.is_playing => {
+      @phase = :bowing(duet, tally)
+      playback.play(cheer(is_grand: true), time)
     }
     else => {}
   }
@@ -137,31 +178,5 @@ task pause_when_hidden {
   loop {
     await Window.wait_for(["visibilitychange"])
     if not Window.is_visible() { pause() }
-  }
-}
-
-pub live teacher_pose = match @phase {
-  :listening(_, _) => Pose { mood: :listening }
-  else => playback.pose
-}
-
-pub live pupil_pose = Pose {
-  mood: match @phase {
-    :listening(_, _) => :drumming
-    :reviewing(attempt) if attempt.verdict.is_accepted() => :pleased
-    :reviewing(_) if playback.pose.scene == :mimicking => :giddy
-    else => :calm
-  },
-  hand: playback.pupil_hand,
-}
-
-pub live words: Speech = match @phase {
-  :welcome => speech.greeting(has_met: @notes != Notebook())
-  :calling(current) => speech.introduce(current)
-  :listening(current, _) => speech.invite(current, @was_false_start)
-  :paused(_) => speech.waiting()
-  :reviewing(attempt) => match main_mistake(attempt.verdict.mistakes) {
-    some(mistake) => speech.review(attempt.exercise.phrase, mistake, playback.pose.scene)
-    none => speech.praise(attempt.exercise, attempt.verdict, attempt.mastered)
   }
 }

@@ -42,7 +42,7 @@ pub fn whole_ms(time_stamp: F64) -> Int { time_stamp.round().to_int_clamped(0, 1
 var last_hand = Hand.right
 pub live pupil_hand = if thump.running { some(@last_hand) } else { none }
 
-// The player's own thump.
+// The player's own thump. Its time has already passed, so it sounds at once.
 pub action thump() {
   restart if running
 
@@ -55,3 +55,5 @@ pub action thump() {
 
   await sleep(130ms)
 }
+
+pub fn ring(pitch: F64) { Speaker.play(Note { at: 0, sound: :marimba, pitch }) }

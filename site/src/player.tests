@@ -51,5 +51,8 @@ pub fn answer(tab: BrowserTab, times: [Int]) {
 }
 
 pub fn await_verdict(tab: BrowserTab) {
-  expect becomes_true(10s, () => tab.texts(css("#pad span")) is ["Next"] | ["Hear the cure"])
+  expect becomes_true(
+    10s,
+    () => tab.texts(css("#pad span")) is ["Next"] | ["Hear the cure"] | ["Play our duet"],
+  )
 }

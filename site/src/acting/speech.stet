@@ -1,5 +1,6 @@
 // Everything that Mabel says.
 import ./show { Scene }
+import ../rules/duet { Duet, Player, Tally }
 import ../rules/exercise { Exercise }
 import ../rules/judge { Verdict }
 import ../rules/mistake { Habit, Mistake }
@@ -132,3 +133,38 @@ fn name_beat(phrase: Phrase, slot: Int) -> Text {
 
 // A word comes at most twice in a figure, and a phrase has at most four of those.
 const ordinals = ["first", "second", "third", "fourth", "fifth", "sixth", "seventh", "eighth"]
+
+pub const duet_offer = "Now I can make us a duet, out of every figure that you've mastered."
+
+pub fn conduct(player: Player?) -> Speech {
+  match player {
+    none => Speech {
+      headline: "Our duet!",
+      detail: "I call, you echo. This time, keep to my tempo: thump as your dots cross the line.",
+    }
+    some(:mabel) => Speech { headline: "Me…", detail: "Listen closely. You're next." }
+    some(:pupil) => Speech { headline: "You!", detail: "Every thump that lands rings a note." }
+    some(:both) => Speech { headline: "Together!", detail: "Everything you know, all in a row." }
+  }
+}
+
+pub fn applaud(duet: Duet, tally: Tally) -> Speech {
+  (landed, beats) = (tally.landed.size, duet.pupil_beats().size)
+
+  // Hammering the button lands every beat, so the extra thumps count against it.
+  headline = if landed == beats and tally.extras == 0 {
+    "Flawless. No rhythm, was it?"
+  } else if (landed - tally.extras) * 3 >= beats * 2 {
+    "That was music."
+  } else {
+    "The forest has heard worse."
+  }
+
+  extras = if tally.extras > 0 {
+    ", with {tally.extras.with_noun("thump", "thumps")} to spare"
+  } else {
+    ""
+  }
+
+  Speech { headline, detail: "You landed {landed} of your {beats} beats{extras}." }
+}

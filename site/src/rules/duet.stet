@@ -73,10 +73,15 @@ pub fn Duet.pupil_beats(self) -> List<Int> {
   beats
 }
 
-fn nearest_slot(time: Int) -> Int { (time + her_pulse / 2).floor_div(her_pulse) }
+// The closing thump counts toward the figure that it ends.
+pub fn Duet.pupil_beats_in(self, figure: Figure) -> List<Int> {
+  @pupil_beats().filter(slot => @turns[min(slot / figure_slots, @turns.size - 1)].figure == figure)
+}
 
-// Whether it's too late to land a beat.
-pub fn has_passed(slot: Int, time: Int) -> Bool { time > slot * her_pulse + reach }
+pub fn nearest_slot(time: Int) -> Int { (time + her_pulse / 2).floor_div(her_pulse) }
+
+// The first slot that it isn't too late to land.
+pub fn first_open_slot(time: Int) -> Int { (time - reach).ceil_div(her_pulse) }
 
 // How the player's part is going. `landed` has the slots of the beats that they've hit.
 pub data Tally { landed: List<Int> = [], extras: Int = 0 }

@@ -7,6 +7,8 @@ button:not(.pad):hover { background: #ffffff1f }
 button:focus-visible { outline: 3px solid var(--paper); outline-offset: 2px }
 .pad:focus-visible { outline-color: var(--edge); outline-offset: -9px }
 
+.locked { display: flex; gap: 0.45rem; align-items: center; color: #b4d0c2; font-size: 0.8rem; line-height: 1.2 }
+
 .pad {
   --edge: #a79a78;
   display: flex;

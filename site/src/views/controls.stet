@@ -1,14 +1,16 @@
 // The one big button, and the small ones beside it.
 import icons { Icon }
-import ../sound/speaker { Speaker }
 import ../lesson
 import ../playback { whole_ms }
+import ../sound/speaker { Speaker }
 
 live label = match lesson.phase {
   :welcome => "Start"
   :calling(_) => "Listen…"
-  :listening(_, _) => "Thump"
-  :reviewing(_) if lesson.is_settling => "…"
+  :listening(_, _) | :duetting(_, _) => "Thump"
+  _ if lesson.is_settling => "…"
+  _ if lesson.is_duet_due => "Play our duet"
+  :bowing(_, _) => "Next"
   :reviewing(attempt) if attempt.verdict.is_accepted() => "Next"
   :reviewing(_) => "Hear the cure"
   :paused(_) => "Carry on"
@@ -30,8 +32,20 @@ pub view Controls() {
       }
     </div>
     <Pad/>
-    <div class="side"></div>
+    <div class="side"><DuetButton/></div>
   </div>
+}
+
+view DuetButton() {
+  if lesson.phase is :duetting(_, _) {
+    <SideButton on.choose={lesson.pause()}><Icon name={icons.square}/>"Stop the duet"</SideButton>
+  } else if not lesson.can_duet {
+    <small class="locked"><Icon name={icons.lock}/>"Master two figures for a duet"</small>
+  } else if not lesson.is_duet_due {
+    <SideButton on.choose={lesson.start_duet(value)}>
+      <Icon name={icons.music}/>"Play a duet"
+    </SideButton>
+  }
 }
 
 // A drum has to sound as it's hit and not as it's let go, so this doesn't wait for a click.
@@ -41,7 +55,7 @@ view Pad() {
   <button
     id="pad"
     class="pad"
-    class.drum={lesson.phase is :listening(_, _)}
+    class.drum={lesson.phase is :listening(_, _) | :duetting(_, _)}
     class.resting={lesson.phase is :calling(_) or lesson.is_settling}
     class.hit={playback.pupil_hand is not none}
     data-allow-double-press=""

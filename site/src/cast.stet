@@ -1,0 +1,44 @@
+// How the two gorillas look just now, and what Mabel is saying.
+import ./acting/show { Mood, Pose }
+import ./acting/speech { Speech }
+import ./lesson { Attempt }
+import ./playback
+import ./rules/duet { nearest_slot }
+import ./rules/mistake { main_mistake }
+import ./rules/notebook { Notebook }
+
+pub live teacher = match lesson.phase {
+  :listening(_, _) => Pose { mood: :listening }
+  else => playback.pose
+}
+
+pub live pupil = Pose { mood: @pupil_mood, hand: playback.pupil_hand }
+
+live pupil_mood: Mood = match lesson.phase {
+  :listening(_, _) | :duetting(_, _) => :drumming
+  :bowing(_, _) => :pleased
+  :reviewing(attempt) if attempt.verdict.is_accepted() => :pleased
+  :reviewing(_) if playback.pose.scene == :mimicking => :giddy
+  else => :calm
+}
+
+live duet_slot = nearest_slot(lesson.duet_time)
+
+pub live words: Speech = match lesson.phase {
+  :welcome => speech.greeting(has_met: lesson.notes != Notebook())
+  :calling(exercise) => speech.introduce(exercise)
+  :listening(exercise, _) => speech.invite(exercise, lesson.was_false_start)
+  :paused(_) => speech.waiting()
+  :reviewing(attempt) => comment_on(attempt)
+  :duetting(duet, _) => speech.conduct(duet.player_at(min(@duet_slot, duet.last_slot())))
+  :bowing(duet, tally) => speech.applaud(duet, tally)
+}
+
+fn comment_on(attempt: Attempt) -> Speech {
+  if main_mistake(attempt.verdict.mistakes) is some(mistake) {
+    return speech.review(attempt.exercise.phrase, mistake, playback.pose.scene)
+  }
+
+  praise = speech.praise(attempt.exercise, attempt.verdict, attempt.mastered)
+  if lesson.is_duet_due { Speech { ..praise, detail: speech.duet_offer } } else { praise }
+}

@@ -1,0 +1,87 @@
+import test_tabs { BrowserTab, css, wait }
+import ./player { Ear, answer, await_verdict, detail, drum, headline, next_phrase, open_with }
+import ./sound/speaker { Speaker }
+
+with test_tabs, Speaker = Ear {}
+
+// The player's slots in a duet of Big ape and Coconut.
+const part = [8, 10, 12, 13, 14, 24, 25, 26, 28, 30, 32, 34, 36, 37, 38, 40, 42, 44, 45, 46, 48]
+
+// The duet's first slot comes after sixteen that count it in.
+fn times(slots: [Int]) -> List<Int> { slots.map(slot => (16 + slot) * 320) }
+
+fn start_duet() -> BrowserTab {
+  tab = open_with(`{"bananas":5}`)
+
+  // The player's notes have a time of 0, and this keeps her first one from having it too.
+  wait(1s)
+  tab.press_in("Play a duet", "enter")
+  tab
+}
+
+test "mastering a second figure leads to a duet, with the one button, and then back to lessons" {
+  tab = open_with(`{"bananas":3}`)
+  expect tab.is_visible("Master two figures for a duet") and not tab.is_visible("Play a duet")
+  next_phrase(tab)
+  answer(tab, [0, 320, 640, 1280, 1920, 2560, 2880, 3200, 3840])
+  expect headline(tab) == "You've mastered Coconut!" and tab.is_visible("Play our duet")
+  tab.press("space")
+  answer(tab, times(part))
+  expect headline(tab) == "Flawless. No rhythm, was it?"
+  expect detail(tab) == "You landed 21 of your 21 beats."
+  tab.press("space")
+  expect headline(tab) == "Listen: Nap."
+}
+
+test "the duet leaves out a figure that's still being learned" {
+  tab = start_duet()
+  expect tab.texts(css(".yours span")).join(" ")
+    == "BIG APE CO CO NUT CO CO NUT BIG APE BIG APE CO CO NUT BIG APE CO CO NUT HOO!"
+}
+
+test "she says whose turn it is, and the score marks each beat as it goes by" {
+  tab = start_duet()
+  expect headline(tab) == "Our duet!"
+  wait(320ms * 17)
+  expect headline(tab) == "Me…"
+  drum(tab, [7 * 320, 11 * 320])
+  expect headline(tab) == "You!"
+  expect tab.texts(css(".landed span")) == ["BIG", "CO"]
+    and tab.texts(css(".missed span")) == ["APE"]
+  wait(320ms * 21)
+  expect headline(tab) == "Together!"
+}
+
+test "a missed beat costs one, and only the thumps that land ring a note" {
+  tab = start_duet()
+  answer(tab, times((part.filter(slot => slot != 13) + [27]).sorted()))
+  expect headline(tab) == "That was music."
+  expect detail(tab) == "You landed 20 of your 21 beats, with 1 thump to spare."
+  expect tab.texts(css(".recap li")) == ["8/8 Big ape", "12/13 Coconut"]
+  expect Speaker.play.calls.count(
+    call => call.args.note.sound == :marimba and call.args.note.at == 0
+  ) == 20
+}
+
+test "sitting a duet out changes nothing in the notebook" {
+  tab = start_duet()
+  wait(20s)
+  await_verdict(tab)
+  expect detail(tab) == "You landed 0 of your 21 beats."
+  expect tab.count(css(".won")) == 5 and tab.count(css(".habits li")) == 0
+}
+
+test "a duet stops when it's told to, or when the tab is hidden" {
+  tab = start_duet()
+  wait(6s)
+  if each(true, false) {
+    tab.press_in("Stop the duet", "enter")
+  } else {
+    tab.hide()
+    tab.show()
+  }
+
+  notes = Speaker.play.calls.size
+  wait(5s)
+  expect headline(tab) == "There you are." and Speaker.play.calls.size == notes
+}
