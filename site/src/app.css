@@ -43,8 +43,12 @@ aside { display: flex; flex-direction: column; gap: 1rem }
 
 @media (max-width: 1040px) {
   .page { grid-template-columns: minmax(0, 1fr); height: auto }
-  .lesson { height: clamp(36rem, 100dvh - 4rem, 48rem) }
+  .lesson { height: clamp(36rem, 100dvh - 4rem, 42rem) }
   aside { display: grid; grid-template-columns: repeat(auto-fit, minmax(17rem, 1fr)) }
+}
+
+@media (max-width: 960px) {
+  header p { display: none }
 }
 
 @media (max-width: 640px) {

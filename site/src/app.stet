@@ -21,7 +21,7 @@ view Page() {
   >
     <header>
       <h1>"Chest Beating Lessons"</h1>
-      <p class="wide-only">"for people who believe they have no rhythm"</p>
+      <p>"for people who believe they have no rhythm"</p>
       <div class="tools">
         <SideButton aria-label="Start over" on.choose={lesson.start_over()}>
           <Icon name={icons.eraser}/><span class="wide-only">"Start over"</span>

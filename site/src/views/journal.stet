@@ -47,6 +47,11 @@ pub view Habits(notes: Notebook) {
           </li>
         }
       </ul>
+      if notes.worry is some(slip) {
+        <p class="plan">"To cure: you {slip.fault.habit.deed} in {slip.figure.title}."</p>
+      } else {
+        <p class="plan">"Nothing to cure just now."</p>
+      }
     }
   </section>
 }

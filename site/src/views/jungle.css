@@ -17,6 +17,8 @@
 .night .mountains { fill: #33507c }
 .night .canopy { fill: #265a68 }
 .night .ground { fill: #24705f }
+.night .leaf { fill: #123f3d }
+.night .leaf.pale { fill: #1a5249 }
 .night .firefly { display: inline; animation: glow 2560ms ease-in-out infinite }
 
 @keyframes glow { 50% { opacity: 0.1; transform: translateY(-10px) } }

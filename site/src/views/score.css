@@ -49,13 +49,19 @@ line.wrong { stroke: var(--wrong) }
 @keyframes land { from { scale: 1.7 } }
 @keyframes appear { 0%, 60% { opacity: 0 } }
 
+@media (max-width: 1140px) {
+  .cell span { font-size: 0.8rem }
+}
+
 @media (max-width: 640px) {
   .chart { --dot: 1.05rem; padding: 0 0.6rem }
   .name { left: 0.7rem; font-size: 0.7rem }
   .hers { display: none }
-  .yours { top: calc(var(--your-row) + 2.4rem) }
-  .band { padding-inline: 0.35rem }
-  .cell span { bottom: 0.8rem; font-size: 0.6rem; letter-spacing: -0.03em }
+  .yours { top: calc(var(--your-row) + 2.3rem) }
+  .band { padding: 0 0.3rem }
+  .band small { font-size: 0.62rem }
+  .cell span { bottom: 0.8rem; font-size: 0.65rem }
+  .offbeat span { bottom: 1.55rem }
   .dot span { top: 0.75rem; font-size: 0.7rem }
 }
 

@@ -25,6 +25,7 @@ pub view Score(chart: Chart, lit: Int?) {
       for cell in chart.cells key cell.slot {
         <div
           class="cell {cell.kind.name}"
+          class.offbeat={cell.slot % 2 == 1}
           class.lit={lit == cell.slot}
           class.spot={cell.is_spot}
           style.left="{cell.x}%"

@@ -54,7 +54,7 @@
 @media (max-width: 640px) {
   .stage { grid-template: 8.6rem minmax(0, 1fr) / 62fr 38fr; padding: 0.6rem 0.7rem 0.4rem }
   .speech { grid-column: 1 / -1; padding: 0.55rem 0.8rem 0.65rem }
-  .speech::after { top: auto; right: 52%; bottom: -12px; rotate: 135deg }
+  .speech::after { top: auto; right: 66%; bottom: -12px; rotate: 135deg }
   .pupil { max-height: 58% }
   .shout { top: 8%; left: 82% }
 }
