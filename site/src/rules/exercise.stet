@@ -51,13 +51,14 @@ pub fn invent(notebook: Notebook, luck: Size) -> Exercise {
   Exercise { phrase: lesson_on(topic, partner, notebook, luck), purpose: :lesson(topic), target }
 }
 
-// A figure is met in a short phrase, and then has to be played twice in a longer one.
+// A figure is met in a short phrase, and then has to be played twice in a longer one. The longest
+// phrases are kept for those who have mastered everything, since small errors add up over them.
 fn lesson_on(topic: Figure, partner: Figure, notebook: Notebook, luck: Size) -> Phrase {
   if notebook.learning() is not none and notebook.bananas_for(topic) == 0 {
     return Phrase { figures: [partner, topic] }
   }
 
-  if notebook.mastered().size < 5 { return Phrase { figures: [topic, partner, topic] } }
+  if notebook.learning() is not none { return Phrase { figures: [topic, partner, topic] } }
   Phrase { figures: [topic, partner, familiar(notebook, luck / 64), topic] }
 }
 

@@ -1,3 +1,4 @@
+import random
 import ./helpers { exact_taps, flawless, play_right }
 import ./judge { judge }
 
@@ -51,7 +52,12 @@ test "once a slip is cured, the next lesson goes back over it" (luck: Size) {
 
 test "sixteen right answers master everything, and the lessons go on" (luck: Size) {
   var notebook = Notebook()
-  for _ in 0..16 { play_right(edit notebook, invent(notebook, luck).phrase) }
+  for lesson in 0..16 {
+    phrase = invent(notebook, luck).phrase
+    expect phrase.figures.size == 2 + lesson % 2
+    play_right(edit notebook, phrase)
+  }
+
   expect notebook.mastered().size == 8
   expect invent(notebook, luck).phrase.figures.size == 4
 }
@@ -74,6 +80,33 @@ test "whatever a player drops, the next exercise has that very word in a trouble
     expect cure.trouble_spots().size > 0
     for spot in cure.trouble_spots() {
       expect cure.phrase.word_at(spot) == phrase.word_at(phrase.beats()[index])
+    }
+  }
+}
+
+// Each slot that this player counts is off by about 8%, those errors add up, and their hand adds
+// about 20 ms more. They never get any better.
+fn shaky_taps(phrase: Phrase, edit rng: random.Rng) -> List<Int> {
+  var taps = List<Int>(), time = 0.0
+  for slot in 0..=phrase.last_slot() {
+    if phrase.beats().has(slot) {
+      taps.push((time + 20.0 * rng.normal()).to_int_clamped(-999, 99_999))
+    }
+
+    time += 320.0 * (1.0 + 0.08 * rng.normal())
+  }
+
+  taps
+}
+
+test "a shaky beginner masters everything within 25 answers" {
+  for seed in 0..20 {
+    var rng = random.new(seed), notebook = Notebook(), answers = 0
+    while notebook.learning() is not none {
+      phrase = invent(notebook, rng.below(1000)).phrase
+      notebook.record(phrase, judge(phrase, shaky_taps(phrase, edit rng)))
+      answers += 1
+      expect answers <= 25
     }
   }
 }
