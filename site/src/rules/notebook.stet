@@ -33,6 +33,8 @@ pub fn Notebook.bananas_for(self, figure: Figure) -> Int {
 }
 
 pub fn Notebook.has_mastered(self, figure: Figure) -> Bool {
+  claim result == (@bananas >= 2 * (Int(figure) + 1))
+
   @bananas_for(figure) == bananas_to_master
 }
 
@@ -93,6 +95,15 @@ pub fn figure_at_fault(phrase: Phrase, mistake: Mistake) -> Int {
 }
 
 pub fn slip_of(phrase: Phrase, mistake: Mistake) -> Slip {
+  require 0 <= mistake.slot <= phrase.last_slot()
+  claim never panics
+
+  // It's the same fault, at the same place in one of the phrase's own figures.
+  claim result.fault == mistake.fault
+  claim any index in 0..phrase.figures.size {
+    phrase.figures[index] == result.figure and index * 4 + result.step == mistake.slot
+  }
+
   index = figure_at_fault(phrase, mistake)
   Slip {
     fault: mistake.fault,

@@ -43,8 +43,20 @@ pub fn Phrase.word_at(self, slot: Int) -> Str {
 
 // The slots that she strikes, in order.
 pub fn Phrase.beats(self) -> List<Int> {
+  claim every slot: Int {
+    result.has(slot) == (0 <= slot <= @last_slot() and not @word_at(slot).is_empty())
+  }
+
+  claim every i in 1..result.size { result[i - 1] < result[i] }
+
   var beats = List<Int>()
   for slot in 0..=@last_slot() {
+    invariant every other: Int {
+      beats.has(other) == (0 <= other < slot and not @word_at(other).is_empty())
+    }
+
+    invariant every i in 1..beats.size { beats[i - 1] < beats[i] }
+
     if not @word_at(slot).is_empty() { beats.push(slot) }
   }
 
