@@ -13,12 +13,7 @@ import ./views/stage { Stage }
 with Speaker = WebAudio {}
 
 view Page() {
-  // Firefox clicks a focused button as the space bar comes up, which would be a second thump.
-  <main
-    class="page light"
-    on.keydown={if event.key == " " { press_by_key(event) }}
-    on.keyup={if event.key == " " { event.prevent_default() }}
-  >
+  <main class="page light" on.keydown={if event.key == " " { press_by_key(event) }}>
     <header>
       <h1>"Chest Beating Lessons"</h1>
       <p>"for people who believe they have no rhythm"</p>

@@ -45,7 +45,7 @@ test "starting over asks first, and doesn't judge the answer that it interrupted
   expect tab.count(css(".won")) == 5 and tab.count(css(".habits li")) == 0
 
   tab.press_in("Start over", "enter")
-  tab.press_in("Forget it all", "enter")
+  tab.press_in("Forget it all", "space")
   expect headline(tab) == "No rhythm? Nonsense." and tab.count(css(".won")) == 0
 }
 

@@ -62,6 +62,10 @@ view Pad() {
     autofocus
     on.pointerdown={if event.button == 0 { lesson.press(whole_ms(event.time_stamp)) }}
     on.keydown={if event.key == "Enter" { press_by_key(event) }}
+    on.keyup={
+      // Firefox clicks a focused button as the space bar comes up, which would be a second thump.
+      if event.key == " " { event.prevent_default() }
+    }
     on.pointerup={
       @released_at = event.time_stamp
 
@@ -90,7 +94,6 @@ pub view SideButton(on.choose: Int, children: view(), ...button) {
   <button
     ...
     on.keydown={event.stop_propagation()}
-    on.keyup={event.stop_propagation()}
     on.click={
       on.choose(whole_ms(event.time_stamp))
       Window.focus("pad")
