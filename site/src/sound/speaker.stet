@@ -24,7 +24,7 @@ data Rig {
   context: AudioContext,
   output: AudioNode,
   bus: GainNode,
-  buffers: List<AudioBuffer>,
+  buffers: Map<Sound, AudioBuffer> = Map(),
   offset: F64 = 0.0,
 }
 
@@ -61,7 +61,7 @@ fn Rig.new() -> Rig {
   output =
     DynamicsCompressorNode(context, threshold: -6, knee: 6, ratio: 12, attack: 0.001, release: 0.1)
   output.connect(context.destination)
-  Rig { context, output, bus: bus_to(context, output), buffers: Sound.all.map(buffer_of) }
+  Rig { context, output, bus: bus_to(context, output) }
 }
 
 fn bus_to(context: AudioContext, output: AudioNode) -> GainNode {
@@ -70,21 +70,26 @@ fn bus_to(context: AudioContext, output: AudioNode) -> GainNode {
   bus
 }
 
-fn buffer_of(sound: Sound) -> AudioBuffer {
+// Each sound is made when it's first wanted, since making them all would hold up the first phrase.
+fn Rig.buffer_of(edit self, sound: Sound) -> AudioBuffer {
+  if @buffers.get(sound) is some(made) { return made }
   wave = synth.samples(sound)
   buffer = AudioBuffer(length: wave.size, sample_rate: synth.sample_rate)
   buffer.copy_to_channel(Float32Array(wave), 0)
+  @buffers[sound] = buffer
   buffer
 }
 
 fn Rig.play(edit self, note: Note) {
+  buffer = @buffer_of(note.sound)
+
   // The audio clock moves in steps, so following it closely would make the beat uneven.
   now = @context.current_time
   measured = now - window.performance.now() / 1000.0 - @latency()
   if (measured - @offset).abs() > 0.04 { @offset = measured }
 
   source =
-    AudioBufferSourceNode(@context, buffer: @buffers[Int(note.sound)], playback_rate: note.pitch)
+    AudioBufferSourceNode(@context, buffer: buffer, playback_rate: note.pitch)
   volume = GainNode(@context, gain: note.volume)
   source.connect(volume)
   volume.connect(@bus)
