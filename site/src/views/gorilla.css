@@ -74,7 +74,7 @@
 
 .sweat { fill: #bfeaff; stroke: #3b8fc0; stroke-width: 3; animation: tremble 140ms linear infinite }
 .snores { fill: none; stroke: var(--outline); stroke-width: 6 }
-.coconut { fill: #7a4a26; stroke: #33190a; stroke-width: 4; transform: translate(180px, -28px); animation: fall 1300ms }
+.coconut { fill: #7a4a26; stroke: #33190a; stroke-width: 4; transform: translate(-190px, -28px); animation: fall 1300ms }
 .coconut path { stroke-width: 8 }
 
 @keyframes breathe { 50% { transform: scale(1.008, 1.016) } }
@@ -84,9 +84,9 @@
 
 /* The coconut reaches her head as the whistle ends, and bounces off it. */
 @keyframes fall {
-  0% { transform: translate(0, -720px); animation-timing-function: ease-in }
-  54% { transform: translate(0, -408px); animation-timing-function: ease-out }
-  70% { transform: translate(90px, -450px) rotate(120deg); animation-timing-function: ease-in }
+  0% { transform: translate(-330px, -560px); animation-timing-function: ease-in }
+  54% { transform: translate(-62px, -378px); animation-timing-function: ease-out }
+  70% { transform: translate(-140px, -395px) rotate(-120deg); animation-timing-function: ease-in }
 }
 
 @media (prefers-reduced-motion: reduce) {
