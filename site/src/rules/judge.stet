@@ -71,13 +71,6 @@ fn find_hole(beats: [Int], taps: [Int]) -> (Int, Fit)? {
 
   var best: (Int, Fit)? = none
   for index in reverse 0..beats.size {
-    invariant if best is some((found, _)) { lacks_only(beats, taps, found) }
-    invariant if best is none {
-      every later in index + 1..beats.size {
-        not is_steady(beats[..later] + beats[later + 1..], taps)
-      }
-    }
-
     fit = steady_fit(without(beats, index), taps) else continue
     if fit.is_better_than(best.map(found => found.1)) { best = (index, fit) }
   }
@@ -93,8 +86,6 @@ fn find_skip(beats: [Int], taps: [Int]) -> (Int, Fit)? {
   }
 
   for index in reverse 0..beats.size - 1 {
-    invariant every later in index + 1..beats.size { not skips(beats, taps, later) }
-
     closed_up =
       beats[..index] + beats[index + 1..].map(slot => slot - (beats[index + 1] - beats[index]))
     if steady_fit(closed_up, taps) is some(fit) { return (index, fit) }

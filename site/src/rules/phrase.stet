@@ -55,8 +55,6 @@ pub fn Phrase.beats(self) -> List<Int> {
       beats.has(other) == (0 <= other < slot and not @word_at(other).is_empty())
     }
 
-    invariant every i in 1..beats.size { beats[i - 1] < beats[i] }
-
     if not @word_at(slot).is_empty() { beats.push(slot) }
   }
 

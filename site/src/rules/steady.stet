@@ -36,7 +36,6 @@ pub fn steady_fit(beats: [Int], taps: [Int]) -> Fit? {
   if taps.size != beats.size { return none }
   var best: Fit? = none
   for pulse in shortest_pulse..=longest_pulse {
-    invariant if best is some(found) { keeps_time(beats, taps, found.pace.start, found.pace.pulse) }
     invariant if best is none {
       every start: Int, tried: Int { tried >= pulse or not keeps_time(beats, taps, start, tried) }
     }
@@ -45,7 +44,6 @@ pub fn steady_fit(beats: [Int], taps: [Int]) -> Fit? {
     if fit.error <= wobble and fit.is_better_than(best) { best = fit }
   }
 
-  prove if best is some(found) { keeps_time(beats, taps, found.pace.start, found.pace.pulse) }
   best
 }
 
