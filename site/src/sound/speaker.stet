@@ -88,8 +88,7 @@ fn Rig.play(edit self, note: Note) {
   measured = now - window.performance.now() / 1000.0 - @latency()
   if (measured - @offset).abs() > 0.04 { @offset = measured }
 
-  source =
-    AudioBufferSourceNode(@context, buffer: buffer, playback_rate: note.pitch)
+  source = AudioBufferSourceNode(@context, buffer: buffer, playback_rate: note.pitch)
   volume = GainNode(@context, gain: note.volume)
   source.connect(volume)
   volume.connect(@bus)
