@@ -26,6 +26,7 @@ test "the notebook counts one slip for each wrong answer, and a right one wins a
 
   expect tab.texts(css(".habits b")) == ["1", "0", "2", "0", "0"]
   expect tab.texts(css(".worry span:first-child")) == ["Rushing"] and tab.count(css(".won")) == 0
+  expect (tab.attribute(css(".worry i"), "style") else "").contains("width: 50%")
   expect tab.texts(css(".plan")) == ["To cure: you rushed in Big ape."]
   next_phrase(tab)
   answer(tab, right)

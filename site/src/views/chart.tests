@@ -13,3 +13,10 @@ test "everything is drawn inside the score, whatever the answer" (phrase: Phrase
   for gap in gaps[..min(gaps.size, 10)] { taps.push((taps.last() else 0) + 50 + Int(gap) * 8) }
   expect lined_up(phrase, judge(phrase, taps)).dots.all(dot => 0.0 < dot.x < 100.0)
 }
+
+test "each line runs from a beat to the thump that answered it" {
+  phrase = Phrase { figures: [:nap, :big_ape] }
+  chart = lined_up(phrase, judge(phrase, [0, 640, 1280, 1920]))
+  expect chart.ties.map(tie => tie.hers) == [0, 4, 6, 8].map(slot => chart.cells[slot].x)[..]
+  expect chart.ties.map(tie => tie.yours) == [0, 2, 4, 6].map(slot => chart.cells[slot].x)[..]
+}
