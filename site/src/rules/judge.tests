@@ -5,8 +5,13 @@ import ./phrase { Figure }
 // CO CO NUT, NAP shh, FRUIT SA LAD, HOO! Its beats are at 0 1 2 4 8 10 11 12.
 const lunch = Phrase { figures: [:coconut, :nap, :fruit_salad] }
 
-fn faults(taps: [Int]) -> List<(Fault, Int)> {
-  judge(lunch, taps).mistakes.map(mistake => (mistake.fault, mistake.slot))
+// BIG APE BIG APE HOO! She plays it at 0 640 1280 1920 2560.
+const first_phrase = Phrase { figures: [:big_ape, :big_ape] }
+
+fn faults(taps: [Int]) -> List<(Fault, Int)> { faults_in(lunch, taps) }
+
+fn faults_in(phrase: Phrase, taps: [Int]) -> List<(Fault, Int)> {
+  judge(phrase, taps).mistakes.map(mistake => (mistake.fault, mistake.slot))
 }
 
 fn played(phrase: Phrase, pulse: Int) -> List<Int> { phrase.beats().map(slot => slot * pulse) }
@@ -68,6 +73,45 @@ test "an extra tap outside a rest is only extra" {
 test "a tempo that slides is one mistake" {
   expect faults(lunch.beats().map(slot => slot * 330 - slot * slot * 6)) == [(:speeding_up, 12)]
   expect faults(lunch.beats().map(slot => slot * 310 + slot * slot * 7)) == [(:slowing_down, 12)]
+}
+
+test "a hurried answer that eases off is too fast, and a slow one that picks up is too slow" {
+  expect faults_in(first_phrase, [0, 440, 910, 1400, 1920]) == [(:too_fast, 8)]
+  expect faults_in(first_phrase, [0, 960, 1870, 2730, 3520]) == [(:too_slow, 8)]
+}
+
+test "no tap of a hurried answer is late, and no tap of a slow one is early" {
+  expect faults_in(Phrase { figures: [:big_ape, :coconut] }, [0, 320, 640, 960, 1280, 1600])
+    == [(:too_fast, 2)]
+  expect faults_in(Phrase { figures: [:coconut, :mango] }, [0, 460, 910, 1650, 2140, 3430])
+    == [(:too_slow, 5)]
+}
+
+test "a hurried answer with a missing tap has two mistakes, and she names the dropped beat" {
+  taps = [0, 440, 1400, 1920]
+  expect faults_in(first_phrase, taps) == [(:dropped, 4), (:too_fast, 8)]
+  expect main_mistake(judge(first_phrase, taps).mistakes)?.fault == :dropped
+}
+
+test "an answer that's only short of a rest has swallowed it, and isn't rushed" {
+  expect faults_in(Phrase { figures: [:big_ape, :nap] }, [0, 640, 1280, 1920])
+    == [(:rest_cut_short, 6)]
+  expect faults_in(Phrase { figures: [:nap, :big_ape] }, [0, 700, 1280, 1950])
+    == [(:rest_cut_short, 2)]
+}
+
+test "from 85% to 115% of her time, a tempo may slide either way" {
+  expect faults_in(first_phrase, [0, 520, 1160, 1920, 2800]) == [(:slowing_down, 8)]
+  expect faults_in(first_phrase, [0, 760, 1400, 1920, 2320]) == [(:speeding_up, 8)]
+}
+
+test "exactly 85% and 115% of her time aren't far from it, and a millisecond beyond is" {
+  expect faults_in(first_phrase, [0, 544, 1088, 1632, 2176]) == []
+  expect faults_in(first_phrase, [0, 736, 1472, 2208, 2944]) == []
+  expect faults_in(first_phrase, [0, 400, 900, 1490, 2176]) == [(:slowing_down, 8)]
+  expect faults_in(first_phrase, [0, 400, 900, 1490, 2175]) == [(:too_fast, 4)]
+  expect faults_in(first_phrase, [0, 880, 1660, 2350, 2944]) == [(:speeding_up, 8)]
+  expect faults_in(first_phrase, [0, 880, 1660, 2350, 2945]) == [(:too_slow, 4)]
 }
 
 test "different mistakes in one answer are each counted once" {

@@ -1,4 +1,5 @@
 import ../rules/judge { judge }
+import ../rules/phrase { Figure }
 
 test "a hole after a swallowed rest is drawn between its neighbors, and not under its beat" {
   phrase = Phrase { figures: [:fruit_salad, :nap, :fruit_salad] }
@@ -19,4 +20,21 @@ test "each line runs from a beat to the thump that answered it" {
   chart = lined_up(phrase, judge(phrase, [0, 640, 1280, 1920]))
   expect chart.ties.map(tie => tie.hers) == [0, 4, 6, 8].map(slot => chart.cells[slot].x)[..]
   expect chart.ties.map(tie => tie.yours) == [0, 2, 4, 6].map(slot => chart.cells[slot].x)[..]
+}
+
+fn labels(take figures: List<Figure>, taps: [Int]) -> List<Text> {
+  phrase = Phrase { figures }
+  lined_up(phrase, judge(phrase, taps)).dots.filter(dot => dot.kind != :right).map(dot => dot.label)
+}
+
+test "a hurried answer has no marks of dragging, and a slow one has none of rushing" {
+  expect labels([:big_ape, :coconut], [0, 320, 640, 960, 1280, 1600]) == ["too fast"]
+  expect labels([:coconut, :mango], [0, 460, 910, 1650, 2140, 3430]) == ["too slow"]
+  expect labels([:big_ape, :big_ape], [0, 440, 1400, 1920]) == ["too fast", "dropped"]
+}
+
+test "a hurried answer that speeds up a little still ends ahead of her" {
+  phrase = Phrase { figures: [:nap, :coconut, :banana] }
+  chart = lined_up(phrase, judge(phrase, [0, 627, 787, 1033, 1263, 1519, 1813, 1921]))
+  expect chart.dots[7].label == "sped up" and chart.dots[7].x < chart.cells[12].x
 }

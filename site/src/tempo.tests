@@ -1,0 +1,45 @@
+// What the page makes of an answer to the first phrase that's far from her tempo.
+import test_tabs { BrowserTab, css }
+import ./sound/speaker { Speaker }
+import ./player { Ear, answer, detail, headline, next_phrase, open_with }
+
+with test_tabs, Speaker = Ear {}
+
+fn answered(taps: [Int]) -> BrowserTab {
+  tab = open_with("\{}")
+  next_phrase(tab)
+  answer(tab, taps)
+  tab
+}
+
+// How far to the right of her HOO! the last thump is drawn, as a percentage of the score.
+fn last_thump_behind(tab: BrowserTab) -> F64 {
+  left(tab, "line:last-child", "x2") - left(tab, "line:last-child", "x1")
+}
+
+fn left(tab: BrowserTab, selector: Str, name: Str) -> F64 {
+  tab.attribute(css(selector), name)?.strip_suffix("%")?.to_float() else panic("no {name}")
+}
+
+test "a hurrying player who eases off is told, shown and cured of rushing" {
+  tab = answered([0, 440, 910, 1400, 1920])
+  expect headline(tab) == "Aha. Rushing." and detail(tab).starts_with("That was a lot faster")
+  expect tab.texts(css(".dot.wrong")) == ["too fast"] and last_thump_behind(tab) < 0.0
+  expect tab.texts(css(".habits b")) == ["1", "0", "0", "0", "0"]
+  tab.press_in("Hear the cure", "enter")
+  expect detail(tab).starts_with("Big plain steps")
+}
+
+test "a slow player who picks up is told, shown and cured of dragging" {
+  tab = answered([0, 960, 1870, 2730, 3520])
+  expect headline(tab) == "Aha. Dragging." and detail(tab).starts_with("That was a lot slower")
+  expect tab.texts(css(".dot.wrong")) == ["too slow"] and last_thump_behind(tab) > 0.0
+  expect tab.texts(css(".habits b")) == ["0", "1", "0", "0", "0"]
+  tab.press_in("Hear the cure", "enter")
+  expect detail(tab).starts_with("It keeps rolling")
+}
+
+test "nearer to her tempo, she says which way it slid" {
+  expect detail(answered([0, 520, 1160, 1920, 2800])).starts_with("You got slower and slower")
+  expect detail(answered([0, 760, 1400, 1920, 2320])).starts_with("You got faster and faster")
+}
