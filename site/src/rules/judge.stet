@@ -3,7 +3,7 @@ import ./lineup { Lineup, Pair, line_up }
 import ./mistake { Mistake }
 import ./phrase { Phrase }
 import ./steady { Fit, Pace, is_steady, steady_fit }
-import ./timing { explain_timing }
+import ./timing { blames_the_tempo, explain_timing, never_blames_the_opposite }
 
 // `extras` are the times of the taps that answer no beat. `pace` lays the taps beside her beats.
 pub data Verdict { mistakes: List<Mistake>, pairs: List<Pair>, extras: List<Int>, pace: Pace }
@@ -25,6 +25,10 @@ spec fn skips(beats: [Int], taps: [Int], index: Int) -> Bool {
     )
 }
 
+spec fn are_in_time(pairs: [Pair]) -> Bool {
+  is_steady(pairs.map(pair => pair.slot), pairs.map(pair => pair.time))
+}
+
 pub fn judge(phrase: Phrase, taps: [Int]) -> Verdict {
   spec beats = phrase.beats()
 
@@ -38,6 +42,15 @@ pub fn judge(phrase: Phrase, taps: [Int]) -> Verdict {
         and result.mistakes == [Mistake { fault: :dropped, slot: beats[index] }]
     }
   }
+
+  // Nobody who played much faster than she did has dragged, and nobody much slower has rushed.
+  claim never_blames_the_opposite(result.pairs, result.mistakes)
+
+  // If such taps don't keep time, and one missing tap isn't why, she says which way they were off.
+  claim result.is_accepted()
+    or (any index in 0..beats.size { lacks_only(beats, taps, index) })
+    or are_in_time(result.pairs)
+    or blames_the_tempo(result.pairs, result.mistakes)
 
   hers = phrase.beats()
   if steady_fit(hers, taps) is some(fit) {
@@ -97,6 +110,8 @@ fn find_skip(beats: [Int], taps: [Int]) -> (Int, Fit)? {
 // Explains an answer that's wrong in some other way than one missing tap.
 fn diagnose(phrase: Phrase, taps: [Int]) -> Verdict {
   claim not result.is_accepted()
+  claim never_blames_the_opposite(result.pairs, result.mistakes)
+  claim are_in_time(result.pairs) or blames_the_tempo(result.pairs, result.mistakes)
 
   lineup = line_up(phrase.beats(), taps)
   var mistakes = phrase.beats()

@@ -161,3 +161,19 @@ test "she names the habit of a player with shaky hands at least nine times in te
     expect named * 10 >= tries * 9
   }
 }
+
+// This goes by how the answer was played, and not by how she lines it up.
+test "a shaky player at a very different tempo is told so, and never the opposite" {
+  set_time_limit(120s)
+  var rng = random.new(7)
+  for (pulse, habit, opposite) in [
+    (240, Habit.rushing, Habit.dragging),
+    (430, :dragging, :rushing),
+  ] {
+    for phrase in List.filled(400, first_phrase) + phrases_of_three() {
+      verdict = judge(phrase, played(phrase, pulse).map(time => time + rng.between(-45, 45)))
+      expect main_mistake(verdict.mistakes)?.fault.habit == habit
+      expect verdict.mistakes.all(mistake => mistake.fault.habit != opposite)
+    }
+  }
+}

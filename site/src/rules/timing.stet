@@ -1,5 +1,5 @@
 // Says what's wrong with the timing of taps that have been lined up but don't keep time.
-import ./lineup { Lineup }
+import ./lineup { Lineup, Pair }
 import ./mistake { Mistake }
 import ./phrase { Phrase }
 import ./steady { her_pulse, longest_pulse, shortest_pulse }
@@ -20,9 +20,43 @@ pub data Story { mistakes: List<Mistake>, pulse: Int, unexplained: F64 = 0.0 }
 // A story pays for each mistake as it would for leaving 90 ms unexplained.
 fn Story.cost(self) -> F64 { @unexplained + F64(max(@mistakes.size, 1)) * square(90.0) }
 
+// Whether the time from the first paired tap to the last is under 85% of hers between those beats.
+spec fn is_much_faster(pairs: [Pair]) -> Bool {
+  pairs.size >= 2 and time_taken(pairs) * 100 < her_time(pairs) * 85
+}
+
+spec fn is_much_slower(pairs: [Pair]) -> Bool {
+  pairs.size >= 2 and time_taken(pairs) * 100 > her_time(pairs) * 115
+}
+
+spec fn time_taken(pairs: [Pair]) -> Int { pairs[pairs.size - 1].time - pairs[0].time }
+spec fn her_time(pairs: [Pair]) -> Int { (pairs[pairs.size - 1].slot - pairs[0].slot) * 320 }
+
+pub spec fn never_blames_the_opposite(pairs: [Pair], mistakes: [Mistake]) -> Bool {
+  every mistake in mistakes {
+    not (is_much_faster(pairs) and mistake.fault.habit == :dragging)
+      and not (is_much_slower(pairs) and mistake.fault.habit == :rushing)
+  }
+}
+
+// A rest that's cut short is reason enough for an answer to be over too soon.
+pub spec fn blames_the_tempo(pairs: [Pair], mistakes: [Mistake]) -> Bool {
+  if is_much_faster(pairs) {
+    any mistake in mistakes {
+      mistake.fault.habit == :rushing or mistake.fault == :rest_cut_short
+    }
+  } else if is_much_slower(pairs) {
+    any mistake in mistakes { mistake.fault.habit == :dragging }
+  } else {
+    true
+  }
+}
+
 pub fn explain_timing(phrase: Phrase, lineup: Lineup) -> Story {
-  require lineup.pairs.size >= 2
+  require lineup.pairs.size >= 2 and lineup.pairs[0].slot < lineup.pairs[lineup.pairs.size - 1].slot
   claim not result.mistakes.is_empty()
+  claim never_blames_the_opposite(lineup.pairs, result.mistakes)
+  claim blames_the_tempo(lineup.pairs, result.mistakes)
 
   gaps = gaps_of(lineup)
   var story = accidents(phrase, gaps, lineup.pulse)

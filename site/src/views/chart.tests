@@ -38,3 +38,35 @@ test "a hurried answer that speeds up a little still ends ahead of her" {
   chart = lined_up(phrase, judge(phrase, [0, 627, 787, 1033, 1263, 1519, 1813, 1921]))
   expect chart.dots[7].label == "sped up" and chart.dots[7].x < chart.cells[12].x
 }
+
+// How long a gap lasts, as a percentage of hers.
+type Share = Int where 30 <= it <= 200
+
+test "an answer that's far from her tempo is marked and drawn on its own side of her" (
+  phrase: Phrase,
+  opening: Share,
+  closing: Share,
+  shakes: [i8],
+) {
+  beats = phrase.beats()
+  var taps: List<Int> = [0]
+  for i in 1..beats.size {
+    share = opening + (closing - opening) * i / beats.size
+    gap = (beats[i] - beats[i - 1]) * 320 * share / 100
+    taps.push(taps[i - 1] + max(50, gap + Int(shakes.get(i) else 0)))
+  }
+
+  verdict = judge(phrase, taps)
+  if not verdict.mistakes.any(mistake => mistake.fault.habit is :rushing | :dragging) { return }
+  (first, last) = (verdict.pairs[0], verdict.pairs[verdict.pairs.size - 1])
+  (yours, hers) = (last.time - first.time, (last.slot - first.slot) * 320)
+  chart = lined_up(phrase, verdict)
+  ending = slot_at(verdict.pace, last.time)
+  if yours * 100 < hers * 85 {
+    expect not chart.dots.any(dot => dot.label is "late" | "slowed" | "too slow")
+    expect ending < F64(last.slot)
+  } else if yours * 100 > hers * 115 {
+    expect not chart.dots.any(dot => dot.label is "early" | "sped up" | "too fast")
+    expect ending > F64(last.slot)
+  }
+}
