@@ -11,12 +11,23 @@ It's written in Stet, whose pages are experimental. It has only been tried in Ch
     stet prove          # proves the claims
     stet release        # writes the site to site/dist
 
+## Rushing or dragging
+
+She takes the first and last thumps that she lines up with beats, and compares the time between them with her own time between those two beats.
+
+- **Under 85% of her time,** she finds no dragging in the answer: none in what she says, acts out, marks on the score, notes or cures. If it's wrong for being too quick, she calls that rushing.
+- **Over 115%,** she likewise finds no rushing. If it's wrong for being too slow, she calls that dragging.
+- **From 85% to 115%,** she may find either, going by how the gaps compare with your own tempo.
+
+This has no bearing on which answers she accepts, and at any tempo she names dropped beats, swallowed rests and extra thumps. A swallowed rest or a skipped beat can make an answer short without its being rushed.
+
 ## The rules, and what's proved
 
 These are proved for every input, of the functions in site/src/rules. That the page gives those functions the right taps, and shows what they return, is only tested.
 
 - **A right answer at a slightly different steady tempo is accepted.** An answer is accepted exactly when each beat has one tap, and every tap is within 65 ms of one steady tempo. That tempo's half beat may be any whole number of milliseconds from 272 to 368, which is 15% either side of her 320. You can start whenever you like. (`judge`)
 - **One missing tap is one mistake, and spoils no other tap.** If an answer is right but for one beat, the verdict is one dropped beat and nothing else. That holds whether you left a hole or went straight on, and the beat that she names is one whose absence explains the answer. (`judge`)
+- **Under 85% of her time the verdict has no dragging, and over 115% it has no rushing.** If the thumps that she lined up don't keep time either, and one missing tap isn't why, the slow answer's verdict has dragging, and the quick one's has rushing or a rest cut short. Lining the thumps up is only tested. (`judge`)
 - **She doesn't cut you off.** Her deadline comes after the last beat of any answer that keeps time, however long a hole it has. (`Answer.deadline`)
 - **Each new exercise targets an error that you've made.** Her notebook gains only mistakes from her verdicts on your answers. Once it has one, every phrase that she invents has a slip from the notebook as its target, and contains the figure in which you made it. After a wrong answer, the target is a mistake in that very answer. (`Notebook.record`, `invent`)
 - **A figure is mastered only by right answers that contain it,** and no answer takes one away. (`Notebook.record`)
@@ -24,7 +35,8 @@ These are proved for every input, of the functions in site/src/rules. That the p
 
 ## What's only tested
 
-- **Naming any mistake other than one missing tap.** She tells rushing, dragging, dropped beats, swallowed rests and extra thumps apart by the likeliest explanation, and can be wrong. Over all 512 phrases of three figures, she names a simulated shaky player's habit at least nine times in ten.
+- **Naming any mistake, beyond what's above.** She tells rushing, dragging, dropped beats, swallowed rests and extra thumps apart by the likeliest explanation, and can be wrong. Over all 512 phrases of three figures, she names a simulated shaky player's habit at least nine times in ten.
+- **Which thump was meant for which beat.** With thumps missing or added, or a wildly uneven tempo, she can line them up with other beats than you meant. The 85% and 115% then go by her reading, and not by what you meant.
 - **The shape of each cure,** her parodies, her words, the score, the tallies and the saving.
 - **The sound.** Tests check the waveforms and the times of the notes. Nobody has listened to it, and the leeway was chosen with simulated players, not people.
 

@@ -31,7 +31,7 @@ pub fn Fault.is_throughout(self) -> Bool {
 }
 
 // `slot` is the beat or the rest that went wrong. For an extra thump it's the beat before, and for
-// a fault of the whole answer it's the beat where that was worst.
+// a fault of the whole answer it's the beat where that was worst, or where it last showed.
 pub data Mistake { fault: Fault, slot: Int }
 
 // The one mistake to work on, which is the first of the kind that came up most.

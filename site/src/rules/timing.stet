@@ -1,6 +1,6 @@
 // Says what's wrong with the timing of taps that have been lined up but don't keep time.
 import ./lineup { Lineup, Pair }
-import ./mistake { Mistake }
+import ./mistake { Fault, Mistake }
 import ./phrase { Phrase }
 import ./steady { her_pulse, longest_pulse, shortest_pulse }
 
@@ -59,12 +59,66 @@ pub fn explain_timing(phrase: Phrase, lineup: Lineup) -> Story {
   claim blames_the_tempo(lineup.pairs, result.mistakes)
 
   gaps = gaps_of(lineup)
-  var story = accidents(phrase, gaps, lineup.pulse)
-  if drift(gaps, lineup.pulse) is some(drifting) and drifting.cost() < story.cost() {
-    return drifting
+  var story = likeliest_story(phrase, gaps, lineup.pulse)
+
+  // A story measures each gap against the player's own tempo. If that's far from hers it can point
+  // the wrong way, since the least hurried gap of a hurried answer looks late.
+  (first, last) = (lineup.pairs[0], lineup.pairs[lineup.pairs.size - 1])
+  overall = tempo_fault(first, last) else return story
+  story.mistakes.retain(mistake => not contradicts(mistake.fault, overall))
+
+  // At a good tempo, what passed for slowing down may be a rest that was swallowed near the start.
+  if story.mistakes.is_empty() and overall == :too_fast and lineup.pulse >= shortest_pulse {
+    story = accidents(phrase, gaps, lineup.pulse)
+    story.mistakes.retain(mistake => mistake.fault == :rest_cut_short)
   }
 
-  if wrong_tempo(gaps, lineup.pulse) is some(mistake) {
+  if not story.mistakes.any(mistake => accounts_for(mistake.fault, overall)) {
+    mistake = Mistake { fault: overall, slot: last_beat_with(overall, lineup.pairs) }
+    return Story { mistakes: story.mistakes + [mistake], pulse: her_pulse }
+  }
+
+  // The score is drawn at the story's pulse, which mustn't put the last tap on the wrong side.
+  behind = lag(first, last, story.pulse)
+  is_misleading = if overall == :too_fast { behind >= 0 } else { behind <= 0 }
+  if is_misleading { story.pulse = her_pulse }
+  story
+}
+
+// How much longer it took to get from one tap to another than it would at this pulse.
+fn lag(from: Pair, to: Pair, pulse: Int) -> Int {
+  to.time - from.time - (to.slot - from.slot) * pulse
+}
+
+// Whether the time from one tap to another is more than 15% from hers, and which way.
+fn tempo_fault(from: Pair, to: Pair) -> Fault? {
+  if lag(from, to, shortest_pulse) < 0 { return :too_fast }
+  if lag(from, to, longest_pulse) > 0 { return :too_slow }
+  none
+}
+
+fn contradicts(fault: Fault, overall: Fault) -> Bool {
+  (fault.habit, overall) is (:dragging, :too_fast) | (:rushing, :too_slow)
+}
+
+fn accounts_for(fault: Fault, overall: Fault) -> Bool {
+  fault.habit == overall.habit or (fault, overall) == (:rest_cut_short, :too_fast)
+}
+
+// The beat that ends the last gap to have this fault itself, so that she cures the right figure.
+fn last_beat_with(overall: Fault, pairs: [Pair]) -> Int {
+  for i in reverse 1..pairs.size {
+    if tempo_fault(pairs[i - 1], pairs[i]) == overall { return pairs[i].slot }
+  }
+
+  panic("an answer can't be too fast or too slow unless one of its gaps is")
+}
+
+fn likeliest_story(phrase: Phrase, gaps: [Gap], pulse: Int) -> Story {
+  var story = accidents(phrase, gaps, pulse)
+  if drift(gaps, pulse) is some(drifting) and drifting.cost() < story.cost() { return drifting }
+
+  if wrong_tempo(gaps, pulse) is some(mistake) {
     story.mistakes.push(mistake)
     story.pulse = her_pulse
   }
@@ -80,11 +134,7 @@ pub fn explain_timing(phrase: Phrase, lineup: Lineup) -> Story {
 fn gaps_of(lineup: Lineup) -> List<Gap> {
   List.filled_by(lineup.pairs.size - 1, i => {
     (from, to) = (lineup.pairs[i], lineup.pairs[i + 1])
-    Gap {
-      from: from.slot,
-      to: to.slot,
-      error: to.time - from.time - (to.slot - from.slot) * lineup.pulse,
-    }
+    Gap { from: from.slot, to: to.slot, error: lag(from, to, lineup.pulse) }
   })
 }
 
