@@ -92,6 +92,12 @@ test "a held key is one thump" {
   expect headline(tab) == "That's it!"
 }
 
+test "a key that bounces is one thump" {
+  tab = first_turn()
+  answer(tab, right.flat_map(time => [time, time + 30]))
+  expect headline(tab) == "That's it!" and tab.count(css(".dot")) == 5
+}
+
 test "the mouse, a finger, Enter and a screen reader's click each make one thump" {
   set_time_limit(120s)
   tab = first_turn()

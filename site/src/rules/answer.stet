@@ -1,6 +1,6 @@
 // An answer that's still being played, and when it counts as over.
 import ./phrase { Phrase }
-import ./steady { keeps_time, longest_pulse, wobble }
+import ./steady { is_rising, keeps_time, longest_pulse, wobble }
 
 // Two presses as close as this are one thump, made by a bouncing key or by two fingers.
 const bounce = 50
@@ -11,14 +11,33 @@ const most_taps = 32
 pub type Answer { pub readonly taps: List<Int> = [] }
   claim @taps.size <= most_taps
   claim every i in 1..@taps.size { @taps[i] - @taps[i - 1] >= bounce }
+  claim is_rising(@taps)
 
-pub fn Answer.new() -> Answer { Answer {} }
+pub fn Answer.new() -> Answer {
+  claim result.taps.is_empty()
 
-pub fn Answer.is_full(self) -> Bool { @taps.size == most_taps }
+  Answer {}
+}
+
+pub fn Answer.is_full(self) -> Bool {
+  claim result == (@taps.size == 32)
+
+  @taps.size == most_taps
+}
 
 pub fn Answer.tap(edit self, time: Int) {
-  spec is_new = old @taps.size < most_taps and (old @taps).all(before => time - before >= bounce)
-  claim if is_new { @taps == old @taps + [time] }
+  // A press is added as it was played, or else it's a bounce or one too many, and changes nothing.
+  spec is_new = old @taps.size < 32 and (old @taps).all(before => time - before >= 50)
+  claim if is_new { @taps == old @taps + [time] } else { identical(self, old self) }
+
+  // No tap of an answer that keeps time is lost that way, whichever of her beats it has answered.
+  claim every slots: List<Int>, start: Int, pulse: Int {
+    if slots.size <= 17
+        and is_rising(slots)
+        and keeps_time(slots, old @taps + [time], start, pulse) {
+      @taps == old @taps + [time] and not @is_full()
+    }
+  }
 
   if @is_full() { return }
   if @taps.last() is some(last) and time - last < bounce { return }

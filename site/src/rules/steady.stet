@@ -12,6 +12,13 @@ pub const wobble = 65
 // A steady tempo, and the time at which its slot 0 falls.
 pub data Pace { start: Int, pulse: Int }
 
+// Whether these slots or times are in order, with none repeated.
+pub spec fn is_rising(numbers: [Int]) -> Bool {
+  every later in 0..numbers.size {
+    every earlier in 0..later { numbers[earlier] < numbers[later] }
+  }
+}
+
 // The rule that answers are held to, which is that each beat has one tap, near the place that one
 // acceptable tempo gives it.
 pub spec fn keeps_time(beats: [Int], taps: [Int], start: Int, pulse: Int) -> Bool {
