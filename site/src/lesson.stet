@@ -80,7 +80,7 @@ pub fn start_duet(time: Int) {
   duet = compose(@notes, Random.below(1 << 20)) else return
   Speaker.wake()
   playback.play(concert(duet), time)
-  @phase = :duetting(duet, Tally {})
+  @phase = :duetting(duet, Tally())
 }
 
 // A thump that lands on its beat also rings that beat's note of the tune.

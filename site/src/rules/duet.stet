@@ -2,7 +2,7 @@
 // a lesson it keeps to her tempo, and times are milliseconds from its first slot.
 import ./notebook { Notebook }
 import ./phrase { Figure, figure_slots }
-import ./steady { her_pulse }
+import ./steady { her_pulse, is_rising }
 
 pub const figures_for_duet = 2
 
@@ -62,11 +62,33 @@ pub fn Duet.rests_at(self, slot: Int) -> Bool {
   turn.figure.rests_at(slot.floor_mod(figure_slots))
 }
 
-pub fn Duet.is_pupils(self, slot: Int) -> Bool { @player_at(slot) is some(:pupil | :both) }
+pub fn Duet.is_pupils(self, slot: Int) -> Bool {
+  claim result == is_players_slot(self, slot)
+
+  @player_at(slot) is some(:pupil | :both)
+}
+
+// The player has the closing thump, and every turn that isn't hers alone.
+spec fn is_players_slot(duet: Duet, slot: Int) -> Bool {
+  slot == duet.turns.size * 4
+    or (0 <= slot < duet.turns.size * 4 and duet.turns[slot / 4].player != :mabel)
+}
+
+spec fn is_players_beat(duet: Duet, slot: Int) -> Bool {
+  is_players_slot(duet, slot)
+    and (slot == duet.turns.size * 4 or duet.turns[slot / 4].figure.strikes(slot % 4))
+}
 
 pub fn Duet.pupil_beats(self) -> List<Int> {
+  claim every slot: Int { result.has(slot) == is_players_beat(self, slot) }
+  claim is_rising(result)
+
   var beats = List<Int>()
   for slot in 0..=@last_slot() {
+    invariant every other: Int {
+      beats.has(other) == (other < slot and is_players_beat(self, other))
+    }
+
     if @is_pupils(slot) and not @word_at(slot).is_empty() { beats.push(slot) }
   }
 
@@ -84,7 +106,18 @@ pub fn nearest_slot(time: Int) -> Int { (time + her_pulse / 2).floor_div(her_pul
 pub fn first_open_slot(time: Int) -> Int { (time - reach).ceil_div(her_pulse) }
 
 // How the player's part is going. `landed` has the slots of the beats that they've hit.
-pub data Tally { landed: List<Int> = [], extras: Int = 0 }
+// Only `tap` can change them.
+pub type Tally { pub readonly landed: List<Int> = [], pub readonly extras: Int = 0 }
+  // No beat is counted twice.
+  claim every later in 0..@landed.size {
+    every earlier in 0..later { @landed[earlier] != @landed[later] }
+  }
+
+pub fn Tally.new() -> Tally {
+  claim result.landed.is_empty() and result.extras == 0
+
+  Tally {}
+}
 
 // Counts a tap, and returns the beat that it lands. Drumming along on her turn isn't counted.
 pub fn Tally.tap(edit self, duet: Duet, time: Int) -> Int? {
@@ -92,6 +125,19 @@ pub fn Tally.tap(edit self, duet: Duet, time: Int) -> Int? {
   claim every slot in duet.pupil_beats() {
     @landed.has(slot) == ((old @landed).has(slot) or -130 <= time - slot * 320 <= 130)
   }
+
+  // It adds only the beat that it returns, which is one of the player's and within reach.
+  claim if result is some(slot) {
+    @landed == old @landed + [slot]
+      and is_players_beat(duet, slot)
+      and -130 <= time - slot * 320 <= 130
+  } else {
+    @landed == old @landed
+  }
+
+  // A tap that lands nothing is one extra if the nearest slot is the player's, and otherwise free.
+  spec is_extra = result is none and is_players_slot(duet, (time + 160).floor_div(320))
+  claim @extras == old @extras + (if is_extra { 1 } else { 0 })
 
   slot = nearest_slot(time)
   is_on_a_beat = duet.pupil_beats().has(slot) and (time - slot * her_pulse).abs() <= reach

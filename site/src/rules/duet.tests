@@ -5,7 +5,7 @@ fn first_duet() -> Duet {
 }
 
 fn tally_of(taps: [Int]) -> Tally {
-  var tally = Tally {}
+  var tally = Tally()
   for time in taps { _ = tally.tap(first_duet(), time) }
   tally
 }
@@ -38,4 +38,12 @@ test "one missing tap costs one beat" {
 
 test "a second tap on a beat is extra, as is one out of reach, but not one on her turn" {
   expect tally_of([-500, 0, 640, 2430, 2600, 3331]) == Tally { landed: [8], extras: 2 }
+}
+
+test "hammering all through lands each of the player's beats once, and none of hers" {
+  tally = tally_of(List.filled_by(240, i => i * 80 - 1600))
+  expect tally.landed == first_duet().pupil_beats()
+
+  // The player has 33 slots, and each gets four taps.
+  expect tally.extras == 33 * 4 - 21
 }
