@@ -34,10 +34,23 @@ pub fn Fault.is_throughout(self) -> Bool {
 // a fault of the whole answer it's the beat where that was worst, or where it last showed.
 pub data Mistake { fault: Fault, slot: Int }
 
+// No kind of mistake came up more often than this one's, and none that came up as often is earlier.
+pub spec fn is_main(mistake: Mistake, mistakes: [Mistake]) -> Bool {
+  every other in mistakes {
+    times_made(other.fault.habit, mistakes) < times_made(mistake.fault.habit, mistakes)
+      or (times_made(other.fault.habit, mistakes) == times_made(mistake.fault.habit, mistakes)
+        and mistake.slot <= other.slot)
+  }
+}
+
+spec fn times_made(habit: Habit, mistakes: [Mistake]) -> Int {
+  mistakes.count(mistake => mistake.fault.habit == habit)
+}
+
 // The one mistake to work on, which is the first of the kind that came up most.
 pub fn main_mistake(mistakes: [Mistake]) -> Mistake? {
   claim (result is none) == mistakes.is_empty()
-  claim if result is some(mistake) { mistakes.has(mistake) }
+  claim if result is some(mistake) { mistakes.has(mistake) and is_main(mistake, mistakes) }
 
   mistakes.min_by(mistake => {
     (-mistakes.count(other => other.fault.habit == mistake.fault.habit), mistake.slot)

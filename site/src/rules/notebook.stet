@@ -1,7 +1,7 @@
 // What Mabel remembers about a player, which is all that the page saves.
 import json { Json }
 import ./judge { Verdict }
-import ./mistake { Fault, Habit, Mistake, main_mistake }
+import ./mistake { Fault, Habit, Mistake, is_main, main_mistake }
 import ./phrase { Figure, Phrase, figure_slots }
 
 // A mistake, placed by its figure so that it means something in another phrase. Step 4 is the
@@ -26,7 +26,11 @@ pub type Notebook {
 
 pub Notebook is Json
 
-pub fn Notebook.new() -> Notebook { Notebook {} }
+pub fn Notebook.new() -> Notebook {
+  claim result.bananas == 0 and result.slips.is_empty()
+
+  Notebook {}
+}
 
 pub fn Notebook.bananas_for(self, figure: Figure) -> Int {
   (@bananas - Int(figure) * bananas_to_master).clamp(0, bananas_to_master)
@@ -39,11 +43,21 @@ pub fn Notebook.has_mastered(self, figure: Figure) -> Bool {
 }
 
 pub fn Notebook.mastered(self) -> List<Figure> {
+  claim every figure: Figure { result.has(figure) == @has_mastered(figure) }
+  claim result.size == @bananas / 2
+
   Figure.all.filter(figure => @has_mastered(figure))
 }
 
 // The figure that she's teaching, which is none once they've all been mastered.
-pub fn Notebook.learning(self) -> Figure? { Figure.all.get(@bananas / bananas_to_master) }
+pub fn Notebook.learning(self) -> Figure? {
+  claim (result is none) == every figure: Figure { @has_mastered(figure) }
+  claim if result is some(next) {
+    every figure: Figure { @has_mastered(figure) == (Int(figure) < Int(next)) }
+  }
+
+  Figure.all.get(@bananas / bananas_to_master)
+}
 
 pub fn Notebook.times_caught(self, habit: Habit) -> Int {
   var total = 0
@@ -64,17 +78,33 @@ pub fn Notebook.record(edit self, phrase: Phrase, verdict: Verdict) {
 
   claim every slip, _ in old @slips { @slips.has(slip) }
 
-  // After a wrong answer she's worried about a mistake in that very answer, and after a right one
-  // she isn't worried.
+  // A wrong answer adds one to the count of the slip that worries her, and to no other.
+  claim every slip, count in @slips {
+    count == min(((old @slips).get(slip) else 0) + (if @worry == slip { 1 } else { 0 }), 1_000_000)
+  }
+
+  // After a wrong answer she's worried about the main mistake in that very answer, and after a
+  // right one she isn't worried.
   claim (@worry is none) == verdict.is_accepted()
   claim if @worry is some(slip) {
-    any mistake in verdict.mistakes { slip == slip_of(phrase, mistake) }
+    any mistake in verdict.mistakes {
+      slip == slip_of(phrase, mistake) and is_main(mistake, verdict.mistakes)
+    }
   }
 
   // A banana takes a right answer that has the figure in it, and is never taken away.
   spec is_earned =
     verdict.is_accepted() and old @learning() is some(figure) and phrase.figures.has(figure)
   claim @bananas == old @bananas + (if is_earned { 1 } else { 0 })
+
+  // However bananas are counted, nobody loses a figure, or masters one that they didn't just play.
+  claim every figure: Figure {
+    if old @has_mastered(figure) {
+      @has_mastered(figure)
+    } else if @has_mastered(figure) {
+      verdict.is_accepted() and phrase.figures.has(figure)
+    }
+  }
 
   if main_mistake(verdict.mistakes) is some(mistake) {
     slip = slip_of(phrase, mistake)
@@ -102,6 +132,11 @@ pub fn slip_of(phrase: Phrase, mistake: Mistake) -> Slip {
   claim result.fault == mistake.fault
   claim any index in 0..phrase.figures.size {
     phrase.figures[index] == result.figure and index * 4 + result.step == mistake.slot
+  }
+
+  // Where two figures join, a mistimed thump goes to the first, and all else to the second.
+  claim if 0 < mistake.slot < phrase.last_slot() and mistake.slot % 4 == 0 {
+    result.step == (if mistake.fault.habit is :rushing | :dragging { 4 } else { 0 })
   }
 
   index = figure_at_fault(phrase, mistake)
