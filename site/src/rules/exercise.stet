@@ -1,5 +1,6 @@
 // How Mabel invents the next phrase.
-import ./notebook { Notebook, Slip }
+import ./mistake { Mistake }
+import ./notebook { Notebook, Slip, slip_of }
 import ./phrase { Figure, Phrase, figure_slots }
 
 // A cure treats the mistake that was just made. A lesson teaches a figure, and goes back over an
@@ -11,6 +12,13 @@ pub data Exercise { phrase: Phrase, purpose: Purpose, target: Slip? }
 
 // The slots at which the phrase gives a chance to make the targeted mistake again.
 pub fn Exercise.trouble_spots(self) -> List<Int> {
+  claim every spot: Int {
+    result.has(spot)
+      == (@target is some(slip) and any index in 0..@phrase.figures.size {
+        @phrase.figures[index] == slip.figure and spot == index * 4 + slip.step
+      })
+  }
+
   slip = @target else return []
   var spots = List<Int>()
   for index, figure in @phrase.figures {
@@ -19,6 +27,46 @@ pub fn Exercise.trouble_spots(self) -> List<Int> {
 
   spots
 }
+
+// Whether these figures are what she prescribes for the slip's habit.
+spec fn is_cure(figures: [Figure], slip: Slip, notebook: Notebook) -> Bool {
+  trouble = slip.figure
+  2 <= figures.size <= 3 and match slip.fault.habit {
+    // The figure comes between plain beats.
+    :rushing => every i, figure in figures {
+      figure == if i == 1 { trouble } else { :big_ape }
+    }
+
+    // It follows the known figure with the most thumps.
+    :dragging => is_known(figures[0], notebook)
+      and (every other: Figure {
+        not is_known(other, notebook) or thumps(other) <= thumps(figures[0])
+      })
+      and every i in 1..figures.size { figures[i] == trouble }
+
+    // It comes twice running.
+    :dropping => figures[0] == trouble and figures[1] == trouble
+
+    // It takes turns with plain beats.
+    :swallowing => every i, figure in figures {
+      figure == if i == 1 { :big_ape } else { trouble }
+    }
+
+    // It takes turns with the known figure that has the fewest thumps.
+    :adding => is_known(figures[1], notebook)
+      and (every other: Figure {
+        not is_known(other, notebook) or thumps(other) >= thumps(figures[1])
+      })
+      and every i, figure in figures { i == 1 or figure == trouble }
+  }
+}
+
+// Everyone has met Big ape, which is the first phrase.
+spec fn is_known(figure: Figure, notebook: Notebook) -> Bool {
+  figure == :big_ape or notebook.has_mastered(figure)
+}
+
+spec fn thumps(figure: Figure) -> Int { figure.words.count(word => not word.is_empty()) }
 
 // `luck` makes the choices that could go either way.
 pub fn invent(notebook: Notebook, luck: Size) -> Exercise {
@@ -30,6 +78,17 @@ pub fn invent(notebook: Notebook, luck: Size) -> Exercise {
   }
 
   claim if notebook.worry is some(slip) { result.target == slip and result.purpose == :cure }
+
+  // Each habit gets its own cure, and nobody gets one when there's nothing to cure.
+  claim if notebook.worry is some(slip) {
+    is_cure(result.phrase.figures, slip, notebook)
+  } else {
+    result.purpose != :cure
+  }
+
+  // With two figures there are three beats, so one missing tap never leaves a lone thump, which
+  // wouldn't count as an answer.
+  claim result.phrase.figures.size >= 2
 
   // Nobody is kept on cures for ever, or given a figure that they haven't come to yet.
   claim if notebook.worry is none and notebook.learning() is some(figure) {
@@ -49,6 +108,17 @@ pub fn invent(notebook: Notebook, luck: Size) -> Exercise {
   topic = notebook.learning() else familiar(notebook, luck)
   partner = target?.figure else familiar(notebook, luck / 8)
   Exercise { phrase: lesson_on(topic, partner, notebook, luck), purpose: :lesson(topic), target }
+}
+
+// Wherever an exercise has the figure of a slip, it asks for the very thing that went wrong: a
+// thump where that was a beat, and silence where it was a rest.
+pub proof fn trouble_comes_again(played: Phrase, mistake: Mistake, exercise: Exercise) {
+  require 0 <= mistake.slot <= played.last_slot()
+  require exercise.target == slip_of(played, mistake)
+  claim every spot in exercise.trouble_spots() {
+    exercise.phrase.beats().has(spot) == played.beats().has(mistake.slot)
+      and exercise.phrase.rests().has(spot) == played.rests().has(mistake.slot)
+  }
 }
 
 // A figure is met in a short phrase, and then has to be played twice in a longer one. The longest

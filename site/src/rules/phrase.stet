@@ -63,6 +63,13 @@ pub fn Phrase.beats(self) -> List<Int> {
 
 // The slots where she says "shh", in order.
 pub fn Phrase.rests(self) -> List<Int> {
+  claim every slot: Int {
+    result.has(slot)
+      == (0 <= slot < @last_slot()
+        and slot % 4 == 2
+        and @figures[slot / 4] is :nap | :mango | :tiptoe)
+  }
+
   var rests = List<Int>()
   for slot in 0..@last_slot() {
     if @figures[slot / figure_slots].rests_at(slot % figure_slots) { rests.push(slot) }
