@@ -2,7 +2,7 @@
 import ./lineup { Lineup, Pair, line_up }
 import ./mistake { Mistake }
 import ./phrase { Phrase }
-import ./steady { Fit, Pace, is_steady, steady_fit }
+import ./steady { Fit, Pace, is_steady, keeps_time, steady_fit }
 import ./timing { blames_the_tempo, explain_timing, never_blames_the_opposite }
 
 // `extras` are the times of the taps that answer no beat. `pace` lays the taps beside her beats.
@@ -29,17 +29,29 @@ spec fn are_in_time(pairs: [Pair]) -> Bool {
   is_steady(pairs.map(pair => pair.slot), pairs.map(pair => pair.time))
 }
 
+// Whether the first tap is paired with the first of these beats, and so on to the last.
+spec fn pairs_in_turn(beats: [Int], taps: [Int], pairs: [Pair]) -> Bool {
+  pairs.map(pair => pair.slot) == beats and pairs.map(pair => pair.time) == taps
+}
+
 pub fn judge(phrase: Phrase, taps: [Int]) -> Verdict {
   spec beats = phrase.beats()
 
   // A right answer at a slightly different steady tempo is accepted, and nothing else is.
   claim result.is_accepted() == is_steady(beats, taps)
 
-  // One missing tap is one mistake, and every tap that was made is paired with a beat.
+  // Then each tap is paired with its own beat, and the tempo that she praises is one that fits.
+  claim if result.is_accepted() {
+    pairs_in_turn(beats, taps, result.pairs)
+      and keeps_time(beats, taps, result.pace.start, result.pace.pulse)
+  }
+
+  // One missing tap is one mistake, and every tap on either side is paired with its own beat.
   claim if any index in 0..beats.size { lacks_only(beats, taps, index) } {
     result.extras.is_empty() and result.pairs.size == taps.size and any index in 0..beats.size {
       lacks_only(beats, taps, index)
         and result.mistakes == [Mistake { fault: :dropped, slot: beats[index] }]
+        and pairs_in_turn(beats[..index] + beats[index + 1..], taps, result.pairs)
     }
   }
 

@@ -30,11 +30,12 @@ test "a steady answer is accepted at a slightly different tempo, but not at a ve
 }
 
 test "in every phrase, one missing tap in the middle is blamed on its own beat" {
+  pulse = each(272, 300, 368)
   for phrase in phrases_of_three() {
     for index in 1..phrase.beats().size - 1 {
-      verdict = judge(phrase, without(played(phrase, 300), index))
+      verdict = judge(phrase, without(played(phrase, pulse), index))
       expect verdict.mistakes == [Mistake { fault: :dropped, slot: phrase.beats()[index] }]
-      expect verdict.pairs.all(pair => pair.time == pair.slot * 300)
+      expect verdict.pairs.all(pair => pair.time == pair.slot * pulse)
     }
   }
 }
@@ -42,6 +43,10 @@ test "in every phrase, one missing tap in the middle is blamed on its own beat" 
 test "a missing first or last tap is one mistake too" {
   expect faults(played(lunch, 320)[1..]) == [(:dropped, 0)]
   expect faults(played(lunch, 320)[..7]) == [(:dropped, 12)]
+}
+
+test "in an even run of beats, she blames the last for a missing end" {
+  expect faults_in(first_phrase, [0, 640, 1280, 1920]) == [(:dropped, 8)]
 }
 
 test "a missing tap that's skipped over, with no gap left for it, doesn't spoil the rest" {
