@@ -1,8 +1,8 @@
 // Mabel's ear. She tries the kindest explanation of an answer first.
-import ./lineup { Lineup, Pair, line_up }
+import ./lineup { Lineup, Pair, are_drawn_from, line_up, taps_left_over }
 import ./mistake { Mistake }
 import ./phrase { Phrase }
-import ./steady { Fit, Pace, is_steady, keeps_time, steady_fit }
+import ./steady { Fit, Pace, is_rising, is_steady, keeps_time, steady_fit }
 import ./timing { blames_the_tempo, explain_timing, never_blames_the_opposite }
 
 // `extras` are the times of the taps that answer no beat. `pace` lays the taps beside her beats.
@@ -34,6 +34,26 @@ spec fn pairs_in_turn(beats: [Int], taps: [Int], pairs: [Pair]) -> Bool {
   pairs.map(pair => pair.slot) == beats and pairs.map(pair => pair.time) == taps
 }
 
+spec fn beats_left_over(beats: [Int], pairs: [Pair]) -> [Int] {
+  beats.filter(slot => every pair in pairs { pair.slot != slot })
+}
+
+spec fn extra_count(mistakes: [Mistake]) -> Int {
+  mistakes.count(mistake => mistake.fault is :extra | :rest_filled)
+}
+
+spec fn dropped_beats(mistakes: [Mistake]) -> [Int] {
+  mistakes.filter(mistake => mistake.fault == :dropped).map(mistake => mistake.slot)
+}
+
+// Whether each tap that has no beat is an extra and one mistake, and each beat that has no tap is
+// dropped once.
+spec fn Verdict.blames_the_unpaired(self, beats: [Int], taps: [Int]) -> Bool {
+  @extras == taps_left_over(taps, @pairs)
+    and extra_count(@mistakes) == @extras.size
+    and dropped_beats(@mistakes) == beats_left_over(beats, @pairs)
+}
+
 pub fn judge(phrase: Phrase, taps: [Int]) -> Verdict {
   spec beats = phrase.beats()
 
@@ -55,6 +75,12 @@ pub fn judge(phrase: Phrase, taps: [Int]) -> Verdict {
     }
   }
 
+  // The pairs are her beats and the player's taps, in order and once each. Every other tap is an
+  // extra, and every other beat is dropped.
+  claim if is_rising(taps) {
+    are_drawn_from(result.pairs, beats, taps) and result.blames_the_unpaired(beats, taps)
+  }
+
   // Nobody who played much faster than she did has dragged, and nobody much slower has rushed.
   claim never_blames_the_opposite(result.pairs, result.mistakes)
 
@@ -71,12 +97,26 @@ pub fn judge(phrase: Phrase, taps: [Int]) -> Verdict {
 
   (index, fit) =
     (find_hole(hers, taps) else find_skip(hers, taps)) else return diagnose(phrase, taps)
+  proof one_beat_is_left(hers, index, paired(without(hers, index), taps))
   Verdict {
     mistakes: [Mistake { fault: :dropped, slot: hers[index] }],
     pairs: paired(without(hers, index), taps),
     extras: [],
     pace: fit.pace,
   }
+}
+
+proof fn one_beat_is_left(beats: [Int], index: Int, pairs: [Pair]) {
+  require is_rising(beats) and 0 <= index < beats.size
+  require pairs.map(pair => pair.slot) == beats[..index] + beats[index + 1..]
+  claim beats_left_over(beats, pairs) == [beats[index]]
+
+  prove every i in 0..index { pairs[i].slot == beats[i] }
+  prove every i in index + 1..beats.size { pairs[i - 1].slot == beats[i] }
+  prove every pair in pairs { pair.slot != beats[index] }
+  prove beats_left_over(beats[..index], pairs).size == 0
+  prove beats_left_over(beats[index + 1..], pairs).size == 0
+  prove beats == beats[..index] + [beats[index]] + beats[index + 1..]
 }
 
 fn paired(beats: [Int], taps: [Int]) -> List<Pair> {
@@ -122,6 +162,8 @@ fn find_skip(beats: [Int], taps: [Int]) -> (Int, Fit)? {
 // Explains an answer that's wrong in some other way than one missing tap.
 fn diagnose(phrase: Phrase, taps: [Int]) -> Verdict {
   claim not result.is_accepted()
+  claim if is_rising(taps) { are_drawn_from(result.pairs, phrase.beats(), taps) }
+  claim result.blames_the_unpaired(phrase.beats(), taps)
   claim never_blames_the_opposite(result.pairs, result.mistakes)
   claim are_in_time(result.pairs) or blames_the_tempo(result.pairs, result.mistakes)
 
@@ -129,7 +171,12 @@ fn diagnose(phrase: Phrase, taps: [Int]) -> Verdict {
   var mistakes = phrase.beats()
     .filter(slot => not lineup.pairs.any(pair => pair.slot == slot))
     .map(slot => Mistake { fault: :dropped, slot })
-  for time in lineup.extras { mistakes.push(blame_extra(phrase, lineup, time)) }
+  for at, time in lineup.extras {
+    invariant extra_count(mistakes) == at
+    invariant dropped_beats(mistakes) == beats_left_over(phrase.beats(), lineup.pairs)
+
+    mistakes.push(blame_extra(phrase, lineup, time))
+  }
 
   // Once there's something to blame, the taps that are left get the same leeway as a right answer.
   if not mistakes.is_empty() and lineup.steady_pace() is some(pace) {
@@ -143,6 +190,8 @@ fn diagnose(phrase: Phrase, taps: [Int]) -> Verdict {
 }
 
 fn blame_extra(phrase: Phrase, lineup: Lineup, time: Int) -> Mistake {
+  claim result.fault is :extra | :rest_filled
+
   before = lineup.pairs.last_where(pair => pair.time <= time)
     else return Mistake { fault: :extra, slot: lineup.pairs[0].slot }
   nearest = before.slot + (time - before.time + lineup.pulse / 2) / lineup.pulse

@@ -1,7 +1,7 @@
 // Works out which tap was meant for which beat, much as a diff matches the lines of two files. It
 // compares the gaps between taps and never their times from the start, so one accident doesn't
 // move everything that follows it.
-import ./steady { Pace, her_pulse, steady_fit }
+import ./steady { Pace, her_pulse, is_rising, steady_fit }
 
 // A tap, and the slot of the beat that it answers.
 pub data Pair { slot: Int, time: Int }
@@ -19,10 +19,29 @@ pub fn Lineup.steady_pace(self) -> Pace? {
 // The price of a beat with no tap, or of a tap with no beat.
 const unpaired_cost = 100
 
+// Whether the pairs are made of these beats and taps, in order and once each.
+pub spec fn are_drawn_from(pairs: [Pair], beats: [Int], taps: [Int]) -> Bool {
+  (every pair in pairs { beats.has(pair.slot) and taps.has(pair.time) })
+    and every later in 0..pairs.size {
+      every earlier in 0..later {
+        pairs[earlier].slot < pairs[later].slot and pairs[earlier].time < pairs[later].time
+      }
+    }
+}
+
+pub spec fn taps_left_over(taps: [Int], pairs: [Pair]) -> [Int] {
+  taps.filter(time => every pair in pairs { pair.time != time })
+}
+
 pub fn line_up(beats: [Int], taps: [Int]) -> Lineup {
-  var best = Lineup { pairs: [], extras: [], pulse: her_pulse }
+  claim if is_rising(beats) and is_rising(taps) { are_drawn_from(result.pairs, beats, taps) }
+  claim result.extras == taps_left_over(taps, result.pairs)
+
+  var best = Lineup { pairs: [], extras: taps, pulse: her_pulse }
   var least = Int.max_value()
   for pulse in her_pulse / 2..=her_pulse * 2 by 8 {
+    invariant best.extras == taps_left_over(taps, best.pairs)
+
     (pairs, cost) = pair_at(beats, taps, pulse)
 
     // A strange tempo has to earn its place, or half speed could explain away missing taps.
@@ -37,6 +56,8 @@ pub fn line_up(beats: [Int], taps: [Int]) -> Lineup {
 }
 
 fn unpaired(taps: [Int], pairs: [Pair]) -> List<Int> {
+  claim result == taps_left_over(taps, pairs)
+
   taps.filter(time => not pairs.any(pair => pair.time == time))
 }
 
@@ -44,10 +65,27 @@ fn unpaired(taps: [Int], pairs: [Pair]) -> List<Int> {
 // before it is, in the list of all links.
 data Link { beat: Int, tap: Int, cost: Int, previous: Int? }
 
+// Whether a link joins a real beat and tap, and follows on from one with an earlier beat and tap.
+spec fn Link.is_sound(self, links: [Link], beat_count: Int, tap_count: Int) -> Bool {
+  0 <= @beat < beat_count
+    and 0 <= @tap < tap_count
+    and if @previous is some(i) {
+      0 <= i < links.size and links[i].beat < @beat and links[i].tap < @tap
+    } else {
+      true
+    }
+}
+
 fn pair_at(beats: [Int], taps: [Int], pulse: Int) -> (List<Pair>, Int) {
+  claim if is_rising(beats) and is_rising(taps) { are_drawn_from(result.0, beats, taps) }
+
   var links = List<Link>()
   for beat in 0..beats.size {
+    invariant every link in links { link.is_sound(links, beats.size, taps.size) }
+
     for tap in 0..taps.size {
+      invariant every link in links { link.is_sound(links, beats.size, taps.size) }
+
       links.push(cheapest_link(links, beats, taps, pulse, beat, tap))
     }
   }
@@ -57,6 +95,12 @@ fn pair_at(beats: [Int], taps: [Int], pulse: Int) -> (List<Pair>, Int) {
   var pairs = List<Pair>()
   var link = last
   loop {
+    invariant link.is_sound(links, beats.size, taps.size)
+    invariant if is_rising(beats) and is_rising(taps) {
+      are_drawn_from(pairs.reversed(), beats, taps)
+        and every pair in pairs { beats[link.beat] < pair.slot and taps[link.tap] < pair.time }
+    }
+
     pairs.push(Pair { slot: beats[link.beat], time: taps[link.tap] })
     link = links[link.previous else break]
   }
@@ -72,6 +116,9 @@ fn cheapest_link(
   beat: Int,
   tap: Int,
 ) -> Link {
+  require 0 <= beat < beats.size and 0 <= tap < taps.size
+  claim result.is_sound(links, beats.size, taps.size)
+
   var best = Link { beat, tap, cost: (beat + tap) * unpaired_cost, previous: none }
   for i, before in links {
     if before.beat >= beat or before.tap >= tap { continue }

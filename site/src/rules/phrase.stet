@@ -1,6 +1,7 @@
 // What Mabel can drum. Time is cut into slots of half a beat, a figure fills four slots, and a
 // phrase is a few figures with a closing "HOO!".
 import json { Json }
+import ./steady { is_rising }
 
 pub const figure_slots = 4
 
@@ -47,7 +48,7 @@ pub fn Phrase.beats(self) -> List<Int> {
     result.has(slot) == (0 <= slot <= @last_slot() and not @word_at(slot).is_empty())
   }
 
-  claim every i in 1..result.size { result[i - 1] < result[i] }
+  claim is_rising(result) and result.size >= 2
 
   var beats = List<Int>()
   for slot in 0..=@last_slot() {

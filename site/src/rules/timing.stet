@@ -55,6 +55,7 @@ pub spec fn blames_the_tempo(pairs: [Pair], mistakes: [Mistake]) -> Bool {
 pub fn explain_timing(phrase: Phrase, lineup: Lineup) -> Story {
   require lineup.pairs.size >= 2 and lineup.pairs[0].slot < lineup.pairs[lineup.pairs.size - 1].slot
   claim not result.mistakes.is_empty()
+  claim every mistake in result.mistakes { mistake.fault is not :dropped | :extra | :rest_filled }
   claim never_blames_the_opposite(lineup.pairs, result.mistakes)
   claim blames_the_tempo(lineup.pairs, result.mistakes)
 
