@@ -1,5 +1,5 @@
 // Mabel's ear. She tries the kindest explanation of an answer first.
-import ./lineup { Lineup, Pair, are_drawn_from, line_up, taps_left_over }
+import ./lineup { Lineup, Pair, are_drawn_from, are_in_order, line_up, taps_left_over }
 import ./mistake { Mistake }
 import ./phrase { Phrase }
 import ./steady { Fit, Pace, is_rising, is_steady, keeps_time, steady_fit }
@@ -77,9 +77,11 @@ pub fn judge(phrase: Phrase, taps: [Int]) -> Verdict {
 
   // The pairs are her beats and the player's taps, in order and once each. Every other tap is an
   // extra, and every other beat is dropped.
-  claim if is_rising(taps) {
-    are_drawn_from(result.pairs, beats, taps) and result.blames_the_unpaired(beats, taps)
-  }
+  claim are_drawn_from(result.pairs, beats, taps) and result.blames_the_unpaired(beats, taps)
+  claim if is_rising(taps) { are_in_order(result.pairs) }
+
+  // She blames only beats and rests that the phrase has.
+  claim every mistake in result.mistakes { mistake.lies_in(phrase) }
 
   // Nobody who played much faster than she did has dragged, and nobody much slower has rushed.
   claim never_blames_the_opposite(result.pairs, result.mistakes)
@@ -162,7 +164,9 @@ fn find_skip(beats: [Int], taps: [Int]) -> (Int, Fit)? {
 // Explains an answer that's wrong in some other way than one missing tap.
 fn diagnose(phrase: Phrase, taps: [Int]) -> Verdict {
   claim not result.is_accepted()
-  claim if is_rising(taps) { are_drawn_from(result.pairs, phrase.beats(), taps) }
+  claim are_drawn_from(result.pairs, phrase.beats(), taps)
+  claim if is_rising(taps) { are_in_order(result.pairs) }
+  claim every mistake in result.mistakes { mistake.lies_in(phrase) }
   claim result.blames_the_unpaired(phrase.beats(), taps)
   claim never_blames_the_opposite(result.pairs, result.mistakes)
   claim are_in_time(result.pairs) or blames_the_tempo(result.pairs, result.mistakes)
@@ -184,13 +188,16 @@ fn diagnose(phrase: Phrase, taps: [Int]) -> Verdict {
   }
 
   story = explain_timing(phrase, lineup)
+  prove dropped_beats(story.mistakes).size == 0
+  prove dropped_beats(mistakes + story.mistakes) == dropped_beats(mistakes)
   first = lineup.pairs[0]
   pace = Pace { start: first.time - first.slot * story.pulse, pulse: story.pulse }
   Verdict { mistakes: mistakes + story.mistakes, pairs: lineup.pairs, extras: lineup.extras, pace }
 }
 
 fn blame_extra(phrase: Phrase, lineup: Lineup, time: Int) -> Mistake {
-  claim result.fault is :extra | :rest_filled
+  proved require every pair in lineup.pairs { phrase.beats().has(pair.slot) }
+  claim result.fault is :extra | :rest_filled and result.lies_in(phrase)
 
   before = lineup.pairs.last_where(pair => pair.time <= time)
     else return Mistake { fault: :extra, slot: lineup.pairs[0].slot }

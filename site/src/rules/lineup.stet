@@ -19,14 +19,17 @@ pub fn Lineup.steady_pace(self) -> Pace? {
 // The price of a beat with no tap, or of a tap with no beat.
 const unpaired_cost = 100
 
-// Whether the pairs are made of these beats and taps, in order and once each.
 pub spec fn are_drawn_from(pairs: [Pair], beats: [Int], taps: [Int]) -> Bool {
-  (every pair in pairs { beats.has(pair.slot) and taps.has(pair.time) })
-    and every later in 0..pairs.size {
-      every earlier in 0..later {
-        pairs[earlier].slot < pairs[later].slot and pairs[earlier].time < pairs[later].time
-      }
+  every pair in pairs { beats.has(pair.slot) and taps.has(pair.time) }
+}
+
+// Whether no two pairs cross, or share a beat or a tap.
+pub spec fn are_in_order(pairs: [Pair]) -> Bool {
+  every later in 0..pairs.size {
+    every earlier in 0..later {
+      pairs[earlier].slot < pairs[later].slot and pairs[earlier].time < pairs[later].time
     }
+  }
 }
 
 pub spec fn taps_left_over(taps: [Int], pairs: [Pair]) -> [Int] {
@@ -34,7 +37,8 @@ pub spec fn taps_left_over(taps: [Int], pairs: [Pair]) -> [Int] {
 }
 
 pub fn line_up(beats: [Int], taps: [Int]) -> Lineup {
-  claim if is_rising(beats) and is_rising(taps) { are_drawn_from(result.pairs, beats, taps) }
+  claim are_drawn_from(result.pairs, beats, taps)
+  claim if is_rising(beats) and is_rising(taps) { are_in_order(result.pairs) }
   claim result.extras == taps_left_over(taps, result.pairs)
 
   var best = Lineup { pairs: [], extras: taps, pulse: her_pulse }
@@ -77,7 +81,8 @@ spec fn Link.is_sound(self, links: [Link], beat_count: Int, tap_count: Int) -> B
 }
 
 fn pair_at(beats: [Int], taps: [Int], pulse: Int) -> (List<Pair>, Int) {
-  claim if is_rising(beats) and is_rising(taps) { are_drawn_from(result.0, beats, taps) }
+  claim are_drawn_from(result.0, beats, taps)
+  claim if is_rising(beats) and is_rising(taps) { are_in_order(result.0) }
 
   var links = List<Link>()
   for beat in 0..beats.size {
@@ -96,8 +101,9 @@ fn pair_at(beats: [Int], taps: [Int], pulse: Int) -> (List<Pair>, Int) {
   var link = last
   loop {
     invariant link.is_sound(links, beats.size, taps.size)
+    invariant are_drawn_from(pairs, beats, taps)
     invariant if is_rising(beats) and is_rising(taps) {
-      are_drawn_from(pairs.reversed(), beats, taps)
+      are_in_order(pairs.reversed())
         and every pair in pairs { beats[link.beat] < pair.slot and taps[link.tap] < pair.time }
     }
 

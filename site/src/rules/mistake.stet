@@ -1,5 +1,6 @@
 // The mistakes that Mabel can tell apart.
 import json { Json }
+import ./phrase { Phrase }
 
 pub table Habit | title: Str        | deed: Str {
   rushing       | "Rushing"         | "rushed"
@@ -33,6 +34,11 @@ pub fn Fault.is_throughout(self) -> Bool {
 // `slot` is the beat or the rest that went wrong. For an extra thump it's the beat before, and for
 // a fault of the whole answer it's the beat where that was worst, or where it last showed.
 pub data Mistake { fault: Fault, slot: Int }
+
+// A swallowed rest is at one of the phrase's rests, and any other mistake is at one of its beats.
+pub spec fn Mistake.lies_in(self, phrase: Phrase) -> Bool {
+  if @fault.habit == :swallowing { phrase.rests().has(@slot) } else { phrase.beats().has(@slot) }
+}
 
 // No kind of mistake came up more often than this one's, and none that came up as often is earlier.
 pub spec fn is_main(mistake: Mistake, mistakes: [Mistake]) -> Bool {

@@ -52,10 +52,15 @@ pub spec fn blames_the_tempo(pairs: [Pair], mistakes: [Mistake]) -> Bool {
   }
 }
 
+spec fn is_mistiming_in(phrase: Phrase, mistake: Mistake) -> Bool {
+  mistake.lies_in(phrase) and mistake.fault is not :dropped | :extra | :rest_filled
+}
+
 pub fn explain_timing(phrase: Phrase, lineup: Lineup) -> Story {
   require lineup.pairs.size >= 2 and lineup.pairs[0].slot < lineup.pairs[lineup.pairs.size - 1].slot
+  proved require every pair in lineup.pairs { phrase.beats().has(pair.slot) }
   claim not result.mistakes.is_empty()
-  claim every mistake in result.mistakes { mistake.fault is not :dropped | :extra | :rest_filled }
+  claim every mistake in result.mistakes { is_mistiming_in(phrase, mistake) }
   claim never_blames_the_opposite(lineup.pairs, result.mistakes)
   claim blames_the_tempo(lineup.pairs, result.mistakes)
 
@@ -108,6 +113,8 @@ fn accounts_for(fault: Fault, overall: Fault) -> Bool {
 
 // The beat that ends the last gap to have this fault itself, so that she cures the right figure.
 fn last_beat_with(overall: Fault, pairs: [Pair]) -> Int {
+  claim any pair in pairs { pair.slot == result }
+
   for i in reverse 1..pairs.size {
     if tempo_fault(pairs[i - 1], pairs[i]) == overall { return pairs[i].slot }
   }
@@ -116,6 +123,9 @@ fn last_beat_with(overall: Fault, pairs: [Pair]) -> Int {
 }
 
 fn likeliest_story(phrase: Phrase, gaps: [Gap], pulse: Int) -> Story {
+  proved require every gap in gaps { phrase.beats().has(gap.to) }
+  claim every mistake in result.mistakes { is_mistiming_in(phrase, mistake) }
+
   var story = accidents(phrase, gaps, pulse)
   if drift(gaps, pulse) is some(drifting) and drifting.cost() < story.cost() { return drifting }
 
@@ -141,6 +151,9 @@ fn gaps_of(lineup: Lineup) -> List<Gap> {
 
 // The story in which the tempo held, and a few gaps went wrong.
 fn accidents(phrase: Phrase, gaps: [Gap], pulse: Int) -> Story {
+  proved require every gap in gaps { phrase.beats().has(gap.to) }
+  claim every mistake in result.mistakes { is_mistiming_in(phrase, mistake) }
+
   var story = Story { mistakes: [], pulse }
   var i = 0
   while i < gaps.size {
