@@ -1,5 +1,6 @@
 // Runs one show at a time. Times are in milliseconds, on the clock that frames and events share.
 import ./acting/show { Hand, Note, Show }
+import ./rules/steady { end_of_time }
 import ./sound/speaker { Speaker }
 
 // Notes are handed to the speaker this far ahead, so that a late frame can't make one late.
@@ -37,7 +38,7 @@ pub fn advance_to(time: Int) {
   @sent_until = @elapsed + lookahead
 }
 
-pub fn whole_ms(time_stamp: F64) -> Int { time_stamp.round().to_int_clamped(0, 1 << 52) }
+pub fn whole_ms(time_stamp: F64) -> Int { time_stamp.round().to_int_clamped(0, end_of_time) }
 
 var last_hand = Hand.right
 pub live pupil_hand = if thump.running { some(@last_hand) } else { none }

@@ -1,6 +1,6 @@
 // An answer that's still being played, and when it counts as over.
 import ./phrase { Phrase }
-import ./steady { is_rising, keeps_time, longest_pulse, wobble }
+import ./steady { Time, are_times, is_rising, keeps_time, longest_pulse, wobble }
 
 // Two presses as close as this are one thump, made by a bouncing key or by two fingers.
 const bounce = 50
@@ -11,7 +11,7 @@ const most_taps = 32
 pub type Answer { pub readonly taps: List<Int> = [] }
   claim @taps.size <= most_taps
   claim every i in 1..@taps.size { @taps[i] - @taps[i - 1] >= bounce }
-  claim is_rising(@taps)
+  claim are_times(@taps) and is_rising(@taps)
 
 pub fn Answer.new() -> Answer {
   claim result.taps.is_empty()
@@ -25,7 +25,7 @@ pub fn Answer.is_full(self) -> Bool {
   @taps.size == most_taps
 }
 
-pub fn Answer.tap(edit self, time: Int) {
+pub fn Answer.tap(edit self, time: Time) {
   // A press is added as it was played, or else it's a bounce or one too many, and changes nothing.
   spec is_new = old @taps.size < 32 and (old @taps).all(before => time - before >= 50)
   claim if is_new { @taps == old @taps + [time] } else { identical(self, old self) }

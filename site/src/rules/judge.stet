@@ -2,7 +2,7 @@
 import ./lineup { Lineup, Pair, are_drawn_from, are_in_order, line_up, taps_left_over }
 import ./mistake { Mistake }
 import ./phrase { Phrase }
-import ./steady { Fit, Pace, is_rising, is_steady, keeps_time, steady_fit }
+import ./steady { Fit, Pace, are_slots, are_times, is_rising, is_steady, keeps_time, steady_fit }
 import ./timing { blames_the_tempo, explain_timing, never_blames_the_opposite }
 
 // `extras` are the times of the taps that answer no beat. `pace` lays the taps beside her beats.
@@ -55,7 +55,12 @@ spec fn Verdict.blames_the_unpaired(self, beats: [Int], taps: [Int]) -> Bool {
 }
 
 pub fn judge(phrase: Phrase, taps: [Int]) -> Verdict {
+  proved require are_times(taps)
   spec beats = phrase.beats()
+
+  // Every answer gets a verdict.
+  claim never panics
+  claim terminates
 
   // A right answer at a slightly different steady tempo is accepted, and nothing else is.
   claim result.is_accepted() == is_steady(beats, taps)
@@ -131,6 +136,8 @@ fn without(beats: [Int], index: Int) -> List<Int> { beats[..index] + beats[index
 // whether the first was missed or the last, so this goes backward to blame the last.
 fn find_hole(beats: [Int], taps: [Int]) -> (Int, Fit)? {
   require beats.size >= 2
+  proved require are_slots(beats) and are_times(taps)
+  claim never panics
   claim if result is some((index, _)) { lacks_only(beats, taps, index) }
   claim if result is none {
     every index in 0..beats.size { not is_steady(beats[..index] + beats[index + 1..], taps) }
@@ -147,6 +154,8 @@ fn find_hole(beats: [Int], taps: [Int]) -> (Int, Fit)? {
 
 // Finds a beat that was left out along with the time that it takes.
 fn find_skip(beats: [Int], taps: [Int]) -> (Int, Fit)? {
+  proved require are_slots(beats) and is_rising(beats) and are_times(taps)
+  claim never panics
   claim if result is some((index, _)) { skips(beats, taps, index) }
   claim if result is none {
     every index in 0..beats.size { not skips(beats, taps, index) }
@@ -163,6 +172,8 @@ fn find_skip(beats: [Int], taps: [Int]) -> (Int, Fit)? {
 
 // Explains an answer that's wrong in some other way than one missing tap.
 fn diagnose(phrase: Phrase, taps: [Int]) -> Verdict {
+  proved require are_times(taps)
+  claim never panics
   claim not result.is_accepted()
   claim are_drawn_from(result.pairs, phrase.beats(), taps)
   claim if is_rising(taps) { are_in_order(result.pairs) }

@@ -135,6 +135,11 @@ test "any taps at all get a verdict whose mistakes lie inside the phrase" (
   expect verdict.mistakes.all(mistake => 0 <= mistake.slot <= phrase.last_slot())
 }
 
+test "no taps at all, and taps at the two ends of the clock, still get a verdict" {
+  expect faults([]) == lunch.beats().map(slot => (Fault.dropped, slot))
+  expect judge(lunch, [-(1 << 52), 1 << 52]).extras == [1 << 52]
+}
+
 // The taps of someone who has this habit, before their hands shake, or none if the phrase gives no
 // room for it.
 fn with_habit(phrase: Phrase, habit: Habit, pulse: Int, edit rng: random.Rng) -> List<Int>? {

@@ -1,17 +1,33 @@
 // Works out which tap was meant for which beat, much as a diff matches the lines of two files. It
 // compares the gaps between taps and never their times from the start, so one accident doesn't
 // move everything that follows it.
-import ./steady { Pace, her_pulse, is_rising, steady_fit }
+import ./steady {
+  Pace, Slot, are_slots, are_times, end_of_time, her_pulse, is_rising, keeps_time, steady_fit,
+}
+
+// The tempos that she tries, from twice her own to half of it.
+pub type Pulse = Int where her_pulse / 2 <= it <= her_pulse * 2
 
 // A tap, and the slot of the beat that it answers.
-pub data Pair { slot: Int, time: Int }
+pub data Pair { slot: Slot, time: Int } where -end_of_time <= time <= end_of_time
 
 // The pairs are in order, and `pulse` is the tempo that explains them best. `extras` are the times
 // of the taps that answer no beat.
-pub data Lineup { pairs: List<Pair>, extras: List<Int>, pulse: Int }
+pub data Lineup { pairs: List<Pair>, extras: List<Int>, pulse: Pulse }
 
 // An acceptable pace that the paired taps keep to. With fewer than two, any pace will do.
 pub fn Lineup.steady_pace(self) -> Pace? {
+  claim if result is none { @pairs.size >= 2 }
+
+  prove if @pairs.size == 1 {
+    keeps_time(
+      @pairs.map(pair => pair.slot),
+      @pairs.map(pair => pair.time),
+      @pairs[0].time - @pairs[0].slot * 320,
+      320,
+    )
+  }
+
   if @pairs.is_empty() { return Pace { start: 0, pulse: her_pulse } }
   steady_fit(@pairs.map(pair => pair.slot), @pairs.map(pair => pair.time))?.pace
 }
@@ -37,6 +53,10 @@ pub spec fn taps_left_over(taps: [Int], pairs: [Pair]) -> [Int] {
 }
 
 pub fn line_up(beats: [Int], taps: [Int]) -> Lineup {
+  proved require are_slots(beats) and are_times(taps)
+  claim never panics
+  claim result.pairs.is_empty() == (beats.is_empty() or taps.is_empty())
+  claim if is_rising(beats) { is_rising(result.pairs.map(pair => pair.slot)) }
   claim are_drawn_from(result.pairs, beats, taps)
   claim if is_rising(beats) and is_rising(taps) { are_in_order(result.pairs) }
   claim result.extras == taps_left_over(taps, result.pairs)
@@ -44,6 +64,8 @@ pub fn line_up(beats: [Int], taps: [Int]) -> Lineup {
   var best = Lineup { pairs: [], extras: taps, pulse: her_pulse }
   var least = Int.max_value()
   for pulse in her_pulse / 2..=her_pulse * 2 by 8 {
+    invariant (pulse == her_pulse / 2 and least == Int.max_value())
+      or best.pairs.is_empty() == (beats.is_empty() or taps.is_empty())
     invariant best.extras == taps_left_over(taps, best.pairs)
 
     (pairs, cost) = pair_at(beats, taps, pulse)
@@ -73,6 +95,7 @@ data Link { beat: Int, tap: Int, cost: Int, previous: Int? }
 spec fn Link.is_sound(self, links: [Link], beat_count: Int, tap_count: Int) -> Bool {
   0 <= @beat < beat_count
     and 0 <= @tap < tap_count
+    and 0 <= @cost <= (@beat + @tap) * unpaired_cost
     and if @previous is some(i) {
       0 <= i < links.size and links[i].beat < @beat and links[i].tap < @tap
     } else {
@@ -80,7 +103,12 @@ spec fn Link.is_sound(self, links: [Link], beat_count: Int, tap_count: Int) -> B
     }
 }
 
-fn pair_at(beats: [Int], taps: [Int], pulse: Int) -> (List<Pair>, Int) {
+fn pair_at(beats: [Int], taps: [Int], pulse: Pulse) -> (List<Pair>, Int) {
+  proved require are_slots(beats) and are_times(taps)
+  claim never panics
+  claim result.0.is_empty() == (beats.is_empty() or taps.is_empty())
+  claim 0 <= result.1 <= (beats.size + taps.size) * unpaired_cost
+  claim if is_rising(beats) { is_rising(result.0.map(pair => pair.slot)) }
   claim are_drawn_from(result.0, beats, taps)
   claim if is_rising(beats) and is_rising(taps) { are_in_order(result.0) }
 
@@ -101,6 +129,11 @@ fn pair_at(beats: [Int], taps: [Int], pulse: Int) -> (List<Pair>, Int) {
   var link = last
   loop {
     invariant link.is_sound(links, beats.size, taps.size)
+    invariant if is_rising(beats) {
+      is_rising(pairs.reversed().map(pair => pair.slot))
+        and every pair in pairs { beats[link.beat] < pair.slot }
+    }
+
     invariant are_drawn_from(pairs, beats, taps)
     invariant if is_rising(beats) and is_rising(taps) {
       are_in_order(pairs.reversed())
@@ -118,11 +151,14 @@ fn cheapest_link(
   links: [Link],
   beats: [Int],
   taps: [Int],
-  pulse: Int,
+  pulse: Pulse,
   beat: Int,
   tap: Int,
 ) -> Link {
   require 0 <= beat < beats.size and 0 <= tap < taps.size
+  proved require every link in links { link.is_sound(links, beats.size, taps.size) }
+  proved require are_slots(beats) and are_times(taps)
+  claim never panics
   claim result.is_sound(links, beats.size, taps.size)
 
   var best = Link { beat, tap, cost: (beat + tap) * unpaired_cost, previous: none }

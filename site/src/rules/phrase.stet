@@ -1,7 +1,7 @@
 // What Mabel can drum. Time is cut into slots of half a beat, a figure fills four slots, and a
 // phrase is a few figures with a closing "HOO!".
 import json { Json }
-import ./steady { is_rising }
+import ./steady { are_slots, is_rising }
 
 pub const figure_slots = 4
 
@@ -48,7 +48,7 @@ pub fn Phrase.beats(self) -> List<Int> {
     result.has(slot) == (0 <= slot <= @last_slot() and not @word_at(slot).is_empty())
   }
 
-  claim is_rising(result) and result.size >= 2
+  claim are_slots(result) and is_rising(result) and result.size >= 2
 
   var beats = List<Int>()
   for slot in 0..=@last_slot() {

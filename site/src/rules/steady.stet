@@ -9,6 +9,22 @@ pub const longest_pulse = 368
 // Nobody is a metronome, so each tap may be this far from its place.
 pub const wobble = 65
 
+// The page's clock stops here, after more than 100,000 years.
+pub const end_of_time = 1 << 52
+
+pub type Time = Int where -end_of_time <= it <= end_of_time
+
+// The longest phrase ends at slot 16.
+pub type Slot = Int where 0 <= it <= 16
+
+pub spec fn are_slots(beats: [Int]) -> Bool {
+  every slot in beats { 0 <= slot <= 16 }
+}
+
+pub spec fn are_times(taps: [Int]) -> Bool {
+  every time in taps { -end_of_time <= time <= end_of_time }
+}
+
 // A steady tempo, and the time at which its slot 0 falls.
 pub data Pace { start: Int, pulse: Int }
 
@@ -37,6 +53,8 @@ pub data Fit { pace: Pace, error: Int }
 // Finds the acceptable pace that fits the taps best, if any fits them well enough.
 pub fn steady_fit(beats: [Int], taps: [Int]) -> Fit? {
   require beats.size > 0
+  proved require are_slots(beats) and are_times(taps)
+  claim never panics
   claim (result is not none) == is_steady(beats, taps)
   claim if result is some(fit) { keeps_time(beats, taps, fit.pace.start, fit.pace.pulse) }
 
@@ -63,6 +81,8 @@ pub fn Fit.is_better_than(self, rival: Fit?) -> Bool {
 // Each tap implies a time for slot 0, and the best start is halfway between the extremes of those.
 fn fit_at(beats: [Int], taps: [Int], pulse: Int) -> Fit {
   require taps.size == beats.size and beats.size > 0
+  proved require are_slots(beats) and are_times(taps) and shortest_pulse <= pulse <= longest_pulse
+  claim never panics
   claim result.pace.pulse == pulse
   claim every i in 0..beats.size {
     -result.error <= taps[i] - beats[i] * pulse - result.pace.start <= result.error

@@ -1,8 +1,8 @@
 // Says what's wrong with the timing of taps that have been lined up but don't keep time.
-import ./lineup { Lineup, Pair }
+import ./lineup { Lineup, Pair, Pulse }
 import ./mistake { Fault, Mistake }
 import ./phrase { Phrase }
-import ./steady { her_pulse, longest_pulse, shortest_pulse }
+import ./steady { Slot, end_of_time, her_pulse, is_rising, longest_pulse, shortest_pulse }
 
 // A gap that's wrong by no more than this isn't worth a remark of its own.
 const slack = 110
@@ -11,11 +11,11 @@ const slack = 110
 const swallowed_by = 200
 
 // The stretch between two taps that follow each other. `error` is how much too long it was.
-data Gap { from: Int, to: Int, error: Int }
+data Gap { from: Slot, to: Slot, error: Int } where -3 * end_of_time <= error <= 3 * end_of_time
 
 // One account of an answer. `pulse` is the tempo that it set out at, and `unexplained` is the sum
 // of the squares of the errors that its mistakes don't account for.
-pub data Story { mistakes: List<Mistake>, pulse: Int, unexplained: F64 = 0.0 }
+pub data Story { mistakes: List<Mistake>, pulse: Pulse, unexplained: F64 = 0.0 }
 
 // A story pays for each mistake as it would for leaving 90 ms unexplained.
 fn Story.cost(self) -> F64 { @unexplained + F64(max(@mistakes.size, 1)) * square(90.0) }
@@ -59,6 +59,8 @@ spec fn is_mistiming_in(phrase: Phrase, mistake: Mistake) -> Bool {
 pub fn explain_timing(phrase: Phrase, lineup: Lineup) -> Story {
   require lineup.pairs.size >= 2 and lineup.pairs[0].slot < lineup.pairs[lineup.pairs.size - 1].slot
   proved require every pair in lineup.pairs { phrase.beats().has(pair.slot) }
+  proved require is_rising(lineup.pairs.map(pair => pair.slot))
+  claim never panics
   claim not result.mistakes.is_empty()
   claim every mistake in result.mistakes { is_mistiming_in(phrase, mistake) }
   claim never_blames_the_opposite(lineup.pairs, result.mistakes)
@@ -113,13 +115,19 @@ fn accounts_for(fault: Fault, overall: Fault) -> Bool {
 
 // The beat that ends the last gap to have this fault itself, so that she cures the right figure.
 fn last_beat_with(overall: Fault, pairs: [Pair]) -> Int {
+  proved require pairs.size >= 2 and tempo_fault(pairs[0], pairs[pairs.size - 1]) == overall
+  proved require is_rising(pairs.map(pair => pair.slot))
+  claim never panics
   claim any pair in pairs { pair.slot == result }
 
   for i in reverse 1..pairs.size {
+    // The gaps that are left still have the fault between them, so they can't run out.
+    invariant tempo_fault(pairs[0], pairs[i - 1]) == overall
+
     if tempo_fault(pairs[i - 1], pairs[i]) == overall { return pairs[i].slot }
   }
 
-  panic("an answer can't be too fast or too slow unless one of its gaps is")
+  never
 }
 
 fn likeliest_story(phrase: Phrase, gaps: [Gap], pulse: Int) -> Story {
