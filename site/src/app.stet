@@ -2,6 +2,8 @@ import icons { Icon }
 import widgets/dialog
 import ./cast
 import ./lesson
+import ./rules/judge { judge }
+import ./rules/steady { is_rising }
 import ./sound/speaker { Speaker, WebAudio }
 import ./views/chart
 import ./views/controls { Controls, SideButton, press_by_key }
@@ -11,6 +13,14 @@ import ./views/score { Score }
 import ./views/stage { Stage }
 
 with Speaker = WebAudio {}
+
+// She never judges a lone thump, or taps that are out of order.
+claim before judge(_, taps) { taps.size >= 2 and is_rising(taps) }
+
+// The notebook gets only her verdicts, each with its own phrase, and is erased only after a yes.
+claim before lesson.write_down(phrase, verdict) { judge(phrase, _) returned verdict }
+claim before lesson.erase_notes() { dialog.confirm returned true }
+claim never uses Storage.set except [lesson.write_down, lesson.erase_notes]
 
 view Page() {
   <main class="page light" on.keydown={if event.key == " " { press_by_key(event) }}>

@@ -12,7 +12,7 @@ import ./rules/exercise { Exercise, invent }
 import ./rules/judge { Verdict, judge }
 import ./rules/mistake { main_mistake }
 import ./rules/notebook { Notebook }
-import ./rules/phrase { Figure }
+import ./rules/phrase { Figure, Phrase }
 import ./sound/speaker { Speaker }
 
 // `mastered` is the figure that this answer finished off, if any.
@@ -117,7 +117,7 @@ pub action start_over() {
     is_destructive: true,
   )
   if is_sure {
-    @saved.set(Notebook())
+    erase_notes()
     stop_at(:welcome)
   }
 
@@ -157,7 +157,7 @@ fn finish(played: Exercise, answer: Answer, time: Int) {
 
   verdict = judge(played.phrase, answer.taps)
   learning = @notes.learning()
-  @saved.change(it => it.record(played.phrase, verdict))
+  write_down(played.phrase, verdict)
   mastered = if @notes.learning() == learning { none } else { learning }
   reaction = match main_mistake(verdict.mistakes) {
     some(mistake) => parody(played.phrase, mistake)
@@ -167,6 +167,14 @@ fn finish(played: Exercise, answer: Answer, time: Int) {
   playback.play(reaction, time)
   @phase = :reviewing(Attempt { exercise: played, verdict, mastered })
 }
+
+fn write_down(phrase: Phrase, verdict: Verdict) {
+  proved require every mistake in verdict.mistakes { mistake.lies_in(phrase) }
+
+  @saved.change(it => it.record(phrase, verdict))
+}
+
+fn erase_notes() { @saved.set(Notebook()) }
 
 task follow_frames {
   run while playback.is_playing or @is_answering or @is_settling

@@ -7,6 +7,9 @@ import ../rules/phrase { Phrase, figure_slots }
 import ../rules/steady { her_pulse }
 
 pub fn parody(phrase: Phrase, mistake: Mistake) -> Show {
+  proved require 0 <= mistake.slot <= phrase.last_slot()
+  claim never panics
+
   (from, to) = excerpt(phrase, mistake)
   var show = Show()
   show.begin(:opening, :thinking)
@@ -36,6 +39,10 @@ pub fn parody(phrase: Phrase, mistake: Mistake) -> Show {
 
 // The first and last slots of the troublesome part, which is the figure at fault and a neighbor.
 pub fn excerpt(phrase: Phrase, mistake: Mistake) -> (Int, Int) {
+  claim if mistake.lies_in(phrase) {
+    0 <= result.0 <= mistake.slot <= result.1 <= phrase.last_slot()
+  }
+
   from = max(0, figure_at_fault(phrase, mistake) - 1) * figure_slots
   (from, min(from + 2 * figure_slots, phrase.last_slot()))
 }

@@ -26,6 +26,8 @@ pub fn Answer.is_full(self) -> Bool {
 }
 
 pub fn Answer.tap(edit self, time: Time) {
+  claim never panics
+
   // A press is added as it was played, or else it's a bounce or one too many, and changes nothing.
   spec is_new = old @taps.size < 32 and (old @taps).all(before => time - before >= 50)
   claim if is_new { @taps == old @taps + [time] } else { identical(self, old self) }
@@ -46,6 +48,7 @@ pub fn Answer.tap(edit self, time: Time) {
 
 // When she stops listening, unless there's another tap first. Until the first, she waits for ever.
 pub fn Answer.deadline(self, phrase: Phrase) -> Int? {
+  claim never panics
   claim (result is none) == @taps.is_empty()
 
   // She never cuts off a player who is keeping time, however long a hole their missing taps leave.

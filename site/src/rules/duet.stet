@@ -15,6 +15,8 @@ pub data Turn { figure: Figure, player: Player }
 pub data Duet { turns: List<Turn> }
 
 pub fn compose(notebook: Notebook, luck: Size) -> Duet? {
+  claim never panics
+
   // It's made of the figures that have been mastered, and the player gets to play every one.
   claim (result is not none) == (notebook.mastered().size >= 2)
   claim if result is some(duet) {

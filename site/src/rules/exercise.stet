@@ -70,6 +70,8 @@ spec fn thumps(figure: Figure) -> Int { figure.words.count(word => not word.is_e
 
 // `luck` makes the choices that could go either way.
 pub fn invent(notebook: Notebook, luck: Size) -> Exercise {
+  claim never panics
+
   // Every exercise targets a mistake that the player has made, as soon as they've made one, and has
   // the figure that they made it in. The newest mistake comes first.
   claim (result.target is none) == notebook.slips.is_empty()

@@ -70,6 +70,7 @@ pub fn Notebook.times_caught(self, habit: Habit) -> Int {
 
 pub fn Notebook.record(edit self, phrase: Phrase, verdict: Verdict) {
   proved require every mistake in verdict.mistakes { 0 <= mistake.slot <= phrase.last_slot() }
+  claim never panics
 
   // She writes down only what she heard, and forgets nothing.
   claim every slip, _ in @slips {
