@@ -3,6 +3,12 @@ import ./judge { judge }
 import ./notebook { Notebook }
 import ./phrase { Figure, Phrase }
 
+pub fn phrases_of_three() -> List<Phrase> {
+  Figure.all.flat_map(a => Figure.all.flat_map(b => Figure.all.map(c => Phrase {
+    figures: [a, b, c],
+  })))
+}
+
 pub fn exact_taps(phrase: Phrase) -> List<Int> { phrase.beats().map(slot => slot * 320) }
 
 pub fn play_right(edit notebook: Notebook, phrase: Phrase) {

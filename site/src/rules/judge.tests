@@ -1,4 +1,5 @@
 import random
+import ./helpers { phrases_of_three }
 import ./mistake { Fault, Habit, main_mistake }
 import ./phrase { Figure }
 
@@ -15,12 +16,6 @@ fn faults_in(phrase: Phrase, taps: [Int]) -> List<(Fault, Int)> {
 }
 
 fn played(phrase: Phrase, pulse: Int) -> List<Int> { phrase.beats().map(slot => slot * pulse) }
-
-fn phrases_of_three() -> List<Phrase> {
-  Figure.all.flat_map(a => Figure.all.flat_map(b => Figure.all.map(c => Phrase {
-    figures: [a, b, c],
-  })))
-}
 
 test "a steady answer is accepted at a slightly different tempo, but not at a very different one" {
   expect faults(played(lunch, 272)) == []
