@@ -54,6 +54,19 @@ spec fn Verdict.blames_the_unpaired(self, beats: [Int], taps: [Int]) -> Bool {
     and dropped_beats(@mistakes) == beats_left_over(beats, @pairs)
 }
 
+// Whether a thump came after every paired beat that's before this rest, and before all the others.
+spec fn is_during(time: Int, rest: Int, pairs: [Pair]) -> Bool {
+  every pair in pairs {
+    if pair.slot < rest { pair.time <= time } else { time < pair.time }
+  }
+}
+
+spec fn are_really_filled(mistakes: [Mistake], pairs: [Pair], extras: [Int]) -> Bool {
+  every mistake in mistakes {
+    mistake.fault != :rest_filled or any time in extras { is_during(time, mistake.slot, pairs) }
+  }
+}
+
 pub fn judge(phrase: Phrase, taps: [Int]) -> Verdict {
   proved require are_times(taps)
   spec beats = phrase.beats()
@@ -87,6 +100,11 @@ pub fn judge(phrase: Phrase, taps: [Int]) -> Verdict {
 
   // She blames only beats and rests that the phrase has.
   claim every mistake in result.mistakes { mistake.lies_in(phrase) }
+
+  // Nobody is told that they thumped in a rest unless they thumped between the beats around it.
+  claim if is_rising(taps) {
+    are_really_filled(result.mistakes, result.pairs, result.extras)
+  }
 
   // Nobody who played much faster than she did has dragged, and nobody much slower has rushed.
   claim never_blames_the_opposite(result.pairs, result.mistakes)
@@ -179,6 +197,10 @@ fn diagnose(phrase: Phrase, taps: [Int]) -> Verdict {
   claim if is_rising(taps) { are_in_order(result.pairs) }
   claim every mistake in result.mistakes { mistake.lies_in(phrase) }
   claim result.blames_the_unpaired(phrase.beats(), taps)
+  claim if is_rising(taps) {
+    are_really_filled(result.mistakes, result.pairs, result.extras)
+  }
+
   claim never_blames_the_opposite(result.pairs, result.mistakes)
   claim are_in_time(result.pairs) or blames_the_tempo(result.pairs, result.mistakes)
 
@@ -209,12 +231,18 @@ fn diagnose(phrase: Phrase, taps: [Int]) -> Verdict {
 fn blame_extra(phrase: Phrase, lineup: Lineup, time: Int) -> Mistake {
   proved require every pair in lineup.pairs { phrase.beats().has(pair.slot) }
   claim result.fault is :extra | :rest_filled and result.lies_in(phrase)
+  claim if result.fault == :rest_filled and are_in_order(lineup.pairs) {
+    is_during(time, result.slot, lineup.pairs)
+  }
 
   before = lineup.pairs.last_where(pair => pair.time <= time)
     else return Mistake { fault: :extra, slot: lineup.pairs[0].slot }
   nearest = before.slot + (time - before.time + lineup.pulse / 2) / lineup.pulse
+
+  // After a hesitation, counting on like that can reach a rest that the player hasn't come to yet.
   if phrase.rests().first_where(rest => (nearest - rest).abs() <= 1) is some(rest)
-      and not phrase.beats().has(nearest) {
+      and not phrase.beats().has(nearest)
+      and not lineup.pairs.any(pair => before.slot < pair.slot < rest) {
     return Mistake { fault: :rest_filled, slot: rest }
   }
 

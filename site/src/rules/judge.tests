@@ -70,6 +70,11 @@ test "an extra tap outside a rest is only extra" {
   expect faults([0, 320, 640, 1280, 2560, 3200, 3520, 3840, 4160]) == [(:extra, 12)]
 }
 
+test "thumps in a hesitation before NAP aren't in the rest that comes after it" {
+  expect faults_in(Phrase { figures: [:coconut, :nap] }, [0, 320, 640, 1700, 2000, 2800, 4080])
+    == [(:extra, 2), (:extra, 2), (:late, 4)]
+}
+
 test "a tempo that slides is one mistake" {
   expect faults(lunch.beats().map(slot => slot * 330 - slot * slot * 6)) == [(:speeding_up, 12)]
   expect faults(lunch.beats().map(slot => slot * 310 + slot * slot * 7)) == [(:slowing_down, 12)]
