@@ -76,6 +76,12 @@ test "a lone thump is a false start, and isn't held against anyone" {
   expect headline(tab) == "That's it!"
 }
 
+test "she waits through a long hole in the slowest steady answer" {
+  tab = first_turn()
+  drum(tab, [0, 8 * 368 + 130])
+  expect headline(tab) == "Your turn." and tab.count(css(".dot.unjudged")) == 2
+}
+
 test "a late tap doesn't skip the verdict" {
   tab = first_turn()
   drum(tab, right + [3700])

@@ -33,6 +33,20 @@ test "mastering a second figure leads to a duet, with the one button, and then b
   expect headline(tab) == "Listen: Nap."
 }
 
+test "she asks for a duet again at the fourth figure, and not at the third" {
+  (bananas, figure, taps, offer): (Int, Text, List<Int>, Text) = each(
+    (5, "nap", [0, 1280, 2560], "Next"),
+    (7, "fruit_salad", [0, 640, 960, 1280, 1920, 2240, 2560], "Play our duet"),
+  )
+
+  // The short cure for a dropped beat is its figure twice over, which leaves nothing to luck.
+  slip = `{"fault":"dropped","step":0,"figure":"` + figure + `"}`
+  tab = open_with(`{"slips":[[` + slip + `,2]],"worry":` + slip + `,"bananas":` + "{bananas}}")
+  next_phrase(tab)
+  answer(tab, taps)
+  expect headline(tab).starts_with("You've mastered") and tab.texts(css("#pad span")) == [offer]
+}
+
 test "the duet leaves out a figure that's still being learned" {
   tab = start_duet()
   expect tab.texts(css(".yours span")).join(" ")
