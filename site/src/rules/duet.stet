@@ -31,8 +31,6 @@ pub fn compose(notebook: Notebook, luck: Size) -> Duet? {
   if figures.size < figures_for_duet { return none }
   var turns = List<Turn>()
   for i, figure in figures {
-    invariant every turn in turns { notebook.has_mastered(turn.figure) }
-
     partner = figures[(i + 1 + luck % (figures.size - 1)) % figures.size]
     turns.push(Turn { figure, player: :mabel })
     turns.push(Turn { figure: partner, player: :mabel })

@@ -131,17 +131,14 @@ pub fn judge(phrase: Phrase, taps: [Int]) -> Verdict {
   }
 }
 
+// If every beat but one is paired in turn, that one is all that's left over.
 proof fn one_beat_is_left(beats: [Int], index: Int, pairs: [Pair]) {
   require is_rising(beats) and 0 <= index < beats.size
   require pairs.map(pair => pair.slot) == beats[..index] + beats[index + 1..]
   claim beats_left_over(beats, pairs) == [beats[index]]
 
-  prove every i in 0..index { pairs[i].slot == beats[i] }
-  prove every i in index + 1..beats.size { pairs[i - 1].slot == beats[i] }
-  prove every pair in pairs { pair.slot != beats[index] }
   prove beats_left_over(beats[..index], pairs).size == 0
   prove beats_left_over(beats[index + 1..], pairs).size == 0
-  prove beats == beats[..index] + [beats[index]] + beats[index + 1..]
 }
 
 fn paired(beats: [Int], taps: [Int]) -> List<Pair> {
@@ -221,8 +218,11 @@ fn diagnose(phrase: Phrase, taps: [Int]) -> Verdict {
   }
 
   story = explain_timing(phrase, lineup)
+
+  // A story is only about timing, so it drops no more beats.
   prove dropped_beats(story.mistakes).size == 0
   prove dropped_beats(mistakes + story.mistakes) == dropped_beats(mistakes)
+
   first = lineup.pairs[0]
   pace = Pace { start: first.time - first.slot * story.pulse, pulse: story.pulse }
   Verdict { mistakes: mistakes + story.mistakes, pairs: lineup.pairs, extras: lineup.extras, pace }

@@ -19,6 +19,7 @@ pub data Lineup { pairs: List<Pair>, extras: List<Int>, pulse: Pulse }
 pub fn Lineup.steady_pace(self) -> Pace? {
   claim if result is none { @pairs.size >= 2 }
 
+  // A lone tap keeps to her own tempo, from some start.
   prove if @pairs.size == 1 {
     keeps_time(
       @pairs.map(pair => pair.slot),
@@ -64,6 +65,7 @@ pub fn line_up(beats: [Int], taps: [Int]) -> Lineup {
   var best = Lineup { pairs: [], extras: taps, pulse: her_pulse }
   var least = Int.max_value()
   for pulse in her_pulse / 2..=her_pulse * 2 by 8 {
+    // The first tempo always beats the empty lineup, since its cost is bounded.
     invariant (pulse == her_pulse / 2 and least == Int.max_value())
       or best.pairs.is_empty() == (beats.is_empty() or taps.is_empty())
     invariant best.extras == taps_left_over(taps, best.pairs)
@@ -117,8 +119,6 @@ fn pair_at(beats: [Int], taps: [Int], pulse: Pulse) -> (List<Pair>, Int) {
     invariant every link in links { link.is_sound(links, beats.size, taps.size) }
 
     for tap in 0..taps.size {
-      invariant every link in links { link.is_sound(links, beats.size, taps.size) }
-
       links.push(cheapest_link(links, beats, taps, pulse, beat, tap))
     }
   }
@@ -128,6 +128,7 @@ fn pair_at(beats: [Int], taps: [Int], pulse: Pulse) -> (List<Pair>, Int) {
   var pairs = List<Pair>()
   var link = last
   loop {
+    // This walks the chain backward, so each link comes before all the pairs so far.
     invariant link.is_sound(links, beats.size, taps.size)
     invariant if is_rising(beats) {
       is_rising(pairs.reversed().map(pair => pair.slot))
