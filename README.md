@@ -23,21 +23,44 @@ This has no bearing on which answers she accepts, and at any tempo she names dro
 
 ## The rules, and what's proved
 
-These are proved for every input, of the functions in site/src/rules. That the page gives those functions the right taps, and shows what they return, is only tested.
+These are proved of the functions in site/src/rules, for every phrase, notebook and answer. Times have to be within 2^52 ms, where the page's clock stops.
 
 - **A right answer at a slightly different steady tempo is accepted.** An answer is accepted exactly when each beat has one tap, and every tap is within 65 ms of one steady tempo. That tempo's half beat may be any whole number of milliseconds from 272 to 368, which is 15% either side of her 320. You can start whenever you like. (`judge`)
-- **One missing tap is one mistake, and spoils no other tap.** If an answer is right but for one beat, the verdict is one dropped beat and nothing else. That holds whether you left a hole or went straight on, and the beat that she names is one whose absence explains the answer. (`judge`)
-- **Under 85% of her time the verdict has no dragging, and over 115% it has no rushing.** If the thumps that she lined up don't keep time either, and one missing tap isn't why, the slow answer's verdict has dragging, and the quick one's has rushing or a rest cut short. Lining the thumps up is only tested. (`judge`)
+- **One missing tap is one mistake, and spoils no other tap.** If an answer is right but for one beat, the verdict is one dropped beat and nothing else, whether you left a hole or went straight on. The beat that she names is one whose absence explains the answer, and your taps are paired with all the others, in turn. Where several beats would explain it, her choice is only tested. (`judge`)
+- **Every answer gets a verdict that accounts for every tap and beat.** Judging always ends, and never panics. She pairs your taps with her beats, in order and once each. Every other tap is an extra and one mistake, and every other beat is dropped once. That these are the pairs you meant is only tested. (`judge`)
+- **She blames only what's in the phrase.** A swallowed rest is at one of its rests, and any other mistake is at one of its beats. If she says that you thumped in a rest, you made an extra thump between the paired beats around it. (`judge`)
+- **Under 85% of her time the verdict has no dragging, and over 115% it has no rushing,** going by her first and last pairs. If the paired thumps don't keep time either, and one missing tap isn't why, the slow answer's verdict has dragging, and the quick one's has rushing or a rest cut short. (`judge`)
+- **A bounce changes nothing.** A press joins your answer unless it's less than 50 ms after the last that did, or there are 32 already. Neither happens to an answer that keeps time. (`Answer.tap`)
 - **She doesn't cut you off.** Her deadline comes after the last beat of any answer that keeps time, however long a hole it has. (`Answer.deadline`)
-- **Each new exercise targets an error that you've made.** Her notebook gains only mistakes from her verdicts on your answers. Once it has one, every phrase that she invents has a slip from the notebook as its target, and contains the figure in which you made it. After a wrong answer, the target is a mistake in that very answer. (`Notebook.record`, `invent`)
+- **Each new exercise targets an error that you've made,** as she heard it. A wrong answer adds one mistake from its verdict to her notebook, the first of the kind that came up most. Once it has one, every phrase that she invents has a slip from the notebook as its target, and contains the figure in which you made it, with the same beat or rest at each trouble spot. After a wrong answer, the target is the mistake that she has just noted. (`Notebook.record`, `invent`, `trouble_comes_again`)
+- **Each habit gets its own cure,** made around that figure as in the table below. Two cures can come to the same phrase, as they all do for a beginner. (`invent`)
 - **A figure is mastered only by right answers that contain it,** and no answer takes one away. (`Notebook.record`)
-- **A duet is made of the figures that you've mastered,** all of them and no others. In it, you land a beat exactly when you tap within 130 ms of it, whatever became of the beats before. (`compose`, `Tally.tap`)
+- **A duet is made of the figures that you've mastered,** all of them and no others. (`compose`)
+- **In a duet, you land a beat exactly when you tap within 130 ms of it,** whatever became of the beats before. Only your own beats are landed, once each. A tap that lands nothing is one extra if the nearest half beat is in your part, and otherwise isn't counted. (`Tally.tap`)
+
+| Habit | Its cure, whose short form is the first two figures |
+|-|-|
+| Rushing | The figure, between two Big apes |
+| Dragging | The busiest figure that you know, and then the figure twice |
+| Dropped beats | The figure twice, and then one more |
+| Swallowed rests | The figure, on each side of Big ape |
+| Extra thumps | The figure, on each side of the emptiest that you know |
+
+Noting a verdict, scripting its parody, inventing a phrase and composing a duet are proved never to panic too.
+
+Of the page as a whole, it's proved that she never judges a lone thump or taps that are out of order, that the notebook is only given her verdicts, each with its own phrase, and that it's only erased after you say yes. Those claims are in site/src/app.stet, and rely on Stet's experimental model of a page.
+
+## What's checked as it runs
+
+A saved notebook is checked as it's read. One that breaks its limits, or whose worry isn't among its slips, gives way to a new one. Code with no claim against panics, such as the views, her speech and the sound, keeps a guard on each index or sum that isn't proved safe.
 
 ## What's only tested
 
+- **That the page gives the rules your presses at the right times,** keeps to her deadline, and shows what they return.
 - **Naming any mistake, beyond what's above.** She tells rushing, dragging, dropped beats, swallowed rests and extra thumps apart by the likeliest explanation, and can be wrong. Over all 512 phrases of three figures, she names a simulated shaky player's habit at least nine times in ten.
+- **Two habits at once.** For eight of the ten pairs, she names one of the two at least nine times in ten, and for dragging with a swallowed rest it's at least 85%. For a dropped beat with an extra thump it's only about six in ten, since the number of taps is right, and she often takes them for early or late beats and cures that. She finds both habits and no other in 60% to 97% of answers, depending on the pair. On top of another habit, a missing tap costs at most one more mistake at least nine times in ten.
 - **Which thump was meant for which beat.** With thumps missing or added, or a wildly uneven tempo, she can line them up with other beats than you meant. The 85% and 115% then go by her reading, and not by what you meant.
-- **The shape of each cure,** her parodies, her words, the score, the tallies and the saving.
+- **When a cure is short,** its shaker and stresses, her parodies, her words, the score, the totals on screen and the saving.
 - **The sound.** Tests check the waveforms and the times of the notes. Nobody has listened to it, and the leeway was chosen with simulated players, not people.
 
 ## Choices that the brief left open
