@@ -1,5 +1,5 @@
 // Each habit, from the taps to the cure that the page shows and plays.
-import test_tabs { css }
+import test_tabs { BrowserTab, becomes_true, css }
 import ./player { Ear, answer, await_turn, detail, headline, next_phrase, open_with }
 import ./sound/speaker { Speaker }
 
@@ -7,12 +7,17 @@ with test_tabs, Speaker = Ear {}
 
 data Treatment { verdict: Text, figures: List<Text>, remedy: Text, tip: Text, has_shaker: Bool }
 
-// Answers MAN GO shh BIG APE MAN GO shh HOO!, which she plays at 0 320 1280 1920 2560 2880 3840, as
-// someone who has mastered Big ape, Coconut, Nap and Fruit salad.
-fn treatment_for(taps: [Int]) -> Treatment {
+// She has played MAN GO shh BIG APE MAN GO shh HOO!, at 0 320 1280 1920 2560 2880 3840, to someone
+// who has mastered Big ape, Coconut, Nap and Fruit salad.
+fn mango_turn() -> BrowserTab {
   slip = `{"fault":"rest_filled","figure":"mango","step":2}`
   tab = open_with(`{"bananas":8,"slips":[[` + slip + `,1]],"worry":` + slip + "}")
   next_phrase(tab)
+  tab
+}
+
+fn treatment_for(taps: [Int]) -> Treatment {
+  tab = mango_turn()
   answer(tab, taps)
   (verdict, shakes_before) = (headline(tab), shakes())
   tab.press_in("Hear the cure", "enter")
@@ -64,4 +69,22 @@ test "an extra thump is cured with room to keep still" {
   expect cure.verdict == "Aha. Extra thumps." and cure.figures == ["Big ape", "Nap", "Big ape"]
   expect cure.remedy.starts_with("Lots of room") and cure.tip.starts_with("If there's no word")
   expect not cure.has_shaker
+}
+
+test "of two habits in one answer, she names, acts out, notes and cures the same one" {
+  tab = mango_turn()
+  answer(tab, [0, 320, 1280, 1750, 2560, 3840])
+  expect tab.texts(css(".dot span")) == ["early", "dropped"]
+  expect headline(tab) == "Aha. Rushing."
+
+  // The swallowed rest was in the notebook already.
+  expect tab.texts(css(".habits b")) == ["1", "0", "0", "1", "0"]
+
+  // She's frantic, which raises her pitch, and no coconut falls.
+  expect becomes_true(15s, () => headline(tab) == "I know just the cure.")
+  notes = Speaker.play.calls.map(call => call.args.note)
+  expect notes.any(note => note.sound == :thump and note.pitch > 1.4)
+  expect not notes.any(note => note.sound == :bonk)
+  tab.press_in("Hear the cure", "enter")
+  expect detail(tab).starts_with("Big plain steps")
 }

@@ -77,6 +77,13 @@ test "a missed beat costs one, and only the thumps that land ring a note" {
   ) == 20
 }
 
+test "a thump lands from 130 ms either side of its beat, and no further" {
+  tab = start_duet()
+  due = times(part)
+  drum(tab, [due[0] - 130, due[1] + 130, due[2] - 131, due[4] + 131])
+  expect tab.texts(css(".landed span")) == ["BIG", "APE"]
+}
+
 test "sitting a duet out changes nothing in the notebook" {
   tab = start_duet()
   wait(20s)

@@ -25,6 +25,7 @@ test "each mistake is exaggerated in its own direction, and in its own place" {
   expect gaps(:dropped, 5) == [640, 640, 1640, 640]
   expect gaps(:rest_cut_short, 10) == [320, 320, 640, 280]
   expect gaps(:too_fast, 8) == [240, 240, 120, 120, 240]
+  expect gaps(:too_slow, 8) == [1200, 1200, 600, 600, 1200]
   expect gaps(:speeding_up, 8) == [635, 415, 125, 70, 110]
   expect gaps(:slowing_down, 8) == [655, 995, 625, 710, 1675]
 }
