@@ -1,6 +1,6 @@
 import test_tabs { css, wait }
 import ./sound/speaker { Speaker }
-import ./player { Ear, answer, drum, headline, next_phrase, open_with }
+import ./player { Ear, answer, detail, drum, headline, next_phrase, open_with }
 
 with test_tabs, Speaker = Ear {}
 
@@ -32,6 +32,19 @@ test "the notebook counts one slip for each wrong answer, and a right one wins a
   answer(tab, right)
   expect tab.texts(css(".plan")) == ["Nothing to cure just now."]
   expect tab.count(css(".worry")) == 0 and tab.count(css(".won")) == 1
+}
+
+test "of a missing tap and a stray one, both are marked and the first is noted" {
+  (taps, said, label, counts) = each(
+    ([0, 1280, 1700, 2560], "You dropped the first “APE”.", "early", "0 0 1 0 0"),
+    ([0, 440, 1280, 2560], "You pounced on the first “APE”", "early", "1 0 0 0 0"),
+    ([0, 840, 1280, 2560], "You kept the first “APE”", "late", "0 1 0 0 0"),
+  )
+  tab = open_with("\{}")
+  next_phrase(tab)
+  answer(tab, taps)
+  expect detail(tab).starts_with(said) and tab.texts(css(".habits b")).join(" ") == counts
+  expect tab.texts(css(".dot span")) == [label, "dropped"] and tab.count(css(".dot.right")) == 3
 }
 
 test "starting over asks first, and doesn't judge the answer that it interrupted" {

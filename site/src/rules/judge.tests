@@ -9,6 +9,9 @@ const lunch = Phrase { figures: [:coconut, :nap, :fruit_salad] }
 // BIG APE BIG APE HOO! She plays it at 0 640 1280 1920 2560.
 const first_phrase = Phrase { figures: [:big_ape, :big_ape] }
 
+// BIG APE NAP shh HOO! She plays it at 0 640 1280 2560.
+const ape_nap = Phrase { figures: [:big_ape, :nap] }
+
 fn faults(taps: [Int]) -> List<(Fault, Int)> { faults_in(lunch, taps) }
 
 fn faults_in(phrase: Phrase, taps: [Int]) -> List<(Fault, Int)> {
@@ -99,8 +102,7 @@ test "a hurried answer with a missing tap has two mistakes, and she names the dr
 }
 
 test "an answer that's only short of a rest has swallowed it, and isn't rushed" {
-  expect faults_in(Phrase { figures: [:big_ape, :nap] }, [0, 640, 1280, 1920])
-    == [(:rest_cut_short, 6)]
+  expect faults_in(ape_nap, [0, 640, 1280, 1920]) == [(:rest_cut_short, 6)]
   expect faults_in(Phrase { figures: [:nap, :big_ape] }, [0, 700, 1280, 1950])
     == [(:rest_cut_short, 2)]
 }
@@ -122,6 +124,29 @@ test "exactly 85% and 115% of her time aren't far from it, and a millisecond bey
 test "different mistakes in one answer are each counted once" {
   expect faults([0, 640, 1280, 1920, 2560, 2880, 3200]) == [(:dropped, 1), (:rest_cut_short, 6)]
   expect faults([0, 640, 1280, 2560, 3520, 3840]) == [(:dropped, 1), (:dropped, 10)]
+}
+
+test "a missing tap and a stray one are two mistakes, and spoil no other tap" {
+  expect faults_in(first_phrase, [0, 1280, 1700, 2560]) == [(:dropped, 2), (:early, 6)]
+  expect faults_in(first_phrase, [0, 440, 1280, 2560]) == [(:dropped, 6), (:early, 2)]
+  expect faults_in(first_phrase, [0, 840, 1280, 2560]) == [(:dropped, 6), (:late, 2)]
+  expect faults_in(first_phrase, [0, 1400, 1860, 2800]) == [(:dropped, 2), (:early, 6)]
+}
+
+test "a stray tap between two unanswered beats goes to the nearer" {
+  expect faults_in(ape_nap, [0, 1070, 2560]) == [(:dropped, 2), (:early, 4)]
+  expect faults_in(ape_nap, [0, 961, 2560]) == [(:dropped, 2), (:early, 4)]
+  expect faults_in(ape_nap, [0, 959, 2560]) == [(:dropped, 4), (:late, 2)]
+}
+
+test "a reading that has only two mistakes stands" {
+  expect faults_in(ape_nap, [0, 1280, 2240]) == [(:dropped, 2), (:rest_cut_short, 6)]
+  expect faults_in(ape_nap, [0, 850, 2560]) == [(:dropped, 0), (:too_slow, 8)]
+}
+
+test "a dropped beat with an extra thump is taken for shaky playing" {
+  expect faults_in(Phrase { figures: [:big_ape, :coconut] }, [0, 640, 1280, 1920, 2240, 2560])
+    == [(:late, 5), (:early, 8)]
 }
 
 test "any taps at all get a verdict whose mistakes lie inside the phrase" (
