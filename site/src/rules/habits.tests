@@ -4,7 +4,7 @@ import random
 import ./helpers { phrases_of_three }
 import ./judge { judge }
 import ./mistake { Habit, main_mistake }
-import ./phrase { Phrase }
+import ./phrase { Figure, Phrase }
 
 // The taps of a shaky player, or none if the phrase gives no room for one of their habits.
 fn perform(phrase: Phrase, habits: [Habit], edit rng: random.Rng) -> List<Int>? {
@@ -85,4 +85,20 @@ test "on top of another habit, a missing tap costs at most one more mistake nine
   }
 
   expect fair * 10 >= tries * 9
+}
+
+test "a shaky player who misses one beat and mistimes one thump makes two mistakes at most" {
+  set_time_limit(120s)
+  var rng = random.new(7), overcharged = 0
+  for _ in 0..1500 {
+    phrase = Phrase { figures: List.filled_by(rng.between(1, 4), _ => Figure.all[rng.below(8)]) }
+    pulse = rng.between(290, 350)
+    var taps = phrase.beats().map(slot => slot * pulse + rng.between(-35, 35))
+    if taps.size < 4 { continue }
+    _ = taps.remove(rng.between(1, taps.size - 2))
+    taps[rng.between(1, taps.size - 2)] += rng.between(150, 220) * [-1, 1][rng.below(2)]
+    if judge(phrase, taps).mistakes.size > 2 { overcharged += 1 }
+  }
+
+  expect overcharged == 0
 }

@@ -25,6 +25,35 @@ spec fn skips(beats: [Int], taps: [Int], index: Int) -> Bool {
     )
 }
 
+spec fn all_but(numbers: [Int], index: Int) -> [Int] { numbers[..index] + numbers[index + 1..] }
+
+// Whether the taps go from her first beat to her last in 85% to 115% of her time, and are a right
+// answer but for the beat at `missed`, which has no tap, and the tap at `stray`, which may be off.
+spec fn misses_and_strays(beats: [Int], taps: [Int], missed: Int, stray: Int) -> Bool {
+  taps.size == beats.size - 1
+    and 0 < missed < beats.size - 1
+    and 0 < stray < taps.size - 1
+    and lasts_about(beats[beats.size - 1] * 320, taps[taps.size - 1] - taps[0])
+    and is_steady(all_but(all_but(beats, missed), stray), all_but(taps, stray))
+}
+
+spec fn lasts_about(hers: Int, taken: Int) -> Bool { hers * 85 <= taken * 100 <= hers * 115 }
+
+// Whether the verdict blames that beat and that tap alone. At its pace the other taps keep time,
+// and the stray one really is early or late, and wasn't a better try at a missed beat next to it.
+spec fn Verdict.blames_only(self, beats: [Int], taps: [Int], missed: Int, stray: Int) -> Bool {
+  answered = all_but(beats, missed)
+  off = taps[stray] - answered[stray] * @pace.pulse - @pace.start
+  off_missed = taps[stray] - beats[missed] * @pace.pulse - @pace.start
+  pairs_in_turn(answered, taps, @pairs)
+    and keeps_time(all_but(answered, stray), all_but(taps, stray), @pace.start, @pace.pulse)
+    and @mistakes.size == 2
+    and @mistakes[0] == Mistake { fault: :dropped, slot: beats[missed] }
+    and @mistakes[1].slot == answered[stray]
+    and ((@mistakes[1].fault == :early and off < -65) or (@mistakes[1].fault == :late and off > 65))
+    and if stray <= missed <= stray + 1 { off.abs() <= off_missed.abs() } else { true }
+}
+
 spec fn are_in_time(pairs: [Pair]) -> Bool {
   is_steady(pairs.map(pair => pair.slot), pairs.map(pair => pair.time))
 }
@@ -90,6 +119,29 @@ pub fn judge(phrase: Phrase, taps: [Int]) -> Verdict {
       lacks_only(beats, taps, index)
         and result.mistakes == [Mistake { fault: :dropped, slot: beats[index] }]
         and pairs_in_turn(beats[..index] + beats[index + 1..], taps, result.pairs)
+    }
+  }
+
+  // Nobody who misses one beat and mistimes one tap is charged with more than two mistakes.
+  spec has_two_slips = any missed in 0..beats.size {
+    any stray in 0..taps.size { misses_and_strays(beats, taps, missed, stray) }
+  }
+
+  claim if has_two_slips { result.mistakes.size <= 2 }
+
+  // Where her lineup would find more, she blames just those two. Otherwise its reading stands.
+  spec lined_up = diagnose(phrase, taps)
+  claim if not result.is_accepted()
+      and not (any index in 0..beats.size { lacks_only(beats, taps, index) }) {
+    if has_two_slips and lined_up.mistakes.size > 2 {
+      any missed in 0..beats.size {
+        any stray in 0..taps.size {
+          misses_and_strays(beats, taps, missed, stray)
+            and result.blames_only(beats, taps, missed, stray)
+        }
+      }
+    } else {
+      result == lined_up
     }
   }
 
