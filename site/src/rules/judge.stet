@@ -2,7 +2,10 @@
 import ./lineup { Lineup, Pair, are_drawn_from, are_in_order, line_up, taps_left_over }
 import ./mistake { Mistake }
 import ./phrase { Phrase }
-import ./steady { Fit, Pace, are_slots, are_times, is_rising, is_steady, keeps_time, steady_fit }
+import ./steady {
+  Fit, Pace, are_slots, are_times, is_rising, is_steady, keeps_time, steady_fit, without,
+}
+import ./stray { all_but, behind, find_stray, has_two_slips, is_nearer, misses_and_strays }
 import ./timing { blames_the_tempo, explain_timing, never_blames_the_opposite }
 
 // `extras` are the times of the taps that answer no beat. `pace` lays the taps beside her beats.
@@ -25,33 +28,26 @@ spec fn skips(beats: [Int], taps: [Int], index: Int) -> Bool {
     )
 }
 
-spec fn all_but(numbers: [Int], index: Int) -> [Int] { numbers[..index] + numbers[index + 1..] }
-
-// Whether the taps go from her first beat to her last in 85% to 115% of her time, and are a right
-// answer but for the beat at `missed`, which has no tap, and the tap at `stray`, which may be off.
-spec fn misses_and_strays(beats: [Int], taps: [Int], missed: Int, stray: Int) -> Bool {
-  taps.size == beats.size - 1
-    and 0 < missed < beats.size - 1
-    and 0 < stray < taps.size - 1
-    and lasts_about(beats[beats.size - 1] * 320, taps[taps.size - 1] - taps[0])
-    and is_steady(all_but(all_but(beats, missed), stray), all_but(taps, stray))
+spec fn Verdict.has_both_slips(self, beats: [Int], taps: [Int]) -> Bool {
+  any missed in 0..beats.size {
+    any stray in 0..taps.size {
+      misses_and_strays(beats, taps, missed, stray) and @blames_only(beats, taps, missed, stray)
+    }
+  }
 }
 
-spec fn lasts_about(hers: Int, taken: Int) -> Bool { hers * 85 <= taken * 100 <= hers * 115 }
-
 // Whether the verdict blames that beat and that tap alone. At its pace the other taps keep time,
-// and the stray one really is early or late, and wasn't a better try at a missed beat next to it.
+// and the stray one really is early or late.
 spec fn Verdict.blames_only(self, beats: [Int], taps: [Int], missed: Int, stray: Int) -> Bool {
   answered = all_but(beats, missed)
-  off = taps[stray] - answered[stray] * @pace.pulse - @pace.start
-  off_missed = taps[stray] - beats[missed] * @pace.pulse - @pace.start
+  off = behind(taps[stray], answered[stray], @pace)
   pairs_in_turn(answered, taps, @pairs)
     and keeps_time(all_but(answered, stray), all_but(taps, stray), @pace.start, @pace.pulse)
     and @mistakes.size == 2
     and @mistakes[0] == Mistake { fault: :dropped, slot: beats[missed] }
     and @mistakes[1].slot == answered[stray]
     and ((@mistakes[1].fault == :early and off < -65) or (@mistakes[1].fault == :late and off > 65))
-    and if stray <= missed <= stray + 1 { off.abs() <= off_missed.abs() } else { true }
+    and is_nearer(beats, taps, missed, stray, @pace)
 }
 
 spec fn are_in_time(pairs: [Pair]) -> Bool {
@@ -123,23 +119,14 @@ pub fn judge(phrase: Phrase, taps: [Int]) -> Verdict {
   }
 
   // Nobody who misses one beat and mistimes one tap is charged with more than two mistakes.
-  spec has_two_slips = any missed in 0..beats.size {
-    any stray in 0..taps.size { misses_and_strays(beats, taps, missed, stray) }
-  }
-
-  claim if has_two_slips { result.mistakes.size <= 2 }
+  claim if has_two_slips(beats, taps) { result.mistakes.size <= 2 }
 
   // Where her lineup would find more, she blames just those two. Otherwise its reading stands.
   spec lined_up = diagnose(phrase, taps)
   claim if not result.is_accepted()
       and not (any index in 0..beats.size { lacks_only(beats, taps, index) }) {
-    if has_two_slips and lined_up.mistakes.size > 2 {
-      any missed in 0..beats.size {
-        any stray in 0..taps.size {
-          misses_and_strays(beats, taps, missed, stray)
-            and result.blames_only(beats, taps, missed, stray)
-        }
-      }
+    if has_two_slips(beats, taps) and lined_up.mistakes.size > 2 {
+      result.has_both_slips(beats, taps)
     } else {
       result == lined_up
     }
@@ -172,15 +159,21 @@ pub fn judge(phrase: Phrase, taps: [Int]) -> Verdict {
     return Verdict { mistakes: [], pairs: paired(hers, taps), extras: [], pace: fit.pace }
   }
 
-  (index, fit) =
-    (find_hole(hers, taps) else find_skip(hers, taps)) else return diagnose(phrase, taps)
-  proof one_beat_is_left(hers, index, paired(without(hers, index), taps))
-  Verdict {
-    mistakes: [Mistake { fault: :dropped, slot: hers[index] }],
-    pairs: paired(without(hers, index), taps),
-    extras: [],
-    pace: fit.pace,
+  if (find_hole(hers, taps) else find_skip(hers, taps)) is some((index, fit)) {
+    proof one_beat_is_left(hers, index, paired(without(hers, index), taps))
+    return Verdict {
+      mistakes: [Mistake { fault: :dropped, slot: hers[index] }],
+      pairs: paired(without(hers, index), taps),
+      extras: [],
+      pace: fit.pace,
+    }
   }
+
+  // Her lineup goes by the gaps, and a stray tap spoils two of them. With a tap missing too, it can
+  // settle on a strange tempo and blame good taps, so she looks again before she counts past two.
+  verdict = diagnose(phrase, taps)
+  if verdict.mistakes.size <= 2 { return verdict }
+  blame_stray(phrase, taps) else verdict
 }
 
 // If every beat but one is paired in turn, that one is all that's left over.
@@ -193,11 +186,16 @@ proof fn one_beat_is_left(beats: [Int], index: Int, pairs: [Pair]) {
   prove beats_left_over(beats[index + 1..], pairs).size == 0
 }
 
+proof fn no_tap_is_left(taps: [Int], pairs: [Pair]) {
+  require pairs.map(pair => pair.time) == taps
+  claim taps_left_over(taps, pairs).size == 0
+
+  prove every i in 0..taps.size { pairs[i].time == taps[i] }
+}
+
 fn paired(beats: [Int], taps: [Int]) -> List<Pair> {
   List.filled_by(taps.size, i => Pair { slot: beats[i], time: taps[i] })
 }
-
-fn without(beats: [Int], index: Int) -> List<Int> { beats[..index] + beats[index + 1..] }
 
 // Finds the beat whose absence makes the taps fit best. In an even run of beats, nothing shows
 // whether the first was missed or the last, so this goes backward to blame the last.
@@ -235,6 +233,69 @@ fn find_skip(beats: [Int], taps: [Int]) -> (Int, Fit)? {
   }
 
   none
+}
+
+// Explains an answer as one missing tap and one stray one, if it can be.
+fn blame_stray(phrase: Phrase, taps: [Int]) -> Verdict? {
+  spec beats = phrase.beats()
+  proved require are_times(taps)
+  proved require every index in 0..beats.size { not lacks_only(beats, taps, index) }
+  claim never panics
+  claim (result is not none) == has_two_slips(beats, taps)
+  claim if result is some(verdict) { verdict.has_both_slips(beats, taps) }
+  claim if result is some(verdict) {
+    verdict.mistakes.size == 2
+      and are_drawn_from(verdict.pairs, beats, taps)
+      and verdict.blames_the_unpaired(beats, taps)
+      and (not is_rising(taps) or are_in_order(verdict.pairs))
+      and every mistake in verdict.mistakes {
+        mistake.lies_in(phrase) and mistake.fault != :rest_filled
+      }
+      and never_blames_the_opposite(verdict.pairs, verdict.mistakes)
+      and blames_the_tempo(verdict.pairs, verdict.mistakes)
+  }
+
+  hers = phrase.beats()
+  found = try find_stray(hers, taps)
+  answered = without(hers, found.missed)
+  verdict = Verdict {
+    mistakes: [
+      Mistake { fault: :dropped, slot: hers[found.missed] },
+      Mistake { fault: if found.off < 0 { :early } else { :late }, slot: answered[found.index] },
+    ],
+    pairs: paired(answered, taps),
+    extras: [],
+    pace: found.fit.pace,
+  }
+
+  // If the stray tap kept time too, the missing one would be all that was wrong.
+  prove not lacks_only(hers, taps, found.missed)
+  prove not keeps_time(answered, taps, verdict.pace.start, verdict.pace.pulse)
+  proof only_the_stray_is_off(answered, taps, found.index, verdict.pace)
+  prove pairs_in_turn(answered, taps, verdict.pairs)
+  prove verdict.blames_only(hers, taps, found.missed, found.index)
+  proof one_beat_is_left(hers, found.missed, verdict.pairs)
+  proof no_tap_is_left(taps, verdict.pairs)
+  prove dropped_beats(verdict.mistakes) == [hers[found.missed]]
+  prove hers.has(0) and hers[0] == 0
+  prove verdict.pairs[0] == Pair { slot: 0, time: taps[0] }
+  prove verdict.pairs[taps.size - 1].slot == hers[hers.size - 1]
+  verdict
+}
+
+proof fn only_the_stray_is_off(beats: [Int], taps: [Int], index: Int, pace: Pace) {
+  require 0 <= index < taps.size and beats.size == taps.size
+  require keeps_time(all_but(beats, index), all_but(taps, index), pace.start, pace.pulse)
+  claim behind(taps[index], beats[index], pace).abs() > 65
+    or keeps_time(beats, taps, pace.start, pace.pulse)
+
+  prove every i in 0..index {
+    all_but(beats, index)[i] == beats[i] and all_but(taps, index)[i] == taps[i]
+  }
+
+  prove every i in index + 1..taps.size {
+    all_but(beats, index)[i - 1] == beats[i] and all_but(taps, index)[i - 1] == taps[i]
+  }
 }
 
 // Explains an answer that's wrong in some other way than one missing tap.

@@ -139,6 +139,18 @@ test "a stray tap between two unanswered beats goes to the nearer" {
   expect faults_in(ape_nap, [0, 959, 2560]) == [(:dropped, 4), (:late, 2)]
 }
 
+test "beside a stray tap, the others get the tempos and the leeway of a right answer" {
+  expect faults_in(first_phrase, [0, 1088, 1440, 2176]) == [(:dropped, 2), (:early, 6)]
+  expect faults_in(first_phrase, [0, 1472, 2400, 2944]) == [(:dropped, 2), (:late, 6)]
+  expect faults_in(first_phrase, [0, 1410, 1700, 2560]) == [(:dropped, 2), (:early, 6)]
+  expect faults_in(first_phrase, [0, 1411, 1700, 2560]) == [(:dropped, 2), (:early, 6), (:late, 8)]
+}
+
+test "a tap between two answered beats isn't taken past them for a try at a missed one" {
+  expect faults_in(Phrase { figures: [:coconut, :big_ape] }, [0, 320, 480, 640, 2560])
+    == [(:dropped, 4), (:dropped, 6), (:extra, 1)]
+}
+
 test "a reading that has only two mistakes stands" {
   expect faults_in(ape_nap, [0, 1280, 2240]) == [(:dropped, 2), (:rest_cut_short, 6)]
   expect faults_in(ape_nap, [0, 850, 2560]) == [(:dropped, 0), (:too_slow, 8)]

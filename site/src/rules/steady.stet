@@ -35,6 +35,8 @@ pub spec fn is_rising(numbers: [Int]) -> Bool {
   }
 }
 
+pub fn without(numbers: [Int], index: Int) -> List<Int> { numbers[..index] + numbers[index + 1..] }
+
 // The rule that answers are held to, which is that each beat has one tap, near the place that one
 // acceptable tempo gives it.
 pub spec fn keeps_time(beats: [Int], taps: [Int], start: Int, pulse: Int) -> Bool {
