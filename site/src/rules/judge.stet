@@ -189,8 +189,6 @@ proof fn one_beat_is_left(beats: [Int], index: Int, pairs: [Pair]) {
 proof fn no_tap_is_left(taps: [Int], pairs: [Pair]) {
   require pairs.map(pair => pair.time) == taps
   claim taps_left_over(taps, pairs).size == 0
-
-  prove every i in 0..taps.size { pairs[i].time == taps[i] }
 }
 
 fn paired(beats: [Int], taps: [Int]) -> List<Pair> {
@@ -274,9 +272,13 @@ fn blame_stray(phrase: Phrase, taps: [Int]) -> Verdict? {
   proof only_the_stray_is_off(answered, taps, found.index, verdict.pace)
   prove pairs_in_turn(answered, taps, verdict.pairs)
   prove verdict.blames_only(hers, taps, found.missed, found.index)
+
+  // Only the missed beat is left over.
   proof one_beat_is_left(hers, found.missed, verdict.pairs)
   proof no_tap_is_left(taps, verdict.pairs)
   prove dropped_beats(verdict.mistakes) == [hers[found.missed]]
+
+  // The end pairs span her whole phrase, so by them too the answer is within 15% of her time.
   prove hers.has(0) and hers[0] == 0
   prove verdict.pairs[0] == Pair { slot: 0, time: taps[0] }
   prove verdict.pairs[taps.size - 1].slot == hers[hers.size - 1]
@@ -288,14 +290,6 @@ proof fn only_the_stray_is_off(beats: [Int], taps: [Int], index: Int, pace: Pace
   require keeps_time(all_but(beats, index), all_but(taps, index), pace.start, pace.pulse)
   claim behind(taps[index], beats[index], pace).abs() > 65
     or keeps_time(beats, taps, pace.start, pace.pulse)
-
-  prove every i in 0..index {
-    all_but(beats, index)[i] == beats[i] and all_but(taps, index)[i] == taps[i]
-  }
-
-  prove every i in index + 1..taps.size {
-    all_but(beats, index)[i - 1] == beats[i] and all_but(taps, index)[i - 1] == taps[i]
-  }
 }
 
 // Explains an answer that's wrong in some other way than one missing tap.

@@ -1,7 +1,7 @@
 // Finds two slips in one answer, which are a beat with no tap and a tap that's early or late.
 import ./steady {
-  Fit, Pace, are_slots, are_times, end_of_time, is_steady, keeps_time, longest_pulse, shortest_pulse, steady_fit,
-  without,
+  Fit, Pace, are_slots, are_times, end_of_time, is_steady, keeps_time, longest_pulse,
+  shortest_pulse, steady_fit, without,
 }
 
 pub spec fn all_but(numbers: [Int], index: Int) -> [Int] { numbers[..index] + numbers[index + 1..] }
@@ -38,7 +38,8 @@ pub spec fn behind(time: Int, slot: Int, pace: Pace) -> Int {
 
 // The tap at `index` is `off` ms behind its beat, at the pace that the other taps fit if the beat
 // at `missed` has none.
-pub data Stray { missed: Int, index: Int, fit: Fit, off: Int } where -3 * end_of_time <= off <= 3 * end_of_time
+pub data Stray { missed: Int, index: Int, fit: Fit, off: Int }
+  where -3 * end_of_time <= off <= 3 * end_of_time
 
 pub spec fn Stray.explains(self, beats: [Int], taps: [Int]) -> Bool {
   answered = all_but(beats, @missed)
@@ -66,13 +67,10 @@ pub fn find_stray(beats: [Int], taps: [Int]) -> Stray? {
   var found = List<Stray>()
   for missed in 1..beats.size - 1 {
     invariant every stray in found { stray.explains(beats, taps) }
-    invariant every m in 0..missed, i in 0..taps.size {
-      not misses_and_strays(beats, taps, m, i)
-        or any stray in found { stray.missed == m and stray.index == i }
-    }
 
     answered = without(beats, missed)
     for index in 1..taps.size - 1 {
+      // What's been found is all the readings so far that fit, and no others.
       invariant every stray in found { stray.explains(beats, taps) }
       invariant every m in 0..=missed, i in 0..taps.size {
         (m == missed and i >= index)
