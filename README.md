@@ -11,6 +11,19 @@ It's written in Stet, whose pages are experimental. It has only been tried in Ch
     stet prove          # proves the claims
     stet release        # writes the site to site/dist
 
+## A missing thump and an odd one
+
+She finds two mistakes at most in an answer of which all of these are true:
+
+- It has one thump fewer than she has beats.
+- It lasts from 85% to 115% of her whole phrase.
+- All its thumps but one inner thump keep time with her beats, as closely as a right answer must, with its ends on her first and last beats.
+- There's a beat for the odd thump between the beats of the thumps on each side of it.
+
+She lines such an answer up like any other, and if that finds one or two mistakes, it stands. If it finds more, she finds just the dropped beat and the odd thump, early or late, and lines the others up with their beats. An odd thump that could be a try at either of two beats goes to the nearer, at your tempo. If several readings still fit, she takes the one whose other thumps keep the best time.
+
+**Open question:** should the fourth condition go? Without it, a thump could be paired with a beat on the far side of a good thump, and she always pairs in order. So BIG APE BIG APE HOO! answered at 0, 300, 640 and 2560 ms is left to her lineup, which finds three mistakes.
+
 ## Rushing or dragging
 
 She takes the first and last thumps that she lines up with beats, and compares the time between them with her own time between those two beats.
@@ -27,6 +40,7 @@ These are proved of the functions in site/src/rules, for every phrase, notebook 
 
 - **A right answer at a slightly different steady tempo is accepted.** An answer is accepted exactly when each beat has one tap, and every tap is within 65 ms of one steady tempo. That tempo's half beat may be any whole number of milliseconds from 272 to 368, which is 15% either side of her 320. You can start whenever you like. (`judge`)
 - **One missing tap is one mistake, and spoils no other tap.** If an answer is right but for one beat, the verdict is one dropped beat and nothing else, whether you left a hole or went straight on. The beat that she names is one whose absence explains the answer, and your taps are paired with all the others, in turn. Where several beats would explain it, her choice is only tested. (`judge`)
+- **A missing thump and an odd one are two mistakes at most,** in an answer that meets the four conditions above. Where her lineup would find more, she blames only a dropped beat and the odd thump, and pairs your taps with the other beats in turn. At the tempo of her verdict the other thumps keep time, and the odd one is more than 65 ms off in the way that she says, and no nearer to a dropped beat that's next to its own. Any other answer that's wrong by more than one missing tap gets her lineup's reading. Which of several readings she takes isn't proved. (`judge`)
 - **Every answer gets a verdict that accounts for every tap and beat.** Judging always ends, and never panics. She pairs your taps with her beats, in order and once each. Every other tap is an extra and one mistake, and every other beat is dropped once. That these are the pairs you meant is only tested. (`judge`)
 - **She blames only what's in the phrase.** A swallowed rest is at one of its rests, and any other mistake is at one of its beats. If she says that you thumped in a rest, you made an extra thump between the paired beats around it. (`judge`)
 - **Under 85% of her time the verdict has no dragging, and over 115% it has no rushing,** going by her first and last pairs. If the paired thumps don't keep time either, and one missing tap isn't why, the slow answer's verdict has dragging, and the quick one's has rushing or a rest cut short. (`judge`)
@@ -58,8 +72,8 @@ A saved notebook is checked as it's read. One that breaks its limits, or whose w
 
 - **That the page gives the rules your presses at the right times,** keeps to her deadline, and shows what they return.
 - **Naming any mistake, beyond what's above.** She tells rushing, dragging, dropped beats, swallowed rests and extra thumps apart by the likeliest explanation, and can be wrong. Over all 512 phrases of three figures, she names a simulated shaky player's habit at least nine times in ten.
-- **Two habits at once.** For eight of the ten pairs, she names one of the two at least nine times in ten, and for dragging with a swallowed rest it's at least 85%. For a dropped beat with an extra thump it's only about six in ten, since the number of taps is right, and she often takes them for early or late beats and cures that. She finds both habits and no other in 60% to 97% of answers, depending on the pair. On top of another habit, a missing tap costs at most one more mistake at least nine times in ten.
-- **Which thump was meant for which beat.** With thumps missing or added, or a wildly uneven tempo, she can line them up with other beats than you meant. The 85% and 115% then go by her reading, and not by what you meant.
+- **Two habits at once.** For eight of the ten pairs, she names one of the two at least nine times in ten, and for dragging with a swallowed rest it's at least 85%. For a dropped beat with an extra thump it's only about six in ten. That's an accepted limit: the number of taps is right, so it can't be told from shaky playing, and her reading stands even if it has early or late beats and she cures those. She finds both habits and no other in 60% to 97% of answers, depending on the pair. On top of another habit, a missing tap costs at most one more mistake at least nine times in ten.
+- **Which thump was meant for which beat.** With thumps missing or added, or a wildly uneven tempo, she can line them up with other beats than you meant. Outside the rule for a missing thump and an odd one, the 85% and 115% then go by her lineup, and not by what you meant.
 - **When a cure is short,** its shaker and stresses, her parodies, her words, the score, the totals on screen and the saving.
 - **The sound.** Tests check the waveforms and the times of the notes. Nobody has listened to it, and the leeway was chosen with simulated players, not people.
 
