@@ -1,4 +1,4 @@
-// What the page makes of an answer to the first phrase that's far from her tempo.
+// What the page makes of an answer that's far from her tempo.
 import test_tabs { BrowserTab, css }
 import ./sound/speaker { Speaker }
 import ./player { Ear, answer, detail, headline, next_phrase, open_with }
@@ -42,4 +42,18 @@ test "a slow player who picks up is told, shown and cured of dragging" {
 test "nearer to her tempo, she says which way it slid" {
   expect detail(answered([0, 520, 1160, 1920, 2800])).starts_with("You got slower and slower")
   expect detail(answered([0, 760, 1400, 1920, 2320])).starts_with("You got faster and faster")
+}
+
+test "a slow player who adds a thump is heard to the end, and isn't told that they rushed" {
+  tab = answered([0, 800, 1200, 1600, 2400, 3200])
+  expect headline(tab) == "Aha. Extra thumps." and tab.count(css(".dot")) == 6
+  expect tab.texts(css(".habits b")) == ["0", "0", "0", "0", "1"]
+}
+
+test "a player at half her tempo is heard through a rest, and has dropped nothing" {
+  // The lesson is BIG APE NAP shh HOO!, since Big ape is where this player once slipped.
+  tab = open_with(`{"bananas":4,"slips":[[{"fault":"early","figure":"big_ape","step":2},1]]}`)
+  next_phrase(tab)
+  answer(tab, [0, 1280, 2560, 5120])
+  expect headline(tab) == "Aha. Dragging." and tab.texts(css(".dot span")) == ["too slow"]
 }
