@@ -1,6 +1,6 @@
 // An answer that's still being played, and when it counts as over.
 import ./phrase { Phrase }
-import ./steady { Time, are_times, is_rising, keeps_time, longest_pulse, wobble }
+import ./steady { Time, are_times, is_rising, is_steady, keeps_time, longest_pulse, wobble }
 
 // Two presses as close as this are one thump, made by a bouncing key or by two fingers.
 const bounce = 50
@@ -58,6 +58,15 @@ pub fn Answer.deadline(self, phrase: Phrase) -> Int? {
       not (0 <= began <= later <= phrase.last_slot())
         or not keeps_time([began], [@taps[0]], start, pulse)
         or start + later * pulse + wobble < deadline
+    }
+  }
+
+  // Nor does she cut off a slow one. Any tap may have been an extra, so unless the answer is right
+  // already any beat may be next, and she waits for it at as little as half her tempo.
+  spec beats = phrase.beats()
+  claim if result is some(deadline) and not is_steady(beats, @taps) {
+    every next in 1..beats.size {
+      @taps[@taps.size - 1] + (beats[next] - beats[next - 1]) * 640 + 2 * 65 < deadline
     }
   }
 
