@@ -1,6 +1,8 @@
 // An answer that's still being played, and when it counts as over.
 import ./phrase { Phrase }
-import ./steady { Time, are_times, is_rising, is_steady, keeps_time, longest_pulse, wobble }
+import ./steady {
+  Time, are_times, her_pulse, is_rising, is_steady, keeps_time, longest_pulse, steady_fit, wobble,
+}
 
 // Two presses as close as this are one thump, made by a bouncing key or by two fingers.
 const bounce = 50
@@ -70,10 +72,29 @@ pub fn Answer.deadline(self, phrase: Phrase) -> Int? {
     }
   }
 
+  // She does stop, though, and soonest after a right answer.
+  claim if result is some(deadline) {
+    deadline <= max(
+      @taps[0] + phrase.last_slot() * 368 + 131,
+      @taps[@taps.size - 1] + (if is_steady(beats, @taps) { 750 } else { 2700 }),
+    )
+  }
+
   (first, last) = (try @taps.first(), try @taps.last())
   slowest_end = first + phrase.last_slot() * longest_pulse + 2 * wobble + 1
+  hers = phrase.beats()
+  if steady_fit(hers, @taps) is not none { return max(slowest_end, last + 750) }
 
-  // Someone who still has taps to make may just be slow, so they get longer.
-  pause = if @taps.size < phrase.beats().size { 2300 } else { 750 }
+  // Someone who surely has taps still to make may be hesitating too, even in a phrase of short
+  // gaps.
+  slowest_gap = longest_gap(hers) * 2 * her_pulse + 2 * wobble + 1
+  pause = if @taps.size < hers.size { max(slowest_gap, 2300) } else { slowest_gap }
   max(slowest_end, last + pause)
+}
+
+// The most slots that there are from one beat to the next.
+fn longest_gap(beats: [Int]) -> Int {
+  var longest = 0
+  for next in 1..beats.size { longest = max(longest, beats[next] - beats[next - 1]) }
+  longest
 }
