@@ -106,3 +106,10 @@ test "a duet stops when it's told to, or when the tab is hidden" {
   wait(5s)
   expect headline(tab) == "There you are." and Speaker.play.calls.size == notes
 }
+
+test "a key that bounces is one thump in a duet too" {
+  tab = start_duet()
+  answer(tab, times(part).flat_map(time => [time, time + 20]))
+  expect headline(tab) == "Flawless. No rhythm, was it?"
+  expect detail(tab) == "You landed 21 of your 21 beats."
+}
