@@ -1,3 +1,4 @@
+import ./answer { Answer }
 import ./helpers { flawless }
 
 fn first_duet() -> Duet {
@@ -46,4 +47,13 @@ test "hammering all through lands each of the player's beats once, and none of h
 
   // The player has 33 slots, and each gets four taps.
   expect tally.extras == 33 * 4 - 21
+}
+
+test "a duet hears the same thumps in any presses as a lesson does" (gaps: [u8]) {
+  // The player's first beat is at 2560.
+  var presses: List<Int> = [2300]
+  for i, gap in gaps[..min(gaps.size, 31)] { presses.push(presses[i] + Int(gap)) }
+  var answer = Answer()
+  for time in presses { answer.tap(time) }
+  expect tally_of(presses) == tally_of(answer.taps)
 }
