@@ -44,13 +44,13 @@ These are proved of the functions in site/src/rules, for every phrase, notebook 
 - **Every answer gets a verdict that accounts for every tap and beat.** Judging always ends, and never panics. She pairs your taps with her beats, in order and once each. Every other tap is an extra and one mistake, and every other beat is dropped once. That these are the pairs you meant is only tested. (`judge`)
 - **She blames only what's in the phrase.** A swallowed rest is at one of its rests, and any other mistake is at one of its beats. If she says that you thumped in a rest, you made an extra thump between the paired beats around it. (`judge`)
 - **Under 85% of her time the verdict has no dragging, and over 115% it has no rushing,** going by her first and last pairs. If the paired thumps don't keep time either, and one missing tap isn't why, the slow answer's verdict has dragging, and the quick one's has rushing or a rest cut short. (`judge`)
-- **A bounce changes nothing.** A press joins your answer unless it's less than 50 ms after the last that did, or there are 32 already. Neither happens to an answer that keeps time. (`Answer.tap`)
+- **A bounce changes nothing.** A press joins your answer unless it's less than 50 ms after the last that did, or there are 32 already. Neither happens to an answer that keeps time. A duet leaves out bounces in the same way, and never takes thumps for two different beats for one. (`Answer.tap`, `Tally.tap`)
 - **She doesn't cut you off.** Her deadline comes after the last beat of any answer that keeps time, however long a hole it has. Unless your taps are a right answer already, she also waits after each one for the phrase's longest gap, at half her tempo. (`Answer.deadline`)
 - **Each new exercise targets an error that you've made,** as she heard it. A wrong answer adds one mistake from its verdict to her notebook, the first of the kind that came up most. Once it has one, every phrase that she invents has a slip from the notebook as its target, and contains the figure in which you made it, with the same beat or rest at each trouble spot. After a wrong answer, the target is the mistake that she has just noted. (`Notebook.record`, `invent`, `trouble_comes_again`)
 - **Each habit gets its own cure,** made around that figure as in the table below. Two cures can come to the same phrase, as they all do for a beginner. (`invent`)
 - **A figure is mastered only by right answers that contain it,** and no answer takes one away. (`Notebook.record`)
 - **A duet is made of the figures that you've mastered,** all of them and no others. (`compose`)
-- **In a duet, you land a beat exactly when you tap within 130 ms of it,** whatever became of the beats before. Only your own beats are landed, once each. A tap that lands nothing is one extra if the nearest half beat is in your part, and otherwise isn't counted. (`Tally.tap`)
+- **In a duet, you land a beat exactly when you tap within 130 ms of it,** whatever became of the beats before. A bounce isn't a tap. Only your own beats are landed, once each. A tap that lands nothing is one extra if the nearest half beat is in your part, and otherwise isn't counted. (`Tally.tap`)
 
 | Habit | Its cure, whose short form is the first two figures |
 |-|-|

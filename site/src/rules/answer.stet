@@ -1,11 +1,9 @@
 // An answer that's still being played, and when it counts as over.
 import ./phrase { Phrase }
 import ./steady {
-  Time, are_times, her_pulse, is_rising, is_steady, keeps_time, longest_pulse, steady_fit, wobble,
+  Time, are_times, bounce, her_pulse, is_rising, is_steady, keeps_time, longest_pulse, steady_fit,
+  wobble,
 }
-
-// Two presses as close as this are one thump, made by a bouncing key or by two fingers.
-const bounce = 50
 
 // That's about twice as many as any phrase has beats.
 const most_taps = 32

@@ -2,7 +2,7 @@
 // a lesson it keeps to her tempo, and times are milliseconds from its first slot.
 import ./notebook { Notebook }
 import ./phrase { Figure, figure_slots }
-import ./steady { her_pulse, is_rising }
+import ./steady { bounce, her_pulse, is_rising }
 
 pub const figures_for_duet = 2
 
@@ -105,25 +105,43 @@ pub fn nearest_slot(time: Int) -> Int { (time + her_pulse / 2).floor_div(her_pul
 // The first slot that it isn't too late to land.
 pub fn first_open_slot(time: Int) -> Int { (time - reach).ceil_div(her_pulse) }
 
-// How the player's part is going. `landed` has the slots of the beats that they've hit.
-// Only `tap` can change them.
-pub type Tally { pub readonly landed: List<Int> = [], pub readonly extras: Int = 0 }
+// How the player's part is going. `landed` has the slots of the beats that they've hit, and
+// `last_tap` is the time of the last press that wasn't a bounce. Only `tap` can change them.
+pub type Tally {
+  pub readonly landed: List<Int> = [],
+  pub readonly extras: Int = 0,
+  last_tap: Int? = none,
+}
   // No beat is counted twice.
   claim every later in 0..@landed.size {
     every earlier in 0..later { @landed[earlier] != @landed[later] }
   }
 
 pub fn Tally.new() -> Tally {
-  claim result.landed.is_empty() and result.extras == 0
+  claim result.landed.is_empty() and result.extras == 0 and result.last_tap is none
 
   Tally {}
 }
 
 // Counts a tap, and returns the beat that it lands. Drumming along on her turn isn't counted.
 pub fn Tally.tap(edit self, duet: Duet, time: Int) -> Int? {
+  // A bounce changes nothing, as in a lesson, and any other press is a tap.
+  spec is_bounce = old @last_tap is some(before) and time - before < 50
+  claim if is_bounce { identical(self, old self) } else { @last_tap == time }
+
   // Each beat is won by a tap near it, whatever became of the beats before, and stays won.
   claim every slot in duet.pupil_beats() {
-    @landed.has(slot) == ((old @landed).has(slot) or -130 <= time - slot * 320 <= 130)
+    @landed.has(slot)
+      == ((old @landed).has(slot) or (not is_bounce and -130 <= time - slot * 320 <= 130))
+  }
+
+  // However late the player was for one beat, a tap near a later one is never lost as a bounce.
+  claim every slot in duet.pupil_beats() {
+    if old @last_tap is some(before)
+        and before <= (slot - 1) * 320 + 130
+        and -130 <= time - slot * 320 <= 130 {
+      @landed.has(slot)
+    }
   }
 
   // It adds only the beat that it returns, which is one of the player's and within reach.
@@ -136,8 +154,12 @@ pub fn Tally.tap(edit self, duet: Duet, time: Int) -> Int? {
   }
 
   // A tap that lands nothing is one extra if the nearest slot is the player's, and otherwise free.
-  spec is_extra = result is none and is_players_slot(duet, (time + 160).floor_div(320))
+  spec is_extra =
+    not is_bounce and result is none and is_players_slot(duet, (time + 160).floor_div(320))
   claim @extras == old @extras + (if is_extra { 1 } else { 0 })
+
+  if @last_tap is some(last) and time - last < bounce { return none }
+  @last_tap = time
 
   slot = nearest_slot(time)
   is_on_a_beat = duet.pupil_beats().has(slot) and (time - slot * her_pulse).abs() <= reach

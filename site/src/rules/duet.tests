@@ -33,12 +33,14 @@ test "one missing tap costs one beat" {
   beats = first_duet().pupil_beats()
   for missing in beats {
     played = beats.filter(slot => slot != missing)
-    expect tally_of(played.map(slot => slot * 320 + 100)) == Tally { landed: played }
+    tally = tally_of(played.map(slot => slot * 320 + 100))
+    expect tally.landed == played and tally.extras == 0
   }
 }
 
 test "a second tap on a beat is extra, as is one out of reach, but not one on her turn" {
-  expect tally_of([-500, 0, 640, 2430, 2600, 3331]) == Tally { landed: [8], extras: 2 }
+  tally = tally_of([-500, 0, 640, 2430, 2600, 3331])
+  expect tally.landed == [8] and tally.extras == 2
 }
 
 test "hammering all through lands each of the player's beats once, and none of hers" {

@@ -9,6 +9,9 @@ pub const longest_pulse = 368
 // Nobody is a metronome, so each tap may be this far from its place.
 pub const wobble = 65
 
+// Two presses as close as this are one thump, made by a bouncing key or by two fingers.
+pub const bounce = 50
+
 // The page's clock stops here, after more than 100,000 years.
 pub const end_of_time = 1 << 52
 
