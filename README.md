@@ -11,6 +11,15 @@ It's written in Stet, whose pages are experimental. It has only been tried in Ch
     stet prove          # proves the claims
     stet release        # writes the site to site/dist
 
+## Open questions
+
+In each of these, she can note and cure a mistake that the player didn't make.
+
+1. **Should one odd thump be blamed, when all the others keep time?** NAP shh BIG APE HOO! at 0, 1100, 1920 and 2560 ms has an early BIG and nothing else wrong, but she says that APE was late, and cures dragging. With one inner thump 150 to 220 ms off, simulated shaky players get the opposite habit in about 25% of answers to that phrase, and 5% to the first phrase. Always blaming the odd thump takes both to under 1%. But those who slip as far and carry on from there would then get the opposite in 21% and 14%, where it's now about 1% or less.
+2. **Should the reading of a missing thump and an odd one win whenever it fits?** BIG APE NAP shh HOO! at 0, 850 and 2560 has both its ends dead on. Her lineup finds only two mistakes, so it stands: BIG was dropped, and the answer was too slow. The alternative is a late APE and a dropped NAP, which would change other verdicts of two mistakes too.
+3. **Should that rule's fourth condition go?** BIG APE BIG APE HOO! at 0, 300, 640 and 2560 meets the other three, and she finds three mistakes: too fast, a dropped APE and a late HOO! To find two, she'd have to pair the thump at 300 with a beat on the far side of the good one at 640, and she always pairs in order.
+4. **Should an answer be able to start straight after her HOO!?** For 320 ms after it, a thump is taken for drumming along. So a right answer that starts 300 ms after it loses its first thump, and has a dropped beat. With a shorter wait, someone who drums along late would have an extra thump.
+
 ## A missing thump and an odd one
 
 She finds two mistakes at most in an answer of which all of these are true:
@@ -21,8 +30,6 @@ She finds two mistakes at most in an answer of which all of these are true:
 - There's a beat for the odd thump between the beats of the thumps on each side of it.
 
 She lines such an answer up like any other, and if that finds one or two mistakes, it stands. If it finds more, she finds just the dropped beat and the odd thump, early or late, and lines the others up with their beats. An odd thump that could be a try at either of two beats goes to the nearer, at your tempo. If several readings still fit, she takes the one whose other thumps keep the best time.
-
-**Open question:** should the fourth condition go? Without it, a thump could be paired with a beat on the far side of a good thump, and she always pairs in order. So BIG APE BIG APE HOO! answered at 0, 300, 640 and 2560 ms is left to her lineup, which finds three mistakes.
 
 ## Rushing or dragging
 
@@ -38,7 +45,7 @@ This has no bearing on which answers she accepts, and at any tempo she names dro
 
 These are proved of the functions in site/src/rules, for every phrase, notebook and answer. Times have to be within 2^52 ms, where the page's clock stops.
 
-- **A right answer at a slightly different steady tempo is accepted.** An answer is accepted exactly when each beat has one tap, and every tap is within 65 ms of one steady tempo. That tempo's half beat may be any whole number of milliseconds from 272 to 368, which is 15% either side of her 320. You can start whenever you like. (`judge`)
+- **A right answer at a slightly different steady tempo is accepted.** An answer is accepted exactly when each beat has one tap, and every tap is within 65 ms of one steady tempo. That tempo's half beat may be any whole number of milliseconds from 272 to 368, which is 15% either side of her 320. You can start whenever you like, once it's your turn. (`judge`)
 - **One missing tap is one mistake, and spoils no other tap.** If an answer is right but for one beat, the verdict is one dropped beat and nothing else, whether you left a hole or went straight on. The beat that she names is one whose absence explains the answer, and your taps are paired with all the others, in turn. Where several beats would explain it, her choice is only tested. (`judge`)
 - **A missing thump and an odd one are two mistakes at most,** in an answer that meets the four conditions above. Where her lineup would find more, she blames only a dropped beat and the odd thump, and pairs your taps with the other beats in turn. At the tempo of her verdict the other thumps keep time, and the odd one is more than 65 ms off in the way that she says, and no nearer to a dropped beat that's next to its own. Any other answer that's wrong by more than one missing tap gets her lineup's reading. Which of several readings she takes isn't proved. (`judge`)
 - **Every answer gets a verdict that accounts for every tap and beat.** Judging always ends, and never panics. She pairs your taps with her beats, in order and once each. Every other tap is an extra and one mistake, and every other beat is dropped once. That these are the pairs you meant is only tested. (`judge`)
@@ -62,7 +69,7 @@ These are proved of the functions in site/src/rules, for every phrase, notebook 
 
 Noting a verdict, scripting its parody, inventing a phrase and composing a duet are proved never to panic too.
 
-Of the page as a whole, it's proved that she never judges a lone thump or taps that are out of order, that the notebook is only given her verdicts, each with its own phrase, and that it's only erased after you say yes. Those claims are in site/src/app.stet, and rely on Stet's experimental model of a page.
+Of the page as a whole, it's proved that she never judges a lone thump or taps that are out of order, and that the notebook is only saved in two places: one is given her verdicts, each with its own phrase, and the other erases it after you say yes. That the first keeps what was saved before is only tested. Those claims are in site/src/app.stet, and rely on Stet's experimental model of a page.
 
 ## What's checked as it runs
 
@@ -71,7 +78,7 @@ A saved notebook is checked as it's read. One that breaks its limits, or whose w
 ## What's only tested
 
 - **That the page gives the rules your presses at the right times,** keeps to her deadline, and shows what they return.
-- **Naming any mistake, beyond what's above.** She tells rushing, dragging, dropped beats, swallowed rests and extra thumps apart by the likeliest explanation, and can be wrong. Over all 512 phrases of three figures, she names a simulated shaky player's habit at least nine times in ten.
+- **Naming any mistake, beyond what's above.** She tells rushing, dragging, dropped beats, swallowed rests and extra thumps apart by the likeliest explanation, and can be wrong. No claim says that a thump which her lineup calls early or late really was. Over all 512 phrases of three figures, she names a simulated shaky player's habit at least nine times in ten. There, rushing and dragging are a tempo that slides, and she can do worse with one odd thump in a short phrase (open question 1).
 - **Two habits at once.** For eight of the ten pairs, she names one of the two at least nine times in ten, and for dragging with a swallowed rest it's at least 85%. For a dropped beat with an extra thump it's only about six in ten. That's an accepted limit: the number of taps is right, so it can't be told from shaky playing, and her reading stands even if it has early or late beats and she cures those. She finds both habits and no other in 60% to 97% of answers, depending on the pair. On top of another habit, a missing tap costs at most one more mistake at least nine times in ten.
 - **Which thump was meant for which beat.** With thumps missing or added, or a wildly uneven tempo, she can line them up with other beats than you meant. Outside the rule for a missing thump and an odd one, the 85% and 115% then go by her lineup, and not by what you meant.
 - **When a cure is short,** its shaker and stresses, her parodies, her words, the score, the totals on screen and the saving.
