@@ -12,6 +12,12 @@ const first_phrase = Phrase { figures: [:big_ape, :big_ape] }
 // BIG APE NAP shh HOO! She plays it at 0 640 1280 2560.
 const ape_nap = Phrase { figures: [:big_ape, :nap] }
 
+// NAP shh BIG APE HOO! She plays it at 0 1280 1920 2560.
+const nap_ape = Phrase { figures: [:nap, :big_ape] }
+
+// NAP shh NAP shh HOO! She plays it at 0 1280 2560.
+const two_naps = Phrase { figures: [:nap, :nap] }
+
 fn faults(taps: [Int]) -> List<(Fault, Int)> { faults_in(lunch, taps) }
 
 fn faults_in(phrase: Phrase, taps: [Int]) -> List<(Fault, Int)> {
@@ -57,6 +63,28 @@ test "a missing tap that's skipped over, with no gap left for it, doesn't spoil 
 test "one tap that's early or late is one mistake" {
   expect faults([0, 320, 640, 1110, 2560, 3200, 3520, 3840]) == [(:early, 4)]
   expect faults([0, 320, 640, 1280, 2560, 3370, 3520, 3840]) == [(:late, 10)]
+}
+
+test "one odd thump is the only mistake when the others are near hers" {
+  expect faults_in(nap_ape, [0, 1100, 1920, 2560]) == [(:early, 4)]
+  expect faults_in(nap_ape, [0, 1460, 1920, 2560]) == [(:late, 4)]
+  expect faults_in(ape_nap, [0, 640, 1500, 2560]) == [(:late, 4)]
+}
+
+test "an odd thump that's 200 ms early after a rest has cut it short, and one may be 320 ms off" {
+  expect faults_in(two_naps, [0, 1081, 2560]) == [(:early, 4)]
+  expect faults_in(two_naps, [0, 1080, 2560]) == [(:rest_cut_short, 2)]
+  expect faults_in(two_naps, [0, 1600, 2560]) == [(:late, 4)]
+}
+
+test "beside an odd thump, the others may be 100 ms from hers and no more" {
+  expect faults_in(nap_ape, [0, 1100, 2020, 2560]) == [(:early, 4)]
+  expect faults_in(nap_ape, [0, 1100, 2021, 2560]) == [(:late, 6)]
+}
+
+test "a slip that's carried on from has no odd thump, and nor has a right answer" {
+  expect faults_in(nap_ape, [0, 1280, 1680, 2320]) == [(:early, 6)]
+  expect faults_in(first_phrase, [0, 640, 1390, 1920, 2560]) == []
 }
 
 test "coming in early and carrying on from there is one mistake" {
