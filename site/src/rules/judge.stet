@@ -1,6 +1,7 @@
 // Mabel's ear. She tries the kindest explanation of an answer first.
 import ./lineup { Lineup, Pair, are_drawn_from, are_in_order, line_up, taps_left_over }
 import ./mistake { Mistake }
+import ./odd { behind_her, is_the_odd_tap }
 import ./phrase { Phrase }
 import ./steady {
   Fit, Pace, are_slots, are_times, is_rising, is_steady, keeps_time, steady_fit, without,
@@ -48,6 +49,22 @@ spec fn Verdict.blames_only(self, beats: [Int], taps: [Int], missed: Int, stray:
     and @mistakes[1].slot == answered[stray]
     and ((@mistakes[1].fault == :early and off < -65) or (@mistakes[1].fault == :late and off > 65))
     and is_nearer(beats, taps, missed, stray, @pace)
+}
+
+// Whether the verdict blames that tap alone, for the way that it was off. It lays the taps beside
+// her beats at her own tempo, so the score has the odd one on the side that she says.
+spec fn Verdict.blames_the_odd_tap(self, phrase: Phrase, taps: [Int], index: Int) -> Bool {
+  beats = phrase.beats()
+  off = behind_her(beats, taps, index)
+  follows_rest = any rest in phrase.rests() { beats[index - 1] < rest < beats[index] }
+  pairs_in_turn(beats, taps, @pairs)
+    and @pace == Pace { start: taps[0], pulse: 320 }
+    and @mistakes.size == 1
+    and if off <= -200 and follows_rest {
+      @mistakes[0].fault == :rest_cut_short and beats[index - 1] < @mistakes[0].slot < beats[index]
+    } else {
+      @mistakes[0] == Mistake { fault: if off < 0 { :early } else { :late }, slot: beats[index] }
+    }
 }
 
 spec fn are_in_time(pairs: [Pair]) -> Bool {
@@ -116,6 +133,13 @@ pub fn judge(phrase: Phrase, taps: [Int]) -> Verdict {
         and result.mistakes == [Mistake { fault: :dropped, slot: beats[index] }]
         and pairs_in_turn(beats[..index] + beats[index + 1..], taps, result.pairs)
     }
+  }
+
+  // In a wrong answer with one odd tap and the others near hers, that tap is the only mistake.
+  claim every index in 0..taps.size {
+    result.is_accepted()
+      or not is_the_odd_tap(beats, taps, index)
+      or result.blames_the_odd_tap(phrase, taps, index)
   }
 
   // Nobody who misses one beat and mistimes one tap is charged with more than two mistakes.

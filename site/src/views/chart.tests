@@ -70,3 +70,37 @@ test "an answer that's far from her tempo is marked and drawn on its own side of
     expect ending > F64(last.slot)
   }
 }
+
+// How far an odd thump is from its beat, and how far any other may be.
+type Oddness = Int where 101 <= it <= 320
+type Shake = Int where -100 <= it <= 100
+
+// This goes by how the answer was played, and by what the player sees.
+test "one odd thump is the only one that's marked, and it's drawn on the side where it fell" (
+  phrase: Phrase,
+  place: u8,
+  oddness: Oddness,
+  is_early: Bool,
+  shakes: [Shake],
+) {
+  beats = phrase.beats()
+  if beats.size == 2 { return }
+  odd = 1 + Int(place) % (beats.size - 2)
+  var taps = List.filled_by(beats.size, i => beats[i] * 320 + (shakes.get(i - 1) else 0))
+  taps[odd] = beats[odd] * 320 + (if is_early { -oddness } else { oddness })
+
+  // A thump can't overtake its neighbor, and a small slip may still be a right answer.
+  verdict = judge(phrase, taps)
+  if not (taps[odd - 1] < taps[odd] < taps[odd + 1]) or verdict.is_accepted() { return }
+
+  chart = lined_up(phrase, verdict)
+  expect chart.dots.map(dot => dot.kind)
+    == List.filled_by(beats.size, i => if i == odd { DotKind.wrong } else { :right })
+  expect chart.ties.map(tie => tie.hers) == beats.map(slot => chart.cells[slot].x)
+  (dot, beat) = (chart.dots[odd], chart.cells[beats[odd]])
+  if is_early {
+    expect dot.label is "early" | "rest cut short" and dot.x < beat.x
+  } else {
+    expect dot.label == "late" and dot.x > beat.x
+  }
+}
