@@ -15,10 +15,21 @@ It's written in Stet, whose pages are experimental. It has only been tried in Ch
 
 In each of these, she can note and cure a mistake that the player didn't make.
 
-1. **Should one odd thump be blamed, when all the others keep time?** NAP shh BIG APE HOO! at 0, 1100, 1920 and 2560 ms has an early BIG and nothing else wrong, but she says that APE was late, and cures dragging. With one inner thump 150 to 220 ms off, simulated shaky players get the opposite habit in about 25% of answers to that phrase, and 5% to the first phrase. Always blaming the odd thump takes both to under 1%. But those who slip as far and carry on from there would then get the opposite in 21% and 14%, where it's now about 1% or less.
-2. **Should the reading of a missing thump and an odd one win whenever it fits?** BIG APE NAP shh HOO! at 0, 850 and 2560 has both its ends dead on. Her lineup finds only two mistakes, so it stands: BIG was dropped, and the answer was too slow. The alternative is a late APE and a dropped NAP, which would change other verdicts of two mistakes too.
-3. **Should that rule's fourth condition go?** BIG APE BIG APE HOO! at 0, 300, 640 and 2560 meets the other three, and she finds three mistakes: too fast, a dropped APE and a late HOO! To find two, she'd have to pair the thump at 300 with a beat on the far side of the good one at 640, and she always pairs in order.
-4. **Should an answer be able to start straight after her HOO!?** For 320 ms after it, a thump is taken for drumming along. So a right answer that starts 300 ms after it loses its first thump, and has a dropped beat. With a shorter wait, someone who drums along late would have an extra thump.
+1. **Should the reading of a missing thump and an odd one win whenever it fits?** BIG APE NAP shh HOO! at 0, 850 and 2560 has both its ends dead on. Her lineup finds only two mistakes, so it stands: BIG was dropped, and the answer was too slow. The alternative is a late APE and a dropped NAP, which would change other verdicts of two mistakes too.
+2. **Should that rule's fourth condition go?** BIG APE BIG APE HOO! at 0, 300, 640 and 2560 meets the other three, and she finds three mistakes: too fast, a dropped APE and a late HOO! To find two, she'd have to pair the thump at 300 with a beat on the far side of the good one at 640, and she always pairs in order.
+3. **Should an answer be able to start straight after her HOO!?** For 320 ms after it, a thump is taken for drumming along. So a right answer that starts 300 ms after it loses its first thump, and has a dropped beat. With a shorter wait, someone who drums along late would have an extra thump.
+
+## One odd thump
+
+This rule goes by her own tempo, and is for a wrong answer with as many thumps as she has beats. She lays your first thump on her first beat, and compares each of the others with her time for its beat. It applies if all of these are true:
+
+- Exactly one thump is more than 100 ms off.
+- It isn't the last.
+- It's no more than 320 ms off.
+
+She then lines every thump up with its own beat, and finds one mistake: that thump was early, or late. If it's 200 ms or more early, and there's a rest between its beat and the beat before, the mistake is that rest cut short.
+
+That leaves a limit: away from her tempo, she can still blame the wrong thump. NAP shh BIG APE HOO! at 0, 1180, 2040 and 2720 ms is 6% slow with an early BIG, and she says that APE was late.
 
 ## A missing thump and an odd one
 
@@ -47,7 +58,8 @@ These are proved of the functions in site/src/rules, for every phrase, notebook 
 
 - **A right answer at a slightly different steady tempo is accepted.** An answer is accepted exactly when each beat has one tap, and every tap is within 65 ms of one steady tempo. That tempo's half beat may be any whole number of milliseconds from 272 to 368, which is 15% either side of her 320. You can start whenever you like, once it's your turn. (`judge`)
 - **One missing tap is one mistake, and spoils no other tap.** If an answer is right but for one beat, the verdict is one dropped beat and nothing else, whether you left a hole or went straight on. The beat that she names is one whose absence explains the answer, and your taps are paired with all the others, in turn. Where several beats would explain it, her choice is only tested. (`judge`)
-- **A missing thump and an odd one are two mistakes at most,** in an answer that meets the four conditions above. Where her lineup would find more, she blames only a dropped beat and the odd thump, and pairs your taps with the other beats in turn. At the tempo of her verdict the other thumps keep time, and the odd one is more than 65 ms off in the way that she says, and no nearer to a dropped beat that's next to its own. Any other answer that's wrong by more than one missing tap gets her lineup's reading. Which of several readings she takes isn't proved. (`judge`)
+- **One odd thump is your only mistake, and she says truly which way it was off,** in a wrong answer that meets the three conditions for one odd thump. It's early, late or a rest cut short as that rule says, and every tap is paired with its own beat. The verdict gives the score her own tempo, counted from your first tap. That the score then marks only that thump, on the right side, is only tested. (`judge`)
+- **A missing thump and an odd one are two mistakes at most,** in an answer that meets the four conditions above. Where her lineup would find more, she blames only a dropped beat and the odd thump, and pairs your taps with the other beats in turn. At the tempo of her verdict the other thumps keep time, and the odd one is more than 65 ms off in the way that she says, and no nearer to a dropped beat that's next to its own. Any other answer that's wrong by more than one missing tap, and isn't under the rule for one odd thump, gets her lineup's reading. Which of several readings she takes isn't proved. (`judge`)
 - **Every answer gets a verdict that accounts for every tap and beat.** Judging always ends, and never panics. She pairs your taps with her beats, in order and once each. Every other tap is an extra and one mistake, and every other beat is dropped once. That these are the pairs you meant is only tested. (`judge`)
 - **She blames only what's in the phrase.** A swallowed rest is at one of its rests, and any other mistake is at one of its beats. If she says that you thumped in a rest, you made an extra thump between the paired beats around it. (`judge`)
 - **Under 85% of her time the verdict has no dragging, and over 115% it has no rushing,** going by her first and last pairs. If the paired thumps don't keep time either, and one missing tap isn't why, the slow answer's verdict has dragging, and the quick one's has rushing or a rest cut short. (`judge`)
@@ -78,7 +90,7 @@ A saved notebook is checked as it's read. One that breaks its limits, or whose w
 ## What's only tested
 
 - **That the page gives the rules your presses at the right times,** keeps to her deadline, and shows what they return.
-- **Naming any mistake, beyond what's above.** She tells rushing, dragging, dropped beats, swallowed rests and extra thumps apart by the likeliest explanation, and can be wrong. No claim says that a thump which her lineup calls early or late really was. Over all 512 phrases of three figures, she names a simulated shaky player's habit at least nine times in ten. There, rushing and dragging are a tempo that slides, and she can do worse with one odd thump in a short phrase (open question 1).
+- **Naming any mistake, beyond what's above.** She tells rushing, dragging, dropped beats, swallowed rests and extra thumps apart by the likeliest explanation, and can be wrong. No claim says that a thump which her lineup calls early or late really was. Over all 512 phrases of three figures, she names a simulated shaky player's habit at least nine times in ten. There, rushing and dragging are a tempo that slides, and she can do worse with one odd thump in a short phrase that's played away from her tempo.
 - **Two habits at once.** For eight of the ten pairs, she names one of the two at least nine times in ten, and for dragging with a swallowed rest it's at least 85%. For a dropped beat with an extra thump it's only about six in ten. That's an accepted limit: the number of taps is right, so it can't be told from shaky playing, and her reading stands even if it has early or late beats and she cures those. She finds both habits and no other in 60% to 97% of answers, depending on the pair. On top of another habit, a missing tap costs at most one more mistake at least nine times in ten.
 - **Which thump was meant for which beat.** With thumps missing or added, or a wildly uneven tempo, she can line them up with other beats than you meant. Outside the rule for a missing thump and an odd one, the 85% and 115% then go by her lineup, and not by what you meant.
 - **When a cure is short,** its shaker and stresses, her parodies, her words, the score, the totals on screen and the saving.

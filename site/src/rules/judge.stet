@@ -1,13 +1,13 @@
 // Mabel's ear. She tries the kindest explanation of an answer first.
 import ./lineup { Lineup, Pair, are_drawn_from, are_in_order, line_up, taps_left_over }
 import ./mistake { Mistake }
-import ./odd { behind_her, is_the_odd_tap }
+import ./odd { behind_her, find_odd, has_odd_tap, is_the_odd_tap }
 import ./phrase { Phrase }
 import ./steady {
-  Fit, Pace, are_slots, are_times, is_rising, is_steady, keeps_time, steady_fit, without,
+  Fit, Pace, are_slots, are_times, her_pulse, is_rising, is_steady, keeps_time, steady_fit, without,
 }
 import ./stray { all_but, behind, find_stray, has_two_slips, is_nearer, misses_and_strays }
-import ./timing { blames_the_tempo, explain_timing, never_blames_the_opposite }
+import ./timing { Gap, blames_the_tempo, explain_timing, mistimed, never_blames_the_opposite }
 
 // `extras` are the times of the taps that answer no beat. `pace` lays the taps beside her beats.
 pub data Verdict { mistakes: List<Mistake>, pairs: List<Pair>, extras: List<Int>, pace: Pace }
@@ -148,6 +148,7 @@ pub fn judge(phrase: Phrase, taps: [Int]) -> Verdict {
   // Where her lineup would find more, she blames just those two. Otherwise its reading stands.
   spec lined_up = diagnose(phrase, taps)
   claim if not result.is_accepted()
+      and not has_odd_tap(beats, taps)
       and not (any index in 0..beats.size { lacks_only(beats, taps, index) }) {
     if has_two_slips(beats, taps) and lined_up.mistakes.size > 2 {
       result.has_both_slips(beats, taps)
@@ -193,8 +194,11 @@ pub fn judge(phrase: Phrase, taps: [Int]) -> Verdict {
     }
   }
 
-  // Her lineup goes by the gaps, and a stray tap spoils two of them. With a tap missing too, it can
-  // settle on a strange tempo and blame good taps, so she looks again before she counts past two.
+  // Her lineup goes by the gaps, and a stray tap spoils two of them, so it can settle on a strange
+  // tempo and blame good taps. Near her own tempo, she has no need of it.
+  if blame_odd(phrase, taps) is some(verdict) { return verdict }
+
+  // With a tap missing too, she looks again before she counts past two mistakes.
   verdict = diagnose(phrase, taps)
   if verdict.mistakes.size <= 2 { return verdict }
   blame_stray(phrase, taps) else verdict
@@ -255,6 +259,40 @@ fn find_skip(beats: [Int], taps: [Int]) -> (Int, Fit)? {
   }
 
   none
+}
+
+// Explains an answer as one odd tap among others that are near hers, if it can be.
+fn blame_odd(phrase: Phrase, taps: [Int]) -> Verdict? {
+  spec beats = phrase.beats()
+  proved require are_times(taps)
+  claim never panics
+  claim (result is not none) == has_odd_tap(beats, taps)
+  claim if result is some(verdict) {
+    every index in 0..taps.size {
+      not is_the_odd_tap(beats, taps, index) or verdict.blames_the_odd_tap(phrase, taps, index)
+    }
+  }
+
+  claim if result is some(verdict) {
+    verdict.mistakes.size == 1
+      and are_drawn_from(verdict.pairs, beats, taps)
+      and verdict.blames_the_unpaired(beats, taps)
+      and (not is_rising(taps) or are_in_order(verdict.pairs))
+      and every mistake in verdict.mistakes {
+        mistake.lies_in(phrase) and mistake.fault != :rest_filled
+      }
+      and never_blames_the_opposite(verdict.pairs, verdict.mistakes)
+      and blames_the_tempo(verdict.pairs, verdict.mistakes)
+  }
+
+  hers = phrase.beats()
+  (odd, off) = try find_odd(hers, taps)
+  Verdict {
+    mistakes: [mistimed(phrase, Gap { from: hers[odd - 1], to: hers[odd], error: off })],
+    pairs: paired(hers, taps),
+    extras: [],
+    pace: Pace { start: taps[0], pulse: her_pulse },
+  }
 }
 
 // Explains an answer as one missing tap and one stray one, if it can be.

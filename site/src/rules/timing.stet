@@ -11,7 +11,7 @@ const slack = 110
 const swallowed_by = 200
 
 // The stretch between two taps that follow each other. `error` is how much too long it was.
-data Gap { from: Slot, to: Slot, error: Int } where -3 * end_of_time <= error <= 3 * end_of_time
+pub data Gap { from: Slot, to: Slot, error: Int } where -3 * end_of_time <= error <= 3 * end_of_time
 
 // One account of an answer. `pulse` is the tempo that it set out at, and `unexplained` is the sum
 // of the squares of the errors that its mistakes don't account for.
@@ -190,7 +190,7 @@ fn is_one_stray_tap(gap: Gap, next: Gap) -> Bool {
   larger > slack and smaller > slack / 2 and (gap.error + next.error).abs() <= slack
 }
 
-fn mistimed(phrase: Phrase, gap: Gap) -> Mistake {
+pub fn mistimed(phrase: Phrase, gap: Gap) -> Mistake {
   if gap.error <= -swallowed_by and phrase.rest_between(gap.from, gap.to) is some(rest) {
     return Mistake { fault: :rest_cut_short, slot: rest }
   }
