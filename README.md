@@ -15,9 +15,7 @@ It's written in Stet, whose pages are experimental. It has only been tried in Ch
 
 In each of these, she can note and cure a mistake that the player didn't make.
 
-1. **Should the reading of a missing thump and an odd one win whenever it fits?** BIG APE NAP shh HOO! at 0, 850 and 2560 has both its ends dead on. Her lineup finds only two mistakes, so it stands: BIG was dropped, and the answer was too slow. The alternative is a late APE and a dropped NAP, which would change other verdicts of two mistakes too.
-2. **Should that rule's fourth condition go?** BIG APE BIG APE HOO! at 0, 300, 640 and 2560 meets the other three, and she finds three mistakes: too fast, a dropped APE and a late HOO! To find two, she'd have to pair the thump at 300 with a beat on the far side of the good one at 640, and she always pairs in order.
-3. **Should an answer be able to start straight after her HOO!?** For 320 ms after it, a thump is taken for drumming along. So a right answer that starts 300 ms after it loses its first thump, and has a dropped beat. With a shorter wait, someone who drums along late would have an extra thump.
+1. **Should an answer be able to start straight after her HOO!?** For 320 ms after it, a thump is taken for drumming along. So a right answer that starts 300 ms after it loses its first thump, and has a dropped beat. With a shorter wait, someone who drums along late would have an extra thump.
 
 ## One odd thump
 
@@ -38,9 +36,9 @@ She finds two mistakes at most in an answer of which all of these are true:
 - It has one thump fewer than she has beats.
 - It lasts from 85% to 115% of her whole phrase.
 - All its thumps but one inner thump keep time with her beats, as closely as a right answer must, with its ends on her first and last beats.
-- There's a beat for the odd thump between the beats of the thumps on each side of it.
+- There's a beat for the odd thump between the beats of the thumps on each side of it, since she always pairs in order.
 
-She lines such an answer up like any other, and if that finds one or two mistakes, it stands. If it finds more, she finds just the dropped beat and the odd thump, early or late, and lines the others up with their beats. An odd thump that could be a try at either of two beats goes to the nearer, at your tempo. If several readings still fit, she takes the one whose other thumps keep the best time.
+She lines such an answer up like any other, and if that finds one or two mistakes, it stands, even as a poor reading. If it finds more, she finds just the dropped beat and the odd thump, early or late, and lines the others up with their beats. An odd thump that could be a try at either of two beats goes to the nearer, at your tempo. If several readings still fit, she takes the one whose other thumps keep the best time.
 
 ## Rushing or dragging
 
