@@ -67,3 +67,72 @@ test "each playing of a phrase starts afresh" {
   answer(tab, from(hoo + 200, right))
   expect headline(tab) == "That's it!"
 }
+
+// She plays a cure, which has three figures or two. This returns the time of her HOO! too.
+fn curing(is_long: Bool) -> (BrowserTab, Int) {
+  slip = `{"fault":"early","figure":"mango","step":1}`
+  count = if is_long { "1" } else { "2" }
+  tab = open_with(`{"bananas":8,"slips":[[` + slip + "," + count + `]],"worry":` + slip + "}")
+  tab.set_frame_rate(4)
+  tab.press("space")
+  (tab, first_beat + (if is_long { 3840 } else { 2560 }))
+}
+
+type Prompt = Int where 150 <= it <= 330
+type BeforeHer = Int where 1 <= it < first_beat
+
+// A gap that's neither a bounce, nor so long that she could stop listening.
+type Gap = Int where 50 <= it <= 700
+
+test "after keeping still, a prompt answer ends just as a later one does" (
+  is_long: Bool,
+  early_press: BeforeHer?,
+  prompt: Prompt,
+  gaps: [Gap; 4],
+) {
+  set_time_limit(120s)
+  taps = List.filled_by(5, i => gaps[..i].sum())
+  screens = [Int(prompt), 2000].map(delay => {
+    (tab, end) = curing(is_long)
+    answer(
+      tab,
+      (if early_press is some(time) { [time] } else { List<Int>() }) + from(end + delay, taps),
+    )
+    seen = (detail(tab), tab.texts(css(".dot")), tab.stored(:local, "notebook"))
+    tab.close()
+    seen
+  })
+
+  expect screens[0] == screens[1]
+}
+
+// How long after one of her beats a press comes.
+type Lag = Int where -330 <= it <= 330
+
+test "whatever is pressed while she plays, the answer has the thumps that the rule gives it" (
+  is_long: Bool,
+  at_first_beat: Lag?,
+  at_hoo: Lag?,
+  soon_after: Prompt?,
+) {
+  set_time_limit(120s)
+  (tab, end) = curing(is_long)
+  presses = [
+    at_first_beat.map(lag => first_beat + lag),
+    at_hoo.map(lag => end + lag),
+    soon_after.map(lag => end + lag),
+    some(end + 1000),
+  ]
+    .filter_map(time => time)
+    .sorted()
+  drum(tab, presses)
+
+  is_drumming_along = presses.any(time => first_beat <= time < end + 150)
+  turn = end + (if is_drumming_along { 320 } else { 150 })
+  var thumps = List<Int>()
+  for time in presses {
+    if time >= turn and thumps.all(before => time - before >= 50) { thumps.push(time) }
+  }
+
+  expect tab.count(css(".dot.unjudged")) == thumps.size
+}
