@@ -11,11 +11,14 @@ It's written in Stet, whose pages are experimental. It has only been tried in Ch
     stet prove          # proves the claims
     stet release        # writes the site to site/dist
 
-## Open questions
+## When your turn starts
 
-In each of these, she can note and cure a mistake that the player didn't make.
+- **If you've kept still since her first beat,** a thump 150 ms or more after her HOO! starts your turn at once, and is the first of your answer.
+- **If you've thumped since her first beat,** you're drumming along, and your turn starts 320 ms after her HOO! A thump less than 150 ms after her HOO! is drumming along too.
 
-1. **Should an answer be able to start straight after her HOO!?** For 320 ms after it, a thump is taken for drumming along. So a right answer that starts 300 ms after it loses its first thump, and has a dropped beat. With a shorter wait, someone who drums along late would have an extra thump.
+Presses before her first beat make no difference, and each playing of a phrase starts afresh. None of this applies to a duet.
+
+That leaves a limit: someone who joins in only after her HOO!, by 150 ms or more, has begun their answer, even if they meant to drum along.
 
 ## One odd thump
 
@@ -61,6 +64,7 @@ These are proved of the functions in site/src/rules, for every phrase, notebook 
 - **Every answer gets a verdict that accounts for every tap and beat.** Judging always ends, and never panics. She pairs your taps with her beats, in order and once each. Every other tap is an extra and one mistake, and every other beat is dropped once. That these are the pairs you meant is only tested. (`judge`)
 - **She blames only what's in the phrase.** A swallowed rest is at one of its rests, and any other mistake is at one of its beats. If she says that you thumped in a rest, you made an extra thump between the paired beats around it. (`judge`)
 - **Under 85% of her time the verdict has no dragging, and over 115% it has no rushing,** going by her first and last pairs. If the paired thumps don't keep time either, and one missing tap isn't why, the slow answer's verdict has dragging, and the quick one's has rushing or a rest cut short. (`judge`)
+- **If you keep still while she plays, you can answer from 150 ms after her HOO!** A thump starts your turn early exactly when it's that late and you haven't drummed along, as above. One that's in time with any of her beats never does. That the page then keeps that thump, and gives the verdict that it would have given later, is only tested. (`Cue.tap`)
 - **A bounce changes nothing.** A press joins your answer unless it's less than 50 ms after the last that did, or there are 32 already. Neither happens to an answer that keeps time. A duet leaves out bounces in the same way, and never takes thumps for two different beats for one. (`Answer.tap`, `Tally.tap`)
 - **She doesn't cut you off.** Her deadline comes after the last beat of any answer that keeps time, however long a hole it has. Unless your taps are a right answer already, she also waits after each one for the phrase's longest gap, at half her tempo. (`Answer.deadline`)
 - **Each new exercise targets an error that you've made,** as she heard it. A wrong answer adds one mistake from its verdict to her notebook, the first of the kind that came up most. Once it has one, every phrase that she invents has a slip from the notebook as its target, and contains the figure in which you made it, with the same beat or rest at each trouble spot. After a wrong answer, the target is the mistake that she has just noted. (`Notebook.record`, `invent`, `trouble_comes_again`)
@@ -87,8 +91,8 @@ A saved notebook is checked as it's read. One that breaks its limits, or whose w
 
 ## What's only tested
 
-- **That the page gives the rules your presses at the right times,** keeps to her deadline, and shows what they return.
-- **Naming any mistake, beyond what's above.** She tells rushing, dragging, dropped beats, swallowed rests and extra thumps apart by the likeliest explanation, and can be wrong. No claim says that a thump which her lineup calls early or late really was. Over all 512 phrases of three figures, she names a simulated shaky player's habit at least nine times in ten. There, rushing and dragging are a tempo that slides, and she can do worse with one odd thump in a short phrase that's played away from her tempo.
+- **That the page gives the rules your presses at the right times,** starts each playing afresh, gives you your turn 320 ms after her HOO! at the latest, keeps to her deadline, and shows what they return.
+- **Naming any mistake, beyond what's above.** She tells rushing, dragging, dropped beats, swallowed rests and extra thumps apart by the likeliest explanation, and can be wrong. Outside the two rules for an odd thump, no claim says that a thump which she calls early or late really was. Over all 512 phrases of three figures, she names a simulated shaky player's habit at least nine times in ten. There, rushing and dragging are a tempo that slides, and she can do worse with one odd thump in a short phrase that's played away from her tempo.
 - **Two habits at once.** For eight of the ten pairs, she names one of the two at least nine times in ten, and for dragging with a swallowed rest it's at least 85%. For a dropped beat with an extra thump it's only about six in ten. That's an accepted limit: the number of taps is right, so it can't be told from shaky playing, and her reading stands even if it has early or late beats and she cures those. She finds both habits and no other in 60% to 97% of answers, depending on the pair. On top of another habit, a missing tap costs at most one more mistake at least nine times in ten.
 - **Which thump was meant for which beat.** With thumps missing or added, or a wildly uneven tempo, she can line them up with other beats than you meant. Outside the rule for a missing thump and an odd one, the 85% and 115% then go by her lineup, and not by what you meant.
 - **When a cure is short,** its shaker and stresses, her parodies, her words, the score, the totals on screen and the saving.
@@ -108,7 +112,7 @@ A saved notebook is checked as it's read. One that breaks its limits, or whose w
 
 | In site/src | What it has |
 |-|-|
-| rules/ | Phrases, judging, the notebook, exercises and duets, with no vars or views |
+| rules/ | Phrases, turns, judging, the notebook, exercises and duets, with no vars or views |
 | acting/ | Mabel's scripts: what she plays, does and says, and when |
 | sound/ | The synthesizer, and the port to Web Audio |
 | views/ | The drawings and the controls, each with its style sheet |

@@ -56,7 +56,7 @@ view Page() {
 // Whatever belongs on the paper under the clearing.
 view Sheet() {
   live drawing = match lesson.phase {
-    :calling(exercise) | :paused(exercise) => some(chart.while_playing(exercise, []))
+    :calling(exercise, _) | :paused(exercise) => some(chart.while_playing(exercise, []))
     :listening(exercise, answer) => some(chart.while_playing(exercise, answer.taps))
     :reviewing(attempt) => some(chart.lined_up(attempt.exercise.phrase, attempt.verdict))
     else => none

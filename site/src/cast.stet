@@ -26,7 +26,7 @@ live duet_slot = nearest_slot(lesson.duet_time)
 
 pub live words: Speech = match lesson.phase {
   :welcome => speech.greeting(has_met: lesson.notes != Notebook())
-  :calling(exercise) => speech.introduce(exercise)
+  :calling(exercise, _) => speech.introduce(exercise)
   :listening(exercise, _) => speech.invite(exercise, lesson.was_false_start)
   :paused(_) => speech.waiting()
   :reviewing(attempt) => comment_on(attempt)

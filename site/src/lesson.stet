@@ -1,12 +1,13 @@
 // Where the lesson has got to, and how the button and the clock move it on.
 import storage
 import widgets/dialog
-import ./acting/call { call, cheer }
+import ./acting/call { call, cheer, lead_in }
 import ./acting/concert { concert, count_in, tune }
 import ./acting/parody { parody }
 import ./acting/show { Show }
 import ./playback
 import ./rules/answer { Answer }
+import ./rules/cue { Cue }
 import ./rules/duet { Duet, Tally, compose, figures_for_duet }
 import ./rules/exercise { Exercise, invent }
 import ./rules/judge { Verdict, judge }
@@ -20,7 +21,7 @@ pub data Attempt { exercise: Exercise, verdict: Verdict, mastered: Figure? }
 
 pub type Phase =
   | welcome
-  | calling(Exercise)
+  | calling(Exercise, Cue)
   | listening(Exercise, Answer)
   | reviewing(Attempt)
   | paused(Exercise)
@@ -50,7 +51,7 @@ pub live is_duet_due = @phase is :reviewing(attempt)
 pub live duet_time = playback.elapsed - count_in
 
 live exercise: Exercise? = match @phase {
-  :calling(current) | :listening(current, _) | :paused(current) => current
+  :calling(current, _) | :listening(current, _) | :paused(current) => current
   :reviewing(attempt) => attempt.exercise
   :welcome | :duetting(_, _) | :bowing(_, _) => none
 }
@@ -59,9 +60,14 @@ live exercise: Exercise? = match @phase {
 pub fn press(time: Int) {
   Speaker.wake()
   catch_up(time)
+  if edit @phase is :calling(current, cue)
+      and cue.tap(current.phrase, time - playback.began - lead_in) {
+    @phase = :listening(current, Answer())
+  }
+
   if edit @phase is :listening(_, answer) { answer.tap(time) }
   match @phase {
-    :calling(_) | :listening(_, _) => playback.thump()
+    :calling(_, _) | :listening(_, _) => playback.thump()
     :duetting(_, _) => play_along(time)
     _ if @is_settling => playback.thump()
     _ if @is_duet_due => start_duet(time)
@@ -95,7 +101,7 @@ fn play_along(time: Int) {
 // Nobody is marked down for a phrase that they were called away from.
 pub fn pause() {
   match @phase {
-    :calling(current) | :listening(current, _) => stop_at(:paused(current))
+    :calling(current, _) | :listening(current, _) => stop_at(:paused(current))
     :duetting(_, _) => stop_at(:welcome)
     else => {}
   }
@@ -126,7 +132,7 @@ pub action start_over() {
 
 fn demonstrate(take next: Exercise, time: Int) {
   playback.play(call(next), time)
-  @phase = :calling(next)
+  @phase = :calling(next, Cue())
   @was_false_start = false
 }
 
@@ -134,7 +140,7 @@ fn demonstrate(take next: Exercise, time: Int) {
 fn catch_up(time: Int) {
   playback.advance_to(time)
   match @phase {
-    :calling(current) if not playback.is_playing => @phase = :listening(current, Answer())
+    :calling(current, _) if not playback.is_playing => @phase = :listening(current, Answer())
     :listening(current, answer) => {
       deadline = answer.deadline(current.phrase) else return
       if time >= deadline or answer.is_full() { finish(current, answer, time) }

@@ -1,5 +1,5 @@
 // When the player's turn begins, and which thumps are only drumming along with her.
-import test_tabs { BrowserTab, css }
+import test_tabs { BrowserTab, css, wait }
 import ./sound/speaker { Speaker }
 import ./player { Ear, answer, detail, drum, headline, open_with }
 
@@ -68,14 +68,15 @@ test "each playing of a phrase starts afresh" {
   expect headline(tab) == "That's it!"
 }
 
-// She plays a cure, which has three figures or two. This returns the time of her HOO! too.
-fn curing(is_long: Bool) -> (BrowserTab, Int) {
+// Has her play a cure of three figures or two, and returns the time of her HOO!
+fn start_cure(tab: BrowserTab, is_long: Bool) -> Int {
   slip = `{"fault":"early","figure":"mango","step":1}`
   count = if is_long { "1" } else { "2" }
-  tab = open_with(`{"bananas":8,"slips":[[` + slip + "," + count + `]],"worry":` + slip + "}")
-  tab.set_frame_rate(4)
+  notebook = `{"bananas":8,"slips":[[` + slip + "," + count + `]],"worry":` + slip + "}"
+  tab.store(:local, "notebook", notebook)
+  tab.set_frame_rate(1)
   tab.press("space")
-  (tab, first_beat + (if is_long { 3840 } else { 2560 }))
+  first_beat + (if is_long { 3840 } else { 2560 })
 }
 
 type Prompt = Int where 150 <= it <= 330
@@ -92,18 +93,16 @@ test "after keeping still, a prompt answer ends just as a later one does" (
 ) {
   set_time_limit(120s)
   taps = List.filled_by(5, i => gaps[..i].sum())
-  screens = [Int(prompt), 2000].map(delay => {
-    (tab, end) = curing(is_long)
-    answer(
-      tab,
-      (if early_press is some(time) { [time] } else { List<Int>() }) + from(end + delay, taps),
-    )
-    seen = (detail(tab), tab.texts(css(".dot")), tab.stored(:local, "notebook"))
-    tab.close()
-    seen
+  before = if early_press is some(time) { [time] } else { List<Int>() }
+  tab = open_with("\{}")
+  outcomes = [Int(prompt), 2000].map(delay => {
+    drum(tab, before + from(start_cure(tab, is_long) + delay, taps))
+    wait(8s)
+    expect tab.count(css(".dot")) >= taps.size and tab.count(css(".dot.unjudged")) == 0
+    (detail(tab), tab.texts(css(".dot")), tab.stored(:local, "notebook"))
   })
 
-  expect screens[0] == screens[1]
+  expect outcomes[0] == outcomes[1]
 }
 
 // How long after one of her beats a press comes.
@@ -116,7 +115,8 @@ test "whatever is pressed while she plays, the answer has the thumps that the ru
   soon_after: Prompt?,
 ) {
   set_time_limit(120s)
-  (tab, end) = curing(is_long)
+  tab = open_with("\{}")
+  end = start_cure(tab, is_long)
   presses = [
     at_first_beat.map(lag => first_beat + lag),
     at_hoo.map(lag => end + lag),

@@ -22,6 +22,7 @@ pub fn call(exercise: Exercise) -> Show {
     play_slot(edit show, exercise.phrase, slot, is_stressed: stressed.has(slot))
 
     // The wait after the last thump keeps someone who drums along from starting their answer.
+    // Someone who has kept still can cut it short.
     show.pause(her_pulse)
   }
 

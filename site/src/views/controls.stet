@@ -6,7 +6,7 @@ import ../sound/speaker { Speaker }
 
 live label = match lesson.phase {
   :welcome => "Start"
-  :calling(_) => "Listen…"
+  :calling(_, _) => "Listen…"
   :listening(_, _) | :duetting(_, _) => "Thump"
   _ if lesson.is_settling => "…"
   _ if lesson.is_duet_due => "Play our duet"
@@ -56,7 +56,7 @@ view Pad() {
     id="pad"
     class="pad"
     class.drum={lesson.phase is :listening(_, _) | :duetting(_, _)}
-    class.resting={lesson.phase is :calling(_) or lesson.is_settling}
+    class.resting={lesson.phase is :calling(_, _) or lesson.is_settling}
     class.hit={playback.pupil_hand is not none}
     data-allow-double-press=""
     autofocus
