@@ -11,10 +11,37 @@ It's written in Stet, whose pages are experimental. It has only been tried in Ch
     stet prove          # proves the claims
     stet release        # writes the site to site/dist
 
+## Three speeds
+
+| Speed | A half beat | In a duet, you land a beat within |
+|-|-|-|
+| Trot | 320 ms | 130 ms |
+| Walk | 400 ms | 162 ms |
+| Stroll | 480 ms | 195 ms |
+
+Each playing of a phrase uses her speed as it starts, including "Hear it again" and "Try that again". That speed goes for its shaker, its score, her parody and her proper replay, and your answer is judged at it, whatever has changed since. A whole duet, with its count-in and backing, keeps the speed that she had as it began.
+
+**Choosing.** You can choose a speed by mouse, touch or keyboard, except during a duet. It becomes both your choice and her speed, and the page shows both. Choosing is never a thump. If she's playing a phrase or waiting for your answer, she plays it again at that speed, and an unfinished answer is forgotten.
+
+**She adapts,** by counting your answers in a row.
+
+- After two wrong ones she goes one speed slower, if there is one.
+- After three right ones she goes one speed quicker, but never quicker than your choice.
+- For this count alone, a hurried answer counts as right, since slowing down would make it worse. That's one that she notes as rushing, and that's under 85% of her time by the rule under "Rushing or dragging".
+- Any choice, or change of speed, starts the count afresh. Duets leave it alone, and so does an answer to a playing whose speed is no longer hers.
+
+When she changes speed by herself, she tells you so with her verdict, before she next plays.
+
+**Judging.** She takes each thump's time from your first, multiplies it by 320 over that playing's half beat, and rounds to the nearest millisecond. The rules for judging, below, all apply to those times, so they're written as at Trot. Your leeway grows in proportion, "quicker than me" compares you with that playing, and she waits longer in proportion. The 50 ms for a bounce, the 150 ms for a prompt answer and her pause before she plays are the same at every speed.
+
+**Short phrases.** At Stroll, every phrase that she invents has two figures. A cure takes its short form. A lesson is the figure of the slip that it goes back over, or a familiar one if you have no slips, and then the figure that it's about. Bananas and slips count alike at every speed.
+
+**Saving.** Your choice, her speed and the count are saved with the notebook, and shared by tabs as it is. A new player starts at Trot, as does a notebook from before there were speeds, and Start over goes back to it.
+
 ## When your turn starts
 
 - **If you've kept still since her first beat,** a thump 150 ms or more after her HOO! starts your turn at once, and is the first of your answer.
-- **If you've thumped since her first beat,** you're drumming along, and your turn starts 320 ms after her HOO! A thump less than 150 ms after her HOO! is drumming along too.
+- **If you've thumped since her first beat,** you're drumming along, and your turn starts one half beat after her HOO! A thump less than 150 ms after her HOO! is drumming along too.
 
 Presses before her first beat make no difference, and each playing of a phrase starts afresh. None of this applies to a duet.
 
@@ -91,7 +118,7 @@ A saved notebook is checked as it's read. One that breaks its limits, or whose w
 
 ## What's only tested
 
-- **That the page gives the rules your presses at the right times,** starts each playing afresh, gives you your turn 320 ms after her HOO! at the latest, keeps to her deadline, and shows what they return.
+- **That the page gives the rules your presses at the right times,** starts each playing afresh, gives you your turn one half beat after her HOO! at the latest, keeps to her deadline, and shows what they return.
 - **Naming any mistake, beyond what's above.** She tells rushing, dragging, dropped beats, swallowed rests and extra thumps apart by the likeliest explanation, and can be wrong. Outside the two rules for an odd thump, no claim says that a thump which she calls early or late really was. Over all 512 phrases of three figures, she names a simulated shaky player's habit at least nine times in ten. There, rushing and dragging are a tempo that slides, and she can do worse with one odd thump in a short phrase that's played away from her tempo.
 - **Two habits at once.** For eight of the ten pairs, she names one of the two at least nine times in ten, and for dragging with a swallowed rest it's at least 85%. For a dropped beat with an extra thump it's only about six in ten. That's an accepted limit: the number of taps is right, so it can't be told from shaky playing, and her reading stands even if it has early or late beats and she cures those. She finds both habits and no other in 60% to 97% of answers, depending on the pair. On top of another habit, a missing tap costs at most one more mistake at least nine times in ten.
 - **Which thump was meant for which beat.** With thumps missing or added, or a wildly uneven tempo, she can line them up with other beats than you meant. Outside the rule for a missing thump and an odd one, the 85% and 115% then go by her lineup, and not by what you meant.
