@@ -2,7 +2,10 @@
 import json { Json }
 import ./judge { Verdict }
 import ./mistake { Fault, Habit, Mistake, is_main, main_mistake }
+import ./pacing { Pacing }
 import ./phrase { Figure, Phrase, figure_slots }
+import ./speed { Speed }
+import ./timing { are_too_fast, is_much_faster }
 
 // A mistake, placed by its figure so that it means something in another phrase. Step 4 is the
 // thump that follows the figure.
@@ -21,6 +24,7 @@ pub type Notebook {
   pub readonly bananas: Bananas = 0,
   pub readonly slips: Map<Slip, Count> = Map(),
   pub readonly worry: Slip? = none,
+  pub readonly pacing: Pacing = Pacing(:trot),
 }
   claim if @worry is some(slip) { @slips.has(slip) }
 
@@ -28,6 +32,7 @@ pub Notebook is Json
 
 pub fn Notebook.new() -> Notebook {
   claim result.bananas == 0 and result.slips.is_empty()
+  claim result.pacing.choice == :trot and result.pacing.speed == :trot
 
   Notebook {}
 }
@@ -71,6 +76,7 @@ pub fn Notebook.times_caught(self, habit: Habit) -> Int {
 pub fn Notebook.record(edit self, phrase: Phrase, verdict: Verdict) {
   proved require every mistake in verdict.mistakes { 0 <= mistake.slot <= phrase.last_slot() }
   claim never panics
+  claim @pacing == old @pacing
 
   // She writes down only what she heard, and forgets nothing.
   claim every slip, _ in @slips {
@@ -115,6 +121,46 @@ pub fn Notebook.record(edit self, phrase: Phrase, verdict: Verdict) {
     @worry = none
     if @learning() is some(figure) and phrase.figures.has(figure) { @bananas += 1 }
   }
+}
+
+pub fn Notebook.choose(edit self, speed: Speed) {
+  claim @pacing.choice == speed and @pacing.speed == speed
+  claim @pacing.wrongs == 0 and @pacing.rights == 0
+  claim identical(self, Notebook { ..old self, pacing: @pacing })
+
+  @pacing = Pacing(speed)
+}
+
+// Counts an answer to a phrase that she played at `played`, and returns whether she changed speed.
+pub fn Notebook.adapt(edit self, played: Speed, verdict: Verdict) -> Bool {
+  claim never panics
+  claim result == (@pacing.speed != old @pacing.speed)
+  claim identical(self, Notebook { ..old self, pacing: @pacing })
+
+  // She changes speed only for an answer at her own, and never touches the player's choice.
+  claim played == old @pacing.speed or @pacing == old @pacing
+  claim @pacing.choice == old @pacing.choice
+
+  // She never slows down for someone who was right or hurried, or speeds up for anyone else.
+  claim if verdict.is_accepted() or is_hurried(verdict) {
+    @pacing.speed.pulse <= old @pacing.speed.pulse
+  } else {
+    @pacing.speed.pulse >= old @pacing.speed.pulse
+  }
+
+  before = @pacing.speed
+  @pacing.count(played, is_right: verdict.is_accepted() or is_hurried(verdict))
+  @pacing.speed != before
+}
+
+// Slowing down would only make a hurried answer worse.
+fn is_hurried(verdict: Verdict) -> Bool {
+  claim result
+    == (is_much_faster(verdict.pairs)
+      and main_mistake(verdict.mistakes) is some(noted)
+      and noted.fault.habit == :rushing)
+
+  main_mistake(verdict.mistakes)?.fault.habit == :rushing and are_too_fast(verdict.pairs)
 }
 
 // Which of the phrase's figures a mistake was made in. A thump that's mistimed ends a gap of the

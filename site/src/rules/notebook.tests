@@ -43,3 +43,51 @@ test "a notebook reads back, unless its worry was never written down" {
   expect json.try_decode<Notebook>(json.encode(notebook)) == notebook
   expect json.try_decode<Notebook>(`{"worry":{"fault":"early","figure":"nap","step":4}}`) is none
 }
+
+const two_apes = Phrase { figures: [:big_ape, :big_ape] }
+
+// What she notes of an answer at Trot, and whether it counts as a right one.
+fn counted(phrase: Phrase, taps: [Int]) -> (Habit?, Bool) {
+  var notebook = Notebook()
+  verdict = judge(phrase, taps)
+  notebook.record(phrase, verdict)
+  _ = notebook.adapt(:trot, verdict)
+  expect notebook.pacing.rights + notebook.pacing.wrongs == 1
+  (notebook.worry?.fault.habit, notebook.pacing.rights == 1)
+}
+
+test "a wrong answer counts as right only if it's noted as rushing, and under 85% of her time" {
+  expect counted(two_apes, [0, 400, 800, 1200, 1600]) == (some(:rushing), true)
+
+  // 2176 ms is exactly 85%.
+  expect counted(two_apes, [0, 544, 880, 1632, 2175]) == (some(:rushing), true)
+  expect counted(two_apes, [0, 544, 880, 1632, 2176]) == (some(:rushing), false)
+  expect counted(two_apes, [0, 640, 1100, 1920, 2560]) == (some(:rushing), false)
+  expect counted(lunch, [0, 320, 640, 1280, 1920]) == (some(:swallowing), false)
+}
+
+test "a choice starts the count afresh, even if it's the speed that she has already" {
+  var notebook = Notebook()
+  dropped = judge(two_apes, [0, 640, 1920, 2560])
+  expect not notebook.adapt(:trot, dropped)
+  notebook.choose(:trot)
+  expect not notebook.adapt(:trot, dropped)
+  expect notebook.adapt(:trot, dropped) and notebook.pacing.speed == :walk
+}
+
+test "the choice, her speed and the count read back, unless she's quicker than the choice" {
+  var notebook = Notebook()
+  notebook.choose(:walk)
+  for played in [Speed.walk, :walk, :stroll] {
+    _ = notebook.adapt(played, judge(two_apes, [0, 640, 1920, 2560]))
+  }
+
+  expect notebook.pacing.speed == :stroll and notebook.pacing.wrongs == 1
+  expect json.try_decode<Notebook>(json.encode(notebook)) == notebook
+  expect json.try_decode<Notebook>(`{"pacing":{"choice":"walk","speed":"trot"}}`) is none
+}
+
+test "a notebook from before there were speeds reads as it was, at Trot" {
+  expect json.try_decode<Notebook>(`{"bananas":9,"slips":[],"worry":null}`) == flawless(9)
+  expect flawless(9).pacing == Pacing(:trot)
+}

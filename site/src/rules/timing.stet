@@ -21,7 +21,7 @@ pub data Story { mistakes: List<Mistake>, pulse: Pulse, unexplained: F64 = 0.0 }
 fn Story.cost(self) -> F64 { @unexplained + F64(max(@mistakes.size, 1)) * square(90.0) }
 
 // Whether the time from the first paired tap to the last is under 85% of hers between those beats.
-spec fn is_much_faster(pairs: [Pair]) -> Bool {
+pub spec fn is_much_faster(pairs: [Pair]) -> Bool {
   pairs.size >= 2 and time_taken(pairs) * 100 < her_time(pairs) * 85
 }
 
@@ -103,6 +103,13 @@ fn tempo_fault(from: Pair, to: Pair) -> Fault? {
   if lag(from, to, shortest_pulse) < 0 { return :too_fast }
   if lag(from, to, longest_pulse) > 0 { return :too_slow }
   none
+}
+
+pub fn are_too_fast(pairs: [Pair]) -> Bool {
+  claim never panics
+  claim result == is_much_faster(pairs)
+
+  pairs.size >= 2 and tempo_fault(pairs[0], pairs[pairs.size - 1]) == :too_fast
 }
 
 fn contradicts(fault: Fault, overall: Fault) -> Bool {
