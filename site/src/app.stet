@@ -57,7 +57,7 @@ view Page() {
 view Sheet() {
   live drawing = match lesson.phase {
     :calling(exercise, _) | :paused(exercise) => some(chart.while_playing(exercise, []))
-    :listening(exercise, answer) => some(chart.while_playing(exercise, answer.taps))
+    :listening(exercise, answer) => some(chart.while_playing(exercise, answer.scaled()))
     :reviewing(attempt) => some(chart.lined_up(attempt.exercise.phrase, attempt.verdict))
     else => none
   }

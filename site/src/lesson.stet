@@ -10,7 +10,7 @@ import ./rules/answer { Answer }
 import ./rules/cue { Cue }
 import ./rules/duet { Duet, Tally, compose, figures_for_duet }
 import ./rules/exercise { Exercise, invent }
-import ./rules/judge { Verdict, judge }
+import ./rules/judge { Verdict }
 import ./rules/mistake { main_mistake }
 import ./rules/notebook { Notebook }
 import ./rules/phrase { Figure, Phrase }
@@ -62,7 +62,7 @@ pub fn press(time: Int) {
   catch_up(time)
   if edit @phase is :calling(current, cue)
       and cue.tap(current.phrase, time - playback.began - lead_in) {
-    @phase = :listening(current, Answer())
+    @phase = :listening(current, Answer(cue.speed))
   }
 
   if edit @phase is :listening(_, answer) { answer.tap(time) }
@@ -131,8 +131,9 @@ pub action start_over() {
 }
 
 fn demonstrate(take next: Exercise, time: Int) {
-  playback.play(call(next), time)
-  @phase = :calling(next, Cue())
+  speed = @notes.pacing.speed
+  playback.play(call(next, speed), time)
+  @phase = :calling(next, Cue(speed))
   @was_false_start = false
 }
 
@@ -140,7 +141,7 @@ fn demonstrate(take next: Exercise, time: Int) {
 fn catch_up(time: Int) {
   playback.advance_to(time)
   match @phase {
-    :calling(current, _) if not playback.is_playing => @phase = :listening(current, Answer())
+    :calling(current, cue) if not playback.is_playing => @phase = :listening(current, Answer(cue.speed))
     :listening(current, answer) => {
       deadline = answer.deadline(current.phrase) else return
       if time >= deadline or answer.is_full() { finish(current, answer, time) }
@@ -156,17 +157,17 @@ fn catch_up(time: Int) {
 fn finish(played: Exercise, answer: Answer, time: Int) {
   // A lone thump is more likely a try of the button than an answer.
   if answer.taps.size == 1 {
-    @phase = :listening(played, Answer())
+    @phase = :listening(played, Answer(answer.speed))
     @was_false_start = true
     return
   }
 
-  verdict = judge(played.phrase, answer.taps)
+  verdict = answer.verdict(played.phrase)
   learning = @notes.learning()
   write_down(played.phrase, verdict)
   mastered = if @notes.learning() == learning { none } else { learning }
   reaction = match main_mistake(verdict.mistakes) {
-    some(mistake) => parody(played.phrase, mistake)
+    some(mistake) => parody(played.phrase, mistake, answer.speed)
     none => cheer(is_grand: mastered is not none)
   }
 

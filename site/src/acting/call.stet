@@ -2,14 +2,14 @@
 import ./show { Show }
 import ../rules/exercise { Exercise }
 import ../rules/phrase { Phrase }
-import ../rules/steady { her_pulse }
+import ../rules/speed { Speed }
 
 // There's time to read what she says before she starts.
 pub const lead_in = 1500
 
 // She plays an exercise for the player to copy. A cure leans on its trouble spots, and if the
 // trouble was with time, a shaker counts every slot.
-pub fn call(exercise: Exercise) -> Show {
+pub fn call(exercise: Exercise, speed: Speed) -> Show {
   is_cure = exercise.purpose == :cure
   is_counted = is_cure and exercise.target?.fault.habit is some(:rushing | :dragging | :swallowing)
   stressed = if is_cure { exercise.trouble_spots() } else { [] }
@@ -23,7 +23,7 @@ pub fn call(exercise: Exercise) -> Show {
 
     // The wait after the last thump keeps someone who drums along from starting their answer.
     // Someone who has kept still can cut it short.
-    show.pause(her_pulse)
+    show.pause(speed.pulse)
   }
 
   show

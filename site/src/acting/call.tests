@@ -8,16 +8,15 @@ fn times(show: Show, sound: Sound) -> List<Int> {
   show.notes.filter(note => note.sound == sound).map(note => note.at - lead_in)
 }
 
-fn cure(fault: Fault) -> Show {
-  call(Exercise {
-    phrase: lunch,
-    purpose: :cure,
-    target: Slip { fault, figure: :coconut, step: 1 },
-  })
+fn cure(fault: Fault, speed: Speed = :trot) -> Show {
+  call(
+    Exercise { phrase: lunch, purpose: :cure, target: Slip { fault, figure: :coconut, step: 1 } },
+    speed,
+  )
 }
 
 test "she thumps each beat and hushes each rest, at her own tempo" {
-  show = call(Exercise { phrase: lunch, purpose: :lesson(:nap), target: none })
+  show = call(Exercise { phrase: lunch, purpose: :lesson(:nap), target: none }, :trot)
   expect times(show, :thump) == [0, 320, 640, 1280, 2560]
   expect times(show, :shh) == [1920]
   expect times(show, :shaker) == []
@@ -36,4 +35,11 @@ test "a cure stresses the beat that was dropped, and counts the slots for someon
     == [320]
   expect times(cure(:dropped), :shaker) == []
   expect times(cure(:early), :shaker) == List.filled_by(9, slot => slot * 320)
+}
+
+test "her thumps, her shaker and the wait after her HOO! follow the speed, but not her lead-in" {
+  show = cure(:early, speed: :stroll)
+  expect times(show, :thump) == [0, 480, 960, 1920, 3840] and times(show, :shh) == [2880]
+  expect times(show, :shaker) == List.filled_by(9, slot => slot * 480)
+  expect show.length == 1500 + 3840 + 480
 }

@@ -3,14 +3,14 @@ import ./show { Scene, Sound }
 const lunch = Phrase { figures: [:big_ape, :coconut, :nap, :big_ape] }
 
 // The gaps between the thumps of one scene.
-fn gaps(fault: Fault, slot: Int, scene: Scene = :mimicking) -> List<Int> {
-  show = parody(lunch, Mistake { fault, slot })
+fn gaps(fault: Fault, slot: Int, scene: Scene = :mimicking, speed: Speed = :trot) -> List<Int> {
+  show = parody(lunch, Mistake { fault, slot }, speed)
   thumps = show.notes.filter(note => note.sound == :thump and show.pose_at(note.at).scene == scene)
   List.filled_by(thumps.size - 1, i => thumps[i + 1].at - thumps[i].at)
 }
 
 fn has_sound(fault: Fault, slot: Int, sound: Sound) -> Bool {
-  parody(lunch, Mistake { fault, slot }).notes.any(note => note.sound == sound)
+  parody(lunch, Mistake { fault, slot }, :trot).notes.any(note => note.sound == sound)
 }
 
 test "she replays only the troublesome part, and then plays it properly" {
@@ -42,4 +42,16 @@ test "the excerpt always has the mistake in it" (phrase: Phrase, fault: Fault, p
   slot = place % (phrase.last_slot() + 1)
   (from, to) = excerpt(phrase, Mistake { fault, slot })
   expect 0 <= from <= slot <= to <= phrase.last_slot()
+}
+
+test "at Stroll, her parody and her proper replay both take half as long again" (fault: Fault) {
+  slot = if fault.habit == :swallowing { 10 } else { 5 }
+  for scene in [Scene.mimicking, :modeling] {
+    at_trot = gaps(fault, slot, scene: scene)
+    at_stroll = gaps(fault, slot, scene: scene, speed: :stroll)
+    expect at_stroll.size == at_trot.size
+
+    // A gap has at most four slots, and each may be rounded up by half a millisecond.
+    for i, gap in at_trot { expect 0 <= at_stroll[i] * 2 - gap * 3 <= 4 }
+  }
 }

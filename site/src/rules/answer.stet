@@ -1,5 +1,7 @@
 // An answer that's still being played, and when it counts as over.
+import ./judge { Verdict, judge }
 import ./phrase { Phrase }
+import ./speed { Speed }
 import ./steady {
   Time, are_times, bounce, her_pulse, is_rising, is_steady, keeps_time, longest_pulse, steady_fit,
   wobble,
@@ -8,15 +10,34 @@ import ./steady {
 // That's about twice as many as any phrase has beats.
 const most_taps = 32
 
-pub type Answer { pub readonly taps: List<Int> = [] }
+// `speed` is that of the playing that it answers, and `taps` are on the page's clock.
+pub type Answer { pub readonly speed: Speed, pub readonly taps: List<Int> = [] }
   claim @taps.size <= most_taps
   claim every i in 1..@taps.size { @taps[i] - @taps[i - 1] >= bounce }
   claim are_times(@taps) and is_rising(@taps)
 
-pub fn Answer.new() -> Answer {
-  claim result.taps.is_empty()
+pub fn Answer.new(speed: Speed) -> Answer {
+  claim result.speed == speed and result.taps.is_empty()
 
-  Answer {}
+  Answer { speed }
+}
+
+// The taps as they would have fallen at Trot, which is what the rules for judging are written for.
+pub fn Answer.scaled(self) -> List<Int> {
+  claim never panics
+  claim result == @taps.map(time => @speed.scale(@taps[0], time))
+  claim are_times(result) and is_rising(result)
+
+  @taps.map(time => @speed.scale(@taps[0], time))
+}
+
+pub fn Answer.verdict(self, phrase: Phrase) -> Verdict {
+  claim never panics
+  claim result == judge(phrase, @scaled())
+  claim if @speed == :trot { result == judge(phrase, @taps) }
+  claim every mistake in result.mistakes { mistake.lies_in(phrase) }
+
+  judge(phrase, @scaled())
 }
 
 pub fn Answer.is_full(self) -> Bool {
@@ -27,6 +48,7 @@ pub fn Answer.is_full(self) -> Bool {
 
 pub fn Answer.tap(edit self, time: Time) {
   claim never panics
+  claim @speed == old @speed
 
   // A press is added as it was played, or else it's a bounce or one too many, and changes nothing.
   spec is_new = old @taps.size < 32 and (old @taps).all(before => time - before >= 50)
@@ -51,12 +73,26 @@ pub fn Answer.deadline(self, phrase: Phrase) -> Int? {
   claim never panics
   claim (result is none) == @taps.is_empty()
 
+  // She waits as she would at Trot, and longer in proportion, to the next millisecond.
+  claim if result is some(deadline) and deadline_at_trot(phrase, @scaled()) is some(at_trot) {
+    0 <= (deadline - @taps[0]) * 320 - (at_trot - @taps[0]) * @speed.pulse < 320
+  }
+
+  first = try @taps.first()
+  first + @speed.stretch((try deadline_at_trot(phrase, @scaled())) - first)
+}
+
+fn deadline_at_trot(phrase: Phrase, taps: [Int]) -> Int? {
+  proved require are_times(taps)
+  claim never panics
+  claim (result is none) == taps.is_empty()
+
   // She never cuts off a player who is keeping time, however long a hole their missing taps leave.
   // Whichever beat the answer began on, every later beat is due before this.
   claim if result is some(deadline) {
     every start: Int, pulse: Int, began: Int, later: Int {
       not (0 <= began <= later <= phrase.last_slot())
-        or not keeps_time([began], [@taps[0]], start, pulse)
+        or not keeps_time([began], [taps[0]], start, pulse)
         or start + later * pulse + wobble < deadline
     }
   }
@@ -64,29 +100,29 @@ pub fn Answer.deadline(self, phrase: Phrase) -> Int? {
   // Nor does she cut off a slow one. Any tap may have been an extra, so unless the answer is right
   // already any beat may be next, and she waits for it at as little as half her tempo.
   spec beats = phrase.beats()
-  claim if result is some(deadline) and not is_steady(beats, @taps) {
+  claim if result is some(deadline) and not is_steady(beats, taps) {
     every next in 1..beats.size {
-      @taps[@taps.size - 1] + (beats[next] - beats[next - 1]) * 640 + 2 * 65 < deadline
+      taps[taps.size - 1] + (beats[next] - beats[next - 1]) * 640 + 2 * 65 < deadline
     }
   }
 
   // She does stop, though, and soonest after a right answer.
   claim if result is some(deadline) {
     deadline <= max(
-      @taps[0] + phrase.last_slot() * 368 + 131,
-      @taps[@taps.size - 1] + (if is_steady(beats, @taps) { 750 } else { 2700 }),
+      taps[0] + phrase.last_slot() * 368 + 131,
+      taps[taps.size - 1] + (if is_steady(beats, taps) { 750 } else { 2700 }),
     )
   }
 
-  (first, last) = (try @taps.first(), try @taps.last())
+  (first, last) = (try taps.first(), try taps.last())
   slowest_end = first + phrase.last_slot() * longest_pulse + 2 * wobble + 1
   hers = phrase.beats()
-  if steady_fit(hers, @taps) is not none { return max(slowest_end, last + 750) }
+  if steady_fit(hers, taps) is not none { return max(slowest_end, last + 750) }
 
   // Someone who surely has taps still to make may be hesitating too, even in a phrase of short
   // gaps.
   slowest_gap = longest_gap(hers) * 2 * her_pulse + 2 * wobble + 1
-  pause = if @taps.size < hers.size { max(slowest_gap, 2300) } else { slowest_gap }
+  pause = if taps.size < hers.size { max(slowest_gap, 2300) } else { slowest_gap }
   max(slowest_end, last + pause)
 }
 

@@ -55,7 +55,7 @@ test "a duet hears the same thumps in any presses as a lesson does" (gaps: [u8])
   // The player's first beat is at 2560.
   var presses: List<Int> = [2300]
   for i, gap in gaps[..min(gaps.size, 31)] { presses.push(presses[i] + Int(gap)) }
-  var answer = Answer()
+  var answer = Answer(:trot)
   for time in presses { answer.tap(time) }
   expect tally_of(presses) == tally_of(answer.taps)
 }

@@ -1,5 +1,6 @@
 // What it means to keep time. Times are in milliseconds, and a pulse is the length of one slot.
 
+// This is her pulse at Trot. An answer at another speed is scaled to it before it's judged.
 pub const her_pulse = 320
 
 // An answer may take 15% more or less time than hers did.

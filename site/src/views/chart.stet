@@ -42,7 +42,7 @@ fn Ruler.x(self, slot: F64) -> F64 { ((slot - @from) / (@to - @from) * 1000.0).r
 
 fn slot_at(pace: Pace, time: Int) -> F64 { F64(time - pace.start) / F64(pace.pulse) }
 
-// An answer so far. Nothing is known about its tempo yet, so it's laid out at hers.
+// An answer so far, scaled to Trot. Nothing is known about its tempo yet, so it's laid out at hers.
 pub fn while_playing(exercise: Exercise, taps: [Int]) -> Chart {
   phrase = exercise.phrase
   slots = taps.map(time => slot_at(Pace { start: taps[0], pulse: her_pulse }, time))
