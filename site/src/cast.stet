@@ -3,7 +3,6 @@ import ./acting/show { Mood, Pose }
 import ./acting/speech { Speech }
 import ./lesson { Attempt }
 import ./playback
-import ./rules/duet { nearest_slot }
 import ./rules/mistake { main_mistake }
 import ./rules/notebook { Notebook }
 
@@ -22,7 +21,7 @@ live pupil_mood: Mood = match lesson.phase {
   else => :calm
 }
 
-live duet_slot = nearest_slot(lesson.duet_time)
+live duet_slot = if lesson.phase is :duetting(duet, _) { duet.nearest_slot(lesson.duet_time) } else { 0 }
 
 pub live words: Speech = match lesson.phase {
   :welcome => speech.greeting(has_met: lesson.notes != Notebook())

@@ -17,10 +17,12 @@ test "the longest phrase and the big button fit a phone and a laptop" {
 
 test "a duet's dot is on the line at the moment that it's due" {
   set_time_limit(120s)
-  tab = open_with(`{"bananas":4}`)
+  (notebook, pulse): (Text, Duration) =
+    each((`{"bananas":4}`, 320ms), (`{"bananas":4,"pacing":{"speed":"stroll"}}`, 480ms))
+  tab = open_with(notebook)
   tab.set_frame_rate(25)
   tab.press_in("Play a duet", "enter")
-  wait(320ms * 24)
+  wait(pulse * 24)
   (dot, line) = (tab.bounding_boxes(css(".yours .beat"))[0], tab.bounding_box(css(".lane .line")))
   expect ((dot.x + dot.width / 2.0) - (line.x + line.width / 2.0)).abs() < 8.0
 }

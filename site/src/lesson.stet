@@ -48,7 +48,7 @@ pub live is_duet_due = @phase is :reviewing(attempt)
   and @can_duet
   and @notes.mastered().size % figures_for_duet == 0
 
-pub live duet_time = playback.elapsed - count_in
+pub live duet_time = if @phase is :duetting(duet, _) { playback.elapsed - count_in(duet) } else { 0 }
 
 live exercise: Exercise? = match @phase {
   :calling(current, _) | :listening(current, _) | :paused(current) => current
@@ -93,7 +93,7 @@ pub fn start_duet(time: Int) {
 fn play_along(time: Int) {
   playback.thump()
   if edit @phase is :duetting(duet, tally)
-      and tally.tap(duet, time - playback.began - count_in) is some(slot) {
+      and tally.tap(duet, time - playback.began - count_in(duet)) is some(slot) {
     playback.ring(tune(duet, slot))
   }
 }

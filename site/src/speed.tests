@@ -7,8 +7,10 @@ import ./sound/speaker { Speaker }
 
 with test_tabs, Speaker = Ear {}
 
-fn open_at(speed: Str) -> BrowserTab {
-  open_with(`{"pacing":{"choice":"` + speed + `","speed":"` + speed + `"}}`)
+fn open_at(speed: Str, bananas: Int = 0) -> BrowserTab {
+  open_with(
+    `{"pacing":{"choice":"` + speed + `","speed":"` + speed + `"},"bananas":` + "{bananas}}"
+  )
 }
 
 fn answered_at(speed: Str, taps: [Int]) -> BrowserTab {
@@ -88,4 +90,17 @@ test "her proper replay is at the speed of the playing" {
   notes = Speaker.play.calls.size
   expect becomes_true(15s, () => headline(tab) == "I know just the cure.")
   expect thumps_since(notes) == [0, 960, 1920, 2880, 3840]
+}
+
+test "a duet's thump lands within 162 ms at Walk and 195 at Stroll, and no further" {
+  (speed, pulse, reach): (Text, Int, Int) = each(("walk", 400, 162), ("stroll", 480, 195))
+  tab = open_at(speed, bananas: 4)
+  tab.press_in("Play a duet", "enter")
+
+  // These are the player's first beats, BIG APE CO CO NUT, after sixteen slots that count it in.
+  due = [8, 10, 12, 13, 14].map(slot => (16 + slot) * pulse)
+  drum(tab, [due[0] - reach, due[1] + reach, due[2] - reach - 1, due[4] + reach + 1])
+  wait(100ms)
+  expect headline(tab) == "You!" and tab.texts(css(".landed span")) == ["BIG", "APE"]
+  expect tab.texts(css(".missed span")) == ["CO", "CO", "NUT"]
 }

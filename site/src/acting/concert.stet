@@ -2,10 +2,9 @@
 // thumps fill in the other half of it.
 import ./show { Show }
 import ../rules/duet { Duet }
-import ../rules/steady { her_pulse }
 
 // The time from the start of the show to the duet's first slot, which is eight beats.
-pub const count_in = 16 * her_pulse
+pub fn count_in(duet: Duet) -> Int { 16 * duet.speed.pulse }
 
 pub fn concert(duet: Duet) -> Show {
   var show = Show()
@@ -13,10 +12,10 @@ pub fn concert(duet: Duet) -> Show {
   for slot in -16..=duet.last_slot() {
     accompany(edit show, duet, slot)
     perform(edit show, duet, slot)
-    show.pause(her_pulse)
+    show.pause(duet.speed.pulse)
   }
 
-  show.pause(her_pulse)
+  show.pause(duet.speed.pulse)
   show
 }
 

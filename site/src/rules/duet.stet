@@ -2,17 +2,26 @@
 // a lesson it keeps to her tempo, and times are milliseconds from its first slot.
 import ./notebook { Notebook }
 import ./phrase { Figure, figure_slots }
+import ./speed { Speed }
 import ./steady { bounce, her_pulse, is_rising }
 
 pub const figures_for_duet = 2
 
 // A tap lands a beat if it's this close to it. That's under half a slot, so it can't land two.
-const reach = 130
+fn reach(speed: Speed) -> Int { 130 * speed.pulse / her_pulse }
+
+spec fn leeway(speed: Speed) -> Int {
+  match speed {
+    :trot => 130
+    :walk => 162
+    :stroll => 195
+  }
+}
 
 pub type Player = mabel | pupil | both
 
 pub data Turn { figure: Figure, player: Player }
-pub data Duet { turns: List<Turn> }
+pub data Duet { turns: List<Turn>, speed: Speed }
 
 pub fn compose(notebook: Notebook, luck: Size) -> Duet? {
   claim never panics
@@ -27,6 +36,8 @@ pub fn compose(notebook: Notebook, luck: Size) -> Duet? {
     every figure in notebook.mastered() { duet.turns.has(Turn { figure, player: :both }) }
   }
 
+  claim if result is some(duet) { duet.speed == notebook.pacing.speed }
+
   figures = notebook.mastered()
   if figures.size < figures_for_duet { return none }
   var turns = List<Turn>()
@@ -39,7 +50,10 @@ pub fn compose(notebook: Notebook, luck: Size) -> Duet? {
   }
 
   finale = figures.map(figure => Turn { figure, player: :both })
-  Duet { turns: if figures.size < 4 { turns + finale + finale } else { turns + finale } }
+  Duet {
+    turns: if figures.size < 4 { turns + finale + finale } else { turns + finale },
+    speed: notebook.pacing.speed,
+  }
 }
 
 // The slot of the closing thump, which they play together.
@@ -100,10 +114,14 @@ pub fn Duet.pupil_beats_in(self, figure: Figure) -> List<Int> {
   @pupil_beats().filter(slot => @turns[min(slot / figure_slots, @turns.size - 1)].figure == figure)
 }
 
-pub fn nearest_slot(time: Int) -> Int { (time + her_pulse / 2).floor_div(her_pulse) }
+pub fn Duet.nearest_slot(self, time: Int) -> Int {
+  (time + @speed.pulse / 2).floor_div(@speed.pulse)
+}
 
 // The first slot that it isn't too late to land.
-pub fn first_open_slot(time: Int) -> Int { (time - reach).ceil_div(her_pulse) }
+pub fn Duet.first_open_slot(self, time: Int) -> Int {
+  (time - reach(@speed)).ceil_div(@speed.pulse)
+}
 
 // How the player's part is going. `landed` has the slots of the beats that they've hit, and
 // `last_tap` is the time of the last press that wasn't a bounce. Only `tap` can change them.
@@ -125,6 +143,9 @@ pub fn Tally.new() -> Tally {
 
 // Counts a tap, and returns the beat that it lands. Drumming along on her turn isn't counted.
 pub fn Tally.tap(edit self, duet: Duet, time: Int) -> Int? {
+  spec pulse = duet.speed.pulse
+  spec near = leeway(duet.speed)
+
   // A bounce changes nothing, as in a lesson, and any other press is a tap.
   spec is_bounce = old @last_tap is some(before) and time - before < 50
   claim if is_bounce { identical(self, old self) } else { @last_tap == time }
@@ -132,14 +153,14 @@ pub fn Tally.tap(edit self, duet: Duet, time: Int) -> Int? {
   // Each beat is won by a tap near it, whatever became of the beats before, and stays won.
   claim every slot in duet.pupil_beats() {
     @landed.has(slot)
-      == ((old @landed).has(slot) or (not is_bounce and -130 <= time - slot * 320 <= 130))
+      == ((old @landed).has(slot) or (not is_bounce and -near <= time - slot * pulse <= near))
   }
 
   // However late the player was for one beat, a tap near a later one is never lost as a bounce.
   claim every slot in duet.pupil_beats() {
     if old @last_tap is some(before)
-        and before <= (slot - 1) * 320 + 130
-        and -130 <= time - slot * 320 <= 130 {
+        and before <= (slot - 1) * pulse + near
+        and -near <= time - slot * pulse <= near {
       @landed.has(slot)
     }
   }
@@ -148,21 +169,22 @@ pub fn Tally.tap(edit self, duet: Duet, time: Int) -> Int? {
   claim if result is some(slot) {
     @landed == old @landed + [slot]
       and is_players_beat(duet, slot)
-      and -130 <= time - slot * 320 <= 130
+      and -near <= time - slot * pulse <= near
   } else {
     @landed == old @landed
   }
 
   // A tap that lands nothing is one extra if the nearest slot is the player's, and otherwise free.
   spec is_extra =
-    not is_bounce and result is none and is_players_slot(duet, (time + 160).floor_div(320))
+    not is_bounce and result is none and is_players_slot(duet, (time + pulse / 2).floor_div(pulse))
   claim @extras == old @extras + (if is_extra { 1 } else { 0 })
 
   if @last_tap is some(last) and time - last < bounce { return none }
   @last_tap = time
 
-  slot = nearest_slot(time)
-  is_on_a_beat = duet.pupil_beats().has(slot) and (time - slot * her_pulse).abs() <= reach
+  slot = duet.nearest_slot(time)
+  is_on_a_beat =
+    duet.pupil_beats().has(slot) and (time - slot * duet.speed.pulse).abs() <= reach(duet.speed)
   if is_on_a_beat and not @landed.has(slot) {
     @landed.push(slot)
     return slot

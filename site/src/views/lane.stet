@@ -1,15 +1,14 @@
 // The duet's score, which slides past a line as it's played, and the summary that follows it.
 import ../lesson
-import ../rules/duet { Duet, Tally, first_open_slot }
+import ../rules/duet { Duet, Tally }
 import ../rules/phrase { Figure, figure_slots }
-import ../rules/steady { her_pulse }
 
 pub view Lane(duet: Duet, tally: Tally) {
-  live open_from = first_open_slot(lesson.duet_time)
+  live open_from = duet.first_open_slot(lesson.duet_time)
 
   <div class="lane" role="img" aria-label="The duet's score">
     <div class="line"></div>
-    <Belt>
+    <Belt pulse={duet.speed.pulse}>
       for slot in 0..=duet.last_slot() {
         <div class="slot" class.bar={slot % figure_slots == 0}>
           if duet.player_at(slot) != :pupil {
@@ -33,8 +32,8 @@ pub view Lane(duet: Duet, tally: Tally) {
 }
 
 // It's a view of its own so that a frame redraws nothing else.
-view Belt(children: view()) {
-  <div class="belt" style.translate="calc(var(--slot) * {F64(-lesson.duet_time) / F64(her_pulse)})">
+view Belt(pulse: Int, children: view()) {
+  <div class="belt" style.translate="calc(var(--slot) * {F64(-lesson.duet_time) / F64(pulse)})">
     children()
   </div>
 }
