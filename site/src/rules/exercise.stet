@@ -92,6 +92,18 @@ pub fn invent(notebook: Notebook, luck: Size) -> Exercise {
   // wouldn't count as an answer.
   claim result.phrase.figures.size >= 2
 
+  // At Stroll it has just two. A lesson is then the figure of the slip that it goes back over, or a
+  // familiar one if there's none, and the figure that it's about.
+  claim if notebook.pacing.speed == :stroll { result.phrase.figures.size == 2 }
+  claim if notebook.pacing.speed == :stroll and result.purpose is :lesson(topic) {
+    result.phrase.figures[1] == topic
+      and if result.target is some(slip) {
+        result.phrase.figures[0] == slip.figure
+      } else {
+        is_known(result.phrase.figures[0], notebook)
+      }
+  }
+
   // Nobody is kept on cures for ever, or given a figure that they haven't come to yet.
   claim if notebook.worry is none and notebook.learning() is some(figure) {
     result.phrase.figures.has(figure)
@@ -124,17 +136,17 @@ pub proof fn trouble_comes_again(played: Phrase, mistake: Mistake, exercise: Exe
 }
 
 // A figure is met in a short phrase, and then has to be played twice in a longer one. The longest
-// phrases are kept for those who have mastered everything, since small errors add up over them.
+// phrases are kept for those who have mastered everything, since small errors add up over them. At
+// Stroll they're all short.
 fn lesson_on(topic: Figure, partner: Figure, notebook: Notebook, luck: Size) -> Phrase {
-  if notebook.learning() is not none and notebook.bananas_for(topic) == 0 {
-    return Phrase { figures: [partner, topic] }
-  }
-
+  is_new = notebook.learning() is not none and notebook.bananas_for(topic) == 0
+  if is_new or notebook.pacing.speed == :stroll { return Phrase { figures: [partner, topic] } }
   if notebook.learning() is not none { return Phrase { figures: [topic, partner, topic] } }
   Phrase { figures: [topic, partner, familiar(notebook, luck / 64), topic] }
 }
 
-// A beginner gets the short form of a cure, and so does every second try at the same slip.
+// A beginner gets the short form of a cure, as does anyone at Stroll, and so does every second try
+// at the same slip.
 fn cure_for(slip: Slip, notebook: Notebook, luck: Size) -> Phrase {
   trouble = slip.figure
   other = familiar(notebook, luck)
@@ -155,7 +167,9 @@ fn cure_for(slip: Slip, notebook: Notebook, luck: Size) -> Phrase {
     :adding => ([trouble, emptiest(notebook)], [trouble, emptiest(notebook), trouble])
   }
 
-  is_short = notebook.mastered().size < 2 or (notebook.slips.get(slip) else 0) % 2 == 0
+  is_short = notebook.pacing.speed == :stroll
+    or notebook.mastered().size < 2
+    or (notebook.slips.get(slip) else 0) % 2 == 0
   Phrase { figures: if is_short { short } else { long } }
 }
 

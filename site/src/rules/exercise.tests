@@ -110,3 +110,36 @@ test "a shaky beginner masters everything within 25 answers" {
     }
   }
 }
+
+test "at Stroll a lesson is the old slip's figure and then the new one, and can master it" (
+  luck: Size,
+) {
+  var notebook = flawless(9)
+  coconut = Phrase { figures: [:coconut, :big_ape] }
+  notebook.record(coconut, judge(coconut, [0, 170, 640, 1280, 1920, 2560]))
+  play_right(edit notebook, coconut)
+  expect notebook.slips.keys() == [Slip { fault: :early, figure: :coconut, step: 1 }]
+
+  notebook.choose(:walk)
+  expect invent(notebook, luck).phrase.figures == [:mango, :coconut, :mango]
+  notebook.choose(:stroll)
+  phrase = invent(notebook, luck).phrase
+  expect phrase.figures == [:coconut, :mango]
+  play_right(edit notebook, phrase)
+  expect notebook.has_mastered(:mango)
+}
+
+test "a cure is long at Walk, and short at Stroll" (luck: Size) {
+  var notebook = flawless(8)
+  notebook.record(lunch, judge(lunch, [0, 320, 640, 1280, 1920, 2560, 2880, 3200]))
+  notebook.choose(:walk)
+  expect invent(notebook, luck).phrase.figures == [:nap, :big_ape, :nap]
+  notebook.choose(:stroll)
+  expect invent(notebook, luck).phrase.figures == [:nap, :big_ape]
+}
+
+test "at Stroll, even someone who has mastered everything gets two figures" (luck: Size) {
+  var notebook = flawless(16)
+  notebook.choose(:stroll)
+  expect invent(notebook, luck).phrase.figures.size == 2
+}
