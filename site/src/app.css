@@ -13,7 +13,7 @@
 header { display: flex; grid-column: 1 / -1; align-items: center; gap: 1rem; color: var(--paper) }
 h1 { margin: 0; color: var(--mango); font-size: clamp(1.15rem, 4vw, 1.6rem); font-weight: 900 }
 header p { margin: 0; opacity: 0.85 }
-.tools { display: flex; gap: 0.5rem; margin-left: auto }
+.tools { display: flex; align-items: end; gap: 0.5rem; margin-left: auto }
 aside { display: flex; flex-direction: column; gap: 1rem }
 
 .lesson { display: grid; grid-template: minmax(0, 1fr) auto auto / minmax(0, 1fr) }
@@ -41,17 +41,19 @@ aside { display: flex; flex-direction: column; gap: 1rem }
   font-weight: 900;
 }
 
+@media (max-width: 1240px) {
+  header p { display: none }
+}
+
 @media (max-width: 1040px) {
   .page { grid-template-columns: minmax(0, 1fr); height: auto }
   .lesson { height: clamp(36rem, 100dvh - 4rem, 42rem) }
   aside { display: grid; grid-template-columns: repeat(auto-fit, minmax(17rem, 1fr)) }
 }
 
-@media (max-width: 960px) {
-  header p { display: none }
-}
-
 @media (max-width: 640px) {
-  .page { padding: 0.4rem 0.5rem 1rem }
+  .page { gap: 0.4rem; padding: 0.2rem 0.5rem 1rem }
+  header { gap: 0.4rem }
+  h1 { font-size: clamp(0.8rem, 3.8vw, 1.15rem); line-height: 1.15 }
   .steps { grid-template-columns: 1fr; gap: 0.35rem; padding: 0 0.9rem; font-size: 0.82rem }
 }

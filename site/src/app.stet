@@ -10,6 +10,7 @@ import ./views/controls { Controls, SideButton, press_by_key }
 import ./views/journal
 import ./views/lane { Lane, Recap }
 import ./views/score { Score }
+import ./views/speeds { Speeds }
 import ./views/stage { Stage }
 
 with Speaker = WebAudio {}
@@ -18,9 +19,10 @@ with Speaker = WebAudio {}
 claim before judge(_, taps) { taps.size >= 2 and is_rising(taps) }
 
 // The notebook gets only her verdicts, each with its own phrase, and is erased only after a yes.
+// All else that's saved is a choice of speed.
 claim before lesson.write_down(phrase, verdict) { judge(phrase, _) returned verdict }
 claim before lesson.erase_notes() { dialog.confirm returned true }
-claim never uses Storage.set except [lesson.write_down, lesson.erase_notes]
+claim never uses Storage.set except [lesson.write_down, lesson.save_choice, lesson.erase_notes]
 
 view Page() {
   <main class="page light" on.keydown={if event.key == " " { press_by_key(event) }}>
@@ -28,6 +30,7 @@ view Page() {
       <h1>"Chest Beating Lessons"</h1>
       <p>"for people who believe they have no rhythm"</p>
       <div class="tools">
+        <Speeds/>
         <SideButton aria-label="Start over" on.choose={lesson.start_over()}>
           <Icon name={icons.eraser}/><span class="wide-only">"Start over"</span>
         </SideButton>

@@ -4,7 +4,6 @@ import ./acting/speech { Speech }
 import ./lesson { Attempt }
 import ./playback
 import ./rules/mistake { main_mistake }
-import ./rules/notebook { Notebook }
 
 pub live teacher = match lesson.phase {
   :listening(_, _) => Pose { mood: :listening }
@@ -23,8 +22,11 @@ live pupil_mood: Mood = match lesson.phase {
 
 live duet_slot = if lesson.phase is :duetting(duet, _) { duet.nearest_slot(lesson.duet_time) } else { 0 }
 
+// Someone who has only chosen a speed still needs to hear who she is.
+live has_met = lesson.notes.bananas > 0 or not lesson.notes.slips.is_empty()
+
 pub live words: Speech = match lesson.phase {
-  :welcome => speech.greeting(has_met: lesson.notes != Notebook())
+  :welcome => speech.greeting(has_met: @has_met)
   :calling(exercise, _) => speech.introduce(exercise)
   :listening(exercise, _) => speech.invite(exercise, lesson.was_false_start)
   :paused(_) => speech.waiting()

@@ -26,3 +26,16 @@ test "a duet's dot is on the line at the moment that it's due" {
   (dot, line) = (tab.bounding_boxes(css(".yours .beat"))[0], tab.bounding_box(css(".lane .line")))
   expect ((dot.x + dot.width / 2.0) - (line.x + line.width / 2.0)).abs() < 8.0
 }
+
+test "the choice and her speed show without scrolling, on any phone" {
+  set_time_limit(120s)
+  tab = open_with(`{"pacing":{"choice":"walk","speed":"stroll"}}`)
+  for (width, height) in [(320, 568), (360, 680), (667, 375), (844, 390)] {
+    tab.resize(width, height)
+    boxes = tab.bounding_boxes(css(".her-speed, .choices button"))
+    expect boxes.size == 4 and not tab.overflows_horizontally(css("html"))
+    for box in boxes {
+      expect box.height > 0.0 and box.y + box.height <= F64(height)
+    }
+  }
+}

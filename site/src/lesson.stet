@@ -14,6 +14,7 @@ import ./rules/judge { Verdict }
 import ./rules/mistake { main_mistake }
 import ./rules/notebook { Notebook }
 import ./rules/phrase { Figure, Phrase }
+import ./rules/speed { Speed }
 import ./sound/speaker { Speaker }
 
 // `mastered` is the figure that this answer finished off, if any.
@@ -40,6 +41,7 @@ pub var was_false_start = false
 pub live is_settling = @phase is :reviewing(_) | :bowing(_, _) and playback.elapsed < settling_time
 live is_answering = @phase is :listening(_, answer) and not answer.taps.is_empty()
 
+pub live can_choose = @phase is not :duetting(_, _)
 pub live can_duet = @notes.mastered().size >= figures_for_duet
 
 // She asks for a duet each time that two more figures have been mastered.
@@ -82,6 +84,13 @@ pub fn repeat(time: Int) {
   if @exercise is some(current) { demonstrate(current, time) }
 }
 
+// If she's playing a phrase or waiting for its answer, she plays it again at the chosen speed.
+pub fn choose(speed: Speed, time: Int) {
+  if not @can_choose { return }
+  save_choice(speed)
+  if @phase is :calling(_, _) | :listening(_, _) { repeat(time) }
+}
+
 pub fn start_duet(time: Int) {
   duet = compose(@notes, Random.below(1 << 20)) else return
   Speaker.wake()
@@ -118,7 +127,7 @@ pub action start_over() {
   pause()
   is_sure = await dialog.confirm(
     "Start over?",
-    detail: "Mabel will forget your figures, your bananas and your slips.",
+    detail: "Mabel will forget your figures, your bananas and your slips, and go back to Trot.",
     accept: "Forget it all",
     is_destructive: true,
   )
@@ -180,6 +189,8 @@ fn write_down(phrase: Phrase, verdict: Verdict) {
 
   @saved.change(it => it.record(phrase, verdict))
 }
+
+fn save_choice(speed: Speed) { @saved.change(it => it.choose(speed)) }
 
 fn erase_notes() { @saved.set(Notebook()) }
 

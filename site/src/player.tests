@@ -24,6 +24,11 @@ pub fn open_with(notebook: Str) -> BrowserTab {
 pub fn headline(tab: BrowserTab) -> Text { tab.texts(css(".headline")).join("") }
 pub fn detail(tab: BrowserTab) -> Text { tab.texts(css(".detail")).join("") }
 
+// The choice and her speed, as the page shows them.
+pub fn speeds(tab: BrowserTab) -> List<Text> {
+  tab.texts(css("[aria-pressed=true]")) + tab.texts(css(".her-speed b"))
+}
+
 // Goes on to her next phrase, and listens to it.
 pub fn next_phrase(tab: BrowserTab) {
   tab.press("space")

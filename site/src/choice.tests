@@ -1,0 +1,116 @@
+// Choosing a speed.
+import test_tabs { BrowserTab, css, open_tab, wait }
+import ./player {
+  Ear, answer, await_turn, await_verdict, drum, headline, next_phrase, open_with, speeds,
+  thumps_since,
+}
+import ./sound/speaker { Speaker }
+
+with test_tabs, Speaker = Ear {}
+
+const at_trot = [0, 640, 1280, 1920, 2560]
+const at_stroll = [0, 960, 1920, 2880, 3840]
+
+fn first_turn() -> BrowserTab {
+  tab = open_with("\{}")
+  next_phrase(tab)
+  tab
+}
+
+test "a new player starts at Trot, and a choice is saved without starting anything" {
+  tab = open_with("\{}")
+  expect speeds(tab) == ["Trot", "Trot"]
+  tab.click("Walk")
+  expect speeds(tab) == ["Walk", "Walk"] and headline(tab) == "No rhythm? Nonsense."
+  tab.reload()
+  expect speeds(tab) == ["Walk", "Walk"]
+  next_phrase(tab)
+  expect thumps_since(0) == [0, 800, 1600, 2400, 3200]
+}
+
+test "choosing during an answer forgets it and plays the phrase again, and is never a thump" {
+  set_time_limit(120s)
+  tab = first_turn()
+  drum(tab, [0, 640])
+  notes = Speaker.play.calls.size
+  match each("mouse", "finger", "space", "enter") {
+    "mouse" => tab.click("Stroll")
+    "finger" => tab.tap("Stroll")
+    key => tab.press_in("Stroll", key)
+  }
+
+  await_turn(tab)
+  expect thumps_since(notes) == at_stroll and tab.is_focused(css("#pad"))
+  expect Speaker.play.calls.count(call => call.args.note.sound == :small_thump) == 2
+  expect tab.count(css(".dot")) == 0 and tab.count(css(".habits li")) == 0
+  answer(tab, at_stroll)
+  expect headline(tab) == "That's it!"
+}
+
+test "choosing while she plays starts the same phrase again, however long it is" {
+  tab = open_with(`{"bananas":1}`)
+  tab.press("space")
+  wait(2s)
+  notes = Speaker.play.calls.size
+  tab.click("Stroll")
+  await_turn(tab)
+  expect thumps_since(notes) == List.filled_by(7, i => i * 960)
+}
+
+test "a choice during her verdict waits for the next playing" {
+  tab = first_turn()
+  answer(tab, [0, 640, 1920, 2560])
+  tab.click("Stroll")
+  expect headline(tab) == "Aha. Dropped beats."
+  notes = Speaker.play.calls.size
+  tab.click("Try that again")
+  await_turn(tab)
+  expect thumps_since(notes) == at_stroll
+}
+
+test "a choice in another window doesn't change how this one's answer is judged" {
+  tab = open_with("\{}")
+  tab.press("space")
+  if each(true, false) { await_turn(tab) }
+  open_tab("/").click("Stroll")
+  await_turn(tab)
+  expect speeds(tab) == ["Stroll", "Stroll"] and thumps_since(0) == at_trot
+  answer(tab, at_trot)
+  expect headline(tab) == "That's it!"
+  notes = Speaker.play.calls.size
+  next_phrase(tab)
+  expect thumps_since(notes) == at_stroll
+}
+
+test "no speed can be chosen until a duet ends or is stopped" {
+  tab = open_with(`{"bananas":4}`)
+  tab.click("Play a duet")
+  expect ["Trot", "Walk", "Stroll"].all(name => tab.is_disabled(name))
+  if each(true, false) {
+    tab.click("Stop the duet")
+  } else {
+    wait(20s)
+    await_verdict(tab)
+  }
+
+  tab.click("Walk")
+  expect speeds(tab) == ["Walk", "Walk"]
+}
+
+test "a duet keeps its speed through a choice in another window" {
+  tab = open_with(`{"bananas":4}`)
+  tab.click("Play a duet")
+  open_tab("/").click("Stroll")
+  drum(tab, [24 * 320, 26 * 320 + 131])
+  expect speeds(tab) == ["Stroll", "Stroll"] and tab.texts(css(".landed span")) == ["BIG"]
+}
+
+test "a notebook from before there were speeds opens at Trot, with nothing lost" {
+  slip = `{"fault":"rest_cut_short","figure":"nap","step":2}`
+  tab = open_with(`{"bananas":9,"slips":[[` + slip + `,3]],"worry":` + slip + "}")
+  expect speeds(tab) == ["Trot", "Trot"] and tab.count(css(".won")) == 9
+  expect tab.texts(css(".habits b")) == ["0", "0", "0", "3", "0"]
+  next_phrase(tab)
+  expect tab.texts(css(".band")) == ["Nap", "Big ape", "Nap"]
+  expect thumps_since(0) == [0, 1280, 1920, 2560, 3840]
+}
