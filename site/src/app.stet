@@ -20,7 +20,7 @@ claim before judge(_, taps) { taps.size >= 2 and is_rising(taps) }
 
 // The notebook gets only her verdicts, each with its own phrase, and is erased only after a yes.
 // All else that's saved is a choice of speed.
-claim before lesson.write_down(phrase, verdict) { judge(phrase, _) returned verdict }
+claim before lesson.write_down(phrase, _, verdict) { judge(phrase, _) returned verdict }
 claim before lesson.erase_notes() { dialog.confirm returned true }
 claim never uses Storage.set except [lesson.write_down, lesson.save_choice, lesson.erase_notes]
 
@@ -44,6 +44,7 @@ view Page() {
       >
         <h2 class="headline">{cast.words.headline}</h2>
         <p class="detail">{cast.words.detail}</p>
+        if cast.news is some(news) { <p class="news">{news}</p> }
       </Stage>
       <div class="sheet"><Sheet/></div>
       <Controls/>

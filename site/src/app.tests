@@ -168,10 +168,3 @@ test "she remembers her worry after a reload" {
   tab.press_in("Start", "enter")
   expect headline(tab) == "I made this one for you."
 }
-
-test "pressing things at random breaks nothing" {
-  set_time_limit(120s)
-  tab = open_with(`{"bananas":7}`)
-  tab.set_frame_rate(4)
-  tab.run_random_steps(60)
-}

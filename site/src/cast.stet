@@ -20,7 +20,11 @@ live pupil_mood: Mood = match lesson.phase {
   else => :calm
 }
 
-live duet_slot = if lesson.phase is :duetting(duet, _) { duet.nearest_slot(lesson.duet_time) } else { 0 }
+live duet_slot = if lesson.phase is :duetting(duet, _) {
+  duet.nearest_slot(lesson.duet_time)
+} else {
+  0
+}
 
 // Someone who has only chosen a speed still needs to hear who she is.
 live has_met = lesson.notes.bananas > 0 or not lesson.notes.slips.is_empty()
@@ -33,6 +37,14 @@ pub live words: Speech = match lesson.phase {
   :reviewing(attempt) => comment_on(attempt)
   :duetting(duet, _) => speech.conduct(duet.player_at(min(@duet_slot, duet.last_slot())))
   :bowing(duet, tally) => speech.applaud(duet, tally)
+}
+
+// A change of speed stays up beside all that she says of the answer, unless a choice has undone it.
+pub live news: Text? = if lesson.phase is :reviewing(attempt)
+    and attempt.new_speed == lesson.notes.pacing.speed {
+  speech.change_speed(attempt.speed, lesson.notes.pacing.speed)
+} else {
+  none
 }
 
 fn comment_on(attempt: Attempt) -> Speech {

@@ -4,8 +4,6 @@ import ./player { Ear, answer, detail, drum, headline, next_phrase, open_with }
 
 with test_tabs, Speaker = Ear {}
 
-const right = [0, 640, 1280, 1920, 2560]
-
 test "the figures show what's mastered, what's being learned and each banana" {
   tab = open_with(`{"bananas":5}`)
   expect tab.texts(css(".mastered")) == ["Big ape", "Coconut"]
@@ -29,7 +27,9 @@ test "the notebook counts one slip for each wrong answer, and a right one wins a
   expect (tab.attribute(css(".worry i"), "style") else "").contains("width: 50%")
   expect tab.texts(css(".plan")) == ["To cure: you rushed in Big ape."]
   next_phrase(tab)
-  answer(tab, right)
+
+  // Two wrong answers have slowed her to Walk.
+  answer(tab, [0, 800, 1600, 2400, 3200])
   expect tab.texts(css(".plan")) == ["Nothing to cure just now."]
   expect tab.count(css(".worry")) == 0 and tab.count(css(".won")) == 1
 }

@@ -17,8 +17,15 @@ import ./rules/phrase { Figure, Phrase }
 import ./rules/speed { Speed }
 import ./sound/speaker { Speaker }
 
-// `mastered` is the figure that this answer finished off, if any.
-pub data Attempt { exercise: Exercise, verdict: Verdict, mastered: Figure? }
+// `mastered` is the figure that this answer finished off, if any, and `new_speed` is the one that
+// it had her change to from `speed`.
+pub data Attempt {
+  exercise: Exercise,
+  speed: Speed,
+  verdict: Verdict,
+  mastered: Figure?,
+  new_speed: Speed?,
+}
 
 pub type Phase =
   | welcome
@@ -50,7 +57,11 @@ pub live is_duet_due = @phase is :reviewing(attempt)
   and @can_duet
   and @notes.mastered().size % figures_for_duet == 0
 
-pub live duet_time = if @phase is :duetting(duet, _) { playback.elapsed - count_in(duet) } else { 0 }
+pub live duet_time = if @phase is :duetting(duet, _) {
+  playback.elapsed - count_in(duet)
+} else {
+  0
+}
 
 live exercise: Exercise? = match @phase {
   :calling(current, _) | :listening(current, _) | :paused(current) => current
@@ -150,7 +161,8 @@ fn demonstrate(take next: Exercise, time: Int) {
 fn catch_up(time: Int) {
   playback.advance_to(time)
   match @phase {
-    :calling(current, cue) if not playback.is_playing => @phase = :listening(current, Answer(cue.speed))
+    :calling(current, cue) if not playback.is_playing =>
+      @phase = :listening(current, Answer(cue.speed))
     :listening(current, answer) => {
       deadline = answer.deadline(current.phrase) else return
       if time >= deadline or answer.is_full() { finish(current, answer, time) }
@@ -173,7 +185,7 @@ fn finish(played: Exercise, answer: Answer, time: Int) {
 
   verdict = answer.verdict(played.phrase)
   learning = @notes.learning()
-  write_down(played.phrase, verdict)
+  new_speed = write_down(played.phrase, answer.speed, verdict)
   mastered = if @notes.learning() == learning { none } else { learning }
   reaction = match main_mistake(verdict.mistakes) {
     some(mistake) => parody(played.phrase, mistake, answer.speed)
@@ -181,13 +193,18 @@ fn finish(played: Exercise, answer: Answer, time: Int) {
   }
 
   playback.play(reaction, time)
-  @phase = :reviewing(Attempt { exercise: played, verdict, mastered })
+  @phase =
+    :reviewing(Attempt { exercise: played, speed: answer.speed, verdict, mastered, new_speed })
 }
 
-fn write_down(phrase: Phrase, verdict: Verdict) {
+// Returns her new speed, if the answer changes it.
+fn write_down(phrase: Phrase, speed: Speed, verdict: Verdict) -> Speed? {
   proved require every mistake in verdict.mistakes { mistake.lies_in(phrase) }
 
-  @saved.change(it => it.record(phrase, verdict))
+  @saved.change(it => {
+    it.record(phrase, verdict)
+    if it.adapt(speed, verdict) { some(it.pacing.speed) } else { none }
+  })
 }
 
 fn save_choice(speed: Speed) { @saved.change(it => it.choose(speed)) }

@@ -65,6 +65,7 @@ pub fn await_verdict(tab: BrowserTab) {
 // The times of the thumps that she has played since this many notes had been played, counted from
 // the first. It's for a file whose speaker is an Ear.
 pub fn thumps_since(notes: Int) -> List<Int> {
-  thumps = Speaker.play.calls[notes..].map(call => call.args.note).filter(note => note.sound == :thump)
+  thumps =
+    Speaker.play.calls[notes..].map(call => call.args.note).filter(note => note.sound == :thump)
   thumps.map(note => note.at - thumps[0].at)
 }

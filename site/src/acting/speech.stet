@@ -5,6 +5,7 @@ import ../rules/exercise { Exercise }
 import ../rules/judge { Verdict }
 import ../rules/mistake { Habit, Mistake }
 import ../rules/phrase { Figure, Phrase }
+import ../rules/speed { Speed }
 import ../rules/steady { her_pulse }
 
 pub data Speech { headline: Text, detail: Text }
@@ -133,6 +134,14 @@ fn name_beat(phrase: Phrase, slot: Int) -> Text {
 
 // A word comes at most twice in a figure, and a phrase has at most four of those.
 const ordinals = ["first", "second", "third", "fourth", "fifth", "sixth", "seventh", "eighth"]
+
+pub fn change_speed(from: Speed, to: Speed) -> Text {
+  if to.pulse > from.pulse {
+    "No hurry. I'll slow down to a {to.title}."
+  } else {
+    "You're ready. I'll speed up to a {to.title}."
+  }
+}
 
 pub const duet_offer = "Now I can make us a duet, out of every figure that you've mastered."
 

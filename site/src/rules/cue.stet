@@ -27,7 +27,9 @@ pub fn Cue.tap(edit self, phrase: Phrase, time: Int) -> Bool {
   claim @is_drumming_along == (old @is_drumming_along or 0 <= time < hoo + 150)
 
   // Nobody who thumps in time with one of her beats is taken to be answering.
-  claim every slot in phrase.beats() { not (result and (time - slot * @speed.pulse).abs() * 320 <= 65 * @speed.pulse) }
+  claim every slot in phrase.beats() {
+    not (result and (time - slot * @speed.pulse).abs() * 320 <= 65 * @speed.pulse)
+  }
 
   if time >= phrase.last_slot() * @speed.pulse + soonest_answer { return not @is_drumming_along }
   if time >= 0 { @is_drumming_along = true }
