@@ -18,6 +18,9 @@ with Speaker = WebAudio {}
 // She never judges a lone thump, or taps that are out of order.
 claim before judge(_, taps) { taps.size >= 2 and is_rising(taps) }
 
+// She never starts a phrase quicker than the player chose.
+claim before lesson.demonstrate(_, speed, _) { speed.pulse >= lesson.notes.pacing.choice.pulse }
+
 // The notebook gets only her verdicts, each with its own phrase, and is erased only after a yes.
 // All else that's saved is a choice of speed.
 claim before lesson.write_down(phrase, _, verdict) { judge(phrase, _) returned verdict }

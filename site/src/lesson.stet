@@ -85,14 +85,14 @@ pub fn press(time: Int) {
     _ if @is_settling => playback.thump()
     _ if @is_duet_due => start_duet(time)
     :welcome | :reviewing(_) | :bowing(_, _) =>
-      demonstrate(invent(@notes, Random.below(1 << 20)), time)
+      demonstrate(invent(@notes, Random.below(1 << 20)), @notes.pacing.speed, time)
     :paused(_) => repeat(time)
   }
 }
 
 // Has her play the same phrase again. An answer that was under way is forgotten.
 pub fn repeat(time: Int) {
-  if @exercise is some(current) { demonstrate(current, time) }
+  if @exercise is some(current) { demonstrate(current, @notes.pacing.speed, time) }
 }
 
 // If she's playing a phrase or waiting for its answer, she plays it again at the chosen speed.
@@ -150,8 +150,7 @@ pub action start_over() {
   Window.focus("pad")
 }
 
-fn demonstrate(take next: Exercise, time: Int) {
-  speed = @notes.pacing.speed
+fn demonstrate(take next: Exercise, speed: Speed, time: Int) {
   playback.play(call(next, speed), time)
   @phase = :calling(next, Cue(speed))
   @was_false_start = false

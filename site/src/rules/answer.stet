@@ -25,7 +25,12 @@ pub fn Answer.new(speed: Speed) -> Answer {
 // The taps as they would have fallen at Trot, which is what the rules for judging are written for.
 pub fn Answer.scaled(self) -> List<Int> {
   claim never panics
-  claim result == @taps.map(time => @speed.scale(@taps[0], time))
+
+  // Each one's time from the first is multiplied by 320 over the pulse, and rounded to the nearest.
+  claim result.size == @taps.size and every i in 0..@taps.size {
+    2 * ((result[i] - result[0]) * @speed.pulse - (@taps[i] - @taps[0]) * 320).abs() <= @speed.pulse
+  }
+
   claim are_times(result) and is_rising(result)
 
   @taps.map(time => @speed.scale(@taps[0], time))
@@ -33,6 +38,8 @@ pub fn Answer.scaled(self) -> List<Int> {
 
 pub fn Answer.verdict(self, phrase: Phrase) -> Verdict {
   claim never panics
+
+  // Every rule for judging applies to the scaled taps, and at Trot scaling changes nothing.
   claim result == judge(phrase, @scaled())
   claim if @speed == :trot { result == judge(phrase, @taps) }
   claim every mistake in result.mistakes { mistake.lies_in(phrase) }
@@ -63,6 +70,13 @@ pub fn Answer.tap(edit self, time: Time) {
     }
   }
 
+  // That goes for every speed, since such taps are this far apart once they've been scaled.
+  claim if old @taps.last() is some(last) and old @taps.size < 32 {
+    first = (old @taps)[0]
+    @speed.scale(first, time) - @speed.scale(first, last) < 272 - 2 * 65
+      or @taps == old @taps + [time]
+  }
+
   if @is_full() { return }
   if @taps.last() is some(last) and time - last < bounce { return }
   @taps.push(time)
@@ -76,6 +90,19 @@ pub fn Answer.deadline(self, phrase: Phrase) -> Int? {
   // She waits as she would at Trot, and longer in proportion, to the next millisecond.
   claim if result is some(deadline) and deadline_at_trot(phrase, @scaled()) is some(at_trot) {
     0 <= (deadline - @taps[0]) * 320 - (at_trot - @taps[0]) * @speed.pulse < 320
+  }
+
+  // So at no speed does she cut off someone who's within 15% of her tempo, or one at half of it.
+  claim if result is some(deadline) {
+    @taps[0] + phrase.last_slot() * @speed.pulse * 115 / 100 + 2 * 65 * @speed.pulse / 320
+      < deadline
+  }
+
+  spec beats = phrase.beats()
+  claim if result is some(deadline) and not is_steady(beats, @scaled()) {
+    every next in 1..beats.size {
+      @taps[@taps.size - 1] + (beats[next] - beats[next - 1]) * 2 * @speed.pulse + 2 * 65 < deadline
+    }
   }
 
   first = try @taps.first()

@@ -36,7 +36,10 @@ pub fn compose(notebook: Notebook, luck: Size) -> Duet? {
     every figure in notebook.mastered() { duet.turns.has(Turn { figure, player: :both }) }
   }
 
-  claim if result is some(duet) { duet.speed == notebook.pacing.speed }
+  // It's at her speed, and so never quicker than the player chose.
+  claim if result is some(duet) {
+    duet.speed == notebook.pacing.speed and duet.speed.pulse >= notebook.pacing.choice.pulse
+  }
 
   figures = notebook.mastered()
   if figures.size < figures_for_duet { return none }

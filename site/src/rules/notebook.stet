@@ -141,11 +141,25 @@ pub fn Notebook.adapt(edit self, played: Speed, verdict: Verdict) -> Bool {
   claim played == old @pacing.speed or @pacing == old @pacing
   claim @pacing.choice == old @pacing.choice
 
+  // An answer counts as right if it's accepted or hurried. It adds to its run, unless it completes
+  // it.
+  spec is_right = verdict.is_accepted() or is_hurried(verdict)
+  spec was = old @pacing
+  claim if played == was.speed and is_right {
+    @pacing.wrongs == 0
+      and @pacing.rights == (was.rights + 1) % 3
+      and result == (was.rights == 2 and was.speed != was.choice)
+  } else if played == was.speed {
+    @pacing.rights == 0
+      and @pacing.wrongs == (was.wrongs + 1) % 2
+      and result == (was.wrongs == 1 and was.speed != :stroll)
+  }
+
   // She never slows down for someone who was right or hurried, or speeds up for anyone else.
-  claim if verdict.is_accepted() or is_hurried(verdict) {
-    @pacing.speed.pulse <= old @pacing.speed.pulse
+  claim if is_right {
+    @pacing.speed.pulse <= was.speed.pulse
   } else {
-    @pacing.speed.pulse >= old @pacing.speed.pulse
+    @pacing.speed.pulse >= was.speed.pulse
   }
 
   before = @pacing.speed
