@@ -2,7 +2,7 @@
 
 Rhythm lessons from Mabel, a patient gorilla, for people who believe they have no rhythm.
 
-She beats out a short phrase and waits. You answer with one button: the space bar, or the big one on the screen. She lines your answer up under hers, works out what kind of mistake you made, acts it back at you, and invents a phrase to cure it. Two right answers master a figure, and there are eight. Each time you master two more, she makes a duet out of all that you know. Every sound is synthesized in the page, so turn yours on.
+She beats out a short phrase and waits. You answer with one button: the space bar, or the big one on the screen. She lines your answer up under hers, works out what kind of mistake you made, acts it back at you, and invents a phrase to cure it. Two right answers master a figure, and there are eight. Each time you master two more, she makes a duet out of all that you know. She has three speeds, and slows down if you're struggling. Every sound is synthesized in the page, so turn yours on.
 
 It's written in Stet, whose pages are experimental. It has only been tried in Chromium. You need Node 22.15 or later.
 
@@ -82,8 +82,12 @@ This has no bearing on which answers she accepts, and at any tempo she names dro
 
 ## The rules, and what's proved
 
-These are proved of the functions in site/src/rules, for every phrase, notebook and answer. Times have to be within 2^52 ms, where the page's clock stops.
+These are proved of the functions in site/src/rules, for every phrase, notebook, speed and answer. Times have to be within 2^52 ms, where the page's clock stops. In the rules that name `judge`, they're the scaled times.
 
+- **An answer is judged at its own speed,** by scaling its taps as above and giving them to `judge`. At Trot that changes nothing. No tap changes an answer's speed. That the page gives it the speed of the playing that you heard is only tested. (`Answer.verdict`, `Answer.tap`)
+- **At every speed, a right answer at a slightly different steady tempo is accepted, and one with a hole has just one dropped beat,** with all its taps paired. In real time, that's sure for any half beat of whole milliseconds within 15% of that playing's, and taps within 65 ms of it at Trot, 75 at Walk and 90 at Stroll. She accepts up to about 81 and 97 ms, depending on the rounding. (`steady_is_accepted`, `hole_is_one_mistake`)
+- **Her speed is never quicker than your choice, and she adapts by the rules above.** She never slows down after a right or hurried answer, or speeds up after any other. Choosing and adapting touch no banana or slip. (`Pacing`, `Notebook.adapt`, `Notebook.choose`)
+- **At Stroll, every phrase that she invents has two figures,** which are those given above. (`invent`)
 - **A right answer at a slightly different steady tempo is accepted.** An answer is accepted exactly when each beat has one tap, and every tap is within 65 ms of one steady tempo. That tempo's half beat may be any whole number of milliseconds from 272 to 368, which is 15% either side of her 320. You can start whenever you like, once it's your turn. (`judge`)
 - **One missing tap is one mistake, and spoils no other tap.** If an answer is right but for one beat, the verdict is one dropped beat and nothing else, whether you left a hole or went straight on. The beat that she names is one whose absence explains the answer, and your taps are paired with all the others, in turn. Where several beats would explain it, her choice is only tested. (`judge`)
 - **One odd thump is your only mistake, and she says truly which way it was off,** in a wrong answer that meets the three conditions for one odd thump. It's early, late or a rest cut short as that rule says, and every tap is paired with its own beat. The verdict gives the score her own tempo, counted from your first tap. That the score then marks only that thump, on the right side, is only tested. (`judge`)
@@ -93,12 +97,12 @@ These are proved of the functions in site/src/rules, for every phrase, notebook 
 - **Under 85% of her time the verdict has no dragging, and over 115% it has no rushing,** going by her first and last pairs. If the paired thumps don't keep time either, and one missing tap isn't why, the slow answer's verdict has dragging, and the quick one's has rushing or a rest cut short. (`judge`)
 - **If you keep still while she plays, you can answer from 150 ms after her HOO!** A thump starts your turn early exactly when it's that late and you haven't drummed along, as above. One that's in time with any of her beats never does. That the page then keeps that thump, and gives the verdict that it would have given later, is only tested. (`Cue.tap`)
 - **A bounce changes nothing.** A press joins your answer unless it's less than 50 ms after the last that did, or there are 32 already. Neither happens to an answer that keeps time. A duet leaves out bounces in the same way, and never takes thumps for two different beats for one. (`Answer.tap`, `Tally.tap`)
-- **She doesn't cut you off.** Her deadline comes after the last beat of any answer that keeps time, however long a hole it has. Unless your taps are a right answer already, she also waits after each one for the phrase's longest gap, at half her tempo. (`Answer.deadline`)
+- **She doesn't cut you off.** Her deadline comes after the last beat of any answer that keeps time, however long a hole it has, and grows in proportion at Walk and Stroll. Unless your taps are a right answer already, she also waits after each one for the phrase's longest gap, at half her tempo. (`Answer.deadline`)
 - **Each new exercise targets an error that you've made,** as she heard it. A wrong answer adds one mistake from its verdict to her notebook, the first of the kind that came up most. Once it has one, every phrase that she invents has a slip from the notebook as its target, and contains the figure in which you made it, with the same beat or rest at each trouble spot. After a wrong answer, the target is the mistake that she has just noted. (`Notebook.record`, `invent`, `trouble_comes_again`)
 - **Each habit gets its own cure,** made around that figure as in the table below. Two cures can come to the same phrase, as they all do for a beginner. (`invent`)
 - **A figure is mastered only by right answers that contain it,** and no answer takes one away. (`Notebook.record`)
-- **A duet is made of the figures that you've mastered,** all of them and no others. (`compose`)
-- **In a duet, you land a beat exactly when you tap within 130 ms of it,** whatever became of the beats before. A bounce isn't a tap. Only your own beats are landed, once each. A tap that lands nothing is one extra if the nearest half beat is in your part, and otherwise isn't counted. (`Tally.tap`)
+- **A duet is made of the figures that you've mastered,** all of them and no others, and is at her speed. (`compose`)
+- **In a duet, you land a beat exactly when you tap within 130 ms of it,** or 162 at Walk and 195 at Stroll, whatever became of the beats before. A bounce isn't a tap. Only your own beats are landed, once each. A tap that lands nothing is one extra if the nearest half beat is in your part, and otherwise isn't counted. (`Tally.tap`)
 
 | Habit | Its cure, whose short form is the first two figures |
 |-|-|
@@ -110,19 +114,20 @@ These are proved of the functions in site/src/rules, for every phrase, notebook 
 
 Noting a verdict, scripting its parody, inventing a phrase and composing a duet are proved never to panic too.
 
-Of the page as a whole, it's proved that she never judges a lone thump or taps that are out of order, and that the notebook is only saved in two places: one is given her verdicts, each with its own phrase, and the other erases it after you say yes. That the first keeps what was saved before is only tested. Those claims are in site/src/app.stet, and rely on Stet's experimental model of a page.
+Of the page as a whole, it's proved that she never judges a lone thump or taps that are out of order, that the speed with which she starts a phrase is never quicker than your choice as that tab has it, and that the notebook is only saved in three places: one is given her verdicts, each with its own phrase, one is given your choice of speed, and the last erases it after you say yes. That the first two keep what was saved before is only tested. Those claims are in site/src/app.stet, and rely on Stet's experimental model of a page.
 
 ## What's checked as it runs
 
-A saved notebook is checked as it's read. One that breaks its limits, or whose worry isn't among its slips, gives way to a new one. Code with no claim against panics, such as the views, her speech and the sound, keeps a guard on each index or sum that isn't proved safe.
+A saved notebook is checked as it's read. One that breaks its limits, whose worry isn't among its slips, or whose speed is quicker than its choice, gives way to a new one. Code with no claim against panics, such as the views, her speech and the sound, keeps a guard on each index or sum that isn't proved safe.
 
 ## What's only tested
 
 - **That the page gives the rules your presses at the right times,** starts each playing afresh, gives you your turn one half beat after her HOO! at the latest, keeps to her deadline, and shows what they return.
+- **That her phrases, parodies and duets sound at the speed that they're given,** that choosing starts the phrase again and is never a thump, that each answer is counted once and no duet is, and that she tells you of a change of speed.
 - **Naming any mistake, beyond what's above.** She tells rushing, dragging, dropped beats, swallowed rests and extra thumps apart by the likeliest explanation, and can be wrong. Outside the two rules for an odd thump, no claim says that a thump which she calls early or late really was. Over all 512 phrases of three figures, she names a simulated shaky player's habit at least nine times in ten. There, rushing and dragging are a tempo that slides, and she can do worse with one odd thump in a short phrase that's played away from her tempo.
 - **Two habits at once.** For eight of the ten pairs, she names one of the two at least nine times in ten, and for dragging with a swallowed rest it's at least 85%. For a dropped beat with an extra thump it's only about six in ten. That's an accepted limit: the number of taps is right, so it can't be told from shaky playing, and her reading stands even if it has early or late beats and she cures those. She finds both habits and no other in 60% to 97% of answers, depending on the pair. On top of another habit, a missing tap costs at most one more mistake at least nine times in ten.
 - **Which thump was meant for which beat.** With thumps missing or added, or a wildly uneven tempo, she can line them up with other beats than you meant. Outside the rule for a missing thump and an odd one, the 85% and 115% then go by her lineup, and not by what you meant.
-- **When a cure is short,** its shaker and stresses, her parodies, her words, the score, the totals on screen and the saving.
+- **When a cure is short** at Trot and Walk, its shaker and stresses, her parodies, her words, the score, the totals on screen and the saving.
 - **The sound.** Tests check the waveforms and the times of the notes. Nobody has listened to it, and the leeway was chosen with simulated players, not people.
 
 ## Choices that the brief left open
@@ -133,16 +138,20 @@ A saved notebook is checked as it's read. One that breaks its limits, or whose w
 - A rest is swallowed if you cut it short or thump in it.
 - These don't count as answers: a lone thump, drumming along while she plays, and an answer that's interrupted by leaving the tab.
 - A duet keeps to her tempo, since it has a backing. It can't be failed, and nothing from it goes in the notebook.
+- A phrase that she plays again is the same phrase, so one from before a change to Stroll keeps its length.
+- Choosing the speed that you'd already chosen is a choice too, so it brings her back to it. A choice during her verdict, or while she's paused, waits for her next playing.
+- Her parody slows down all through, gags included. The pauses for reading around it, and the 1.2 seconds after a verdict in which the button doesn't go on, are the same at every speed.
+- She tells you of a change of speed in the tab where you gave the answer. Other tabs just show her new speed.
 - The notebook is saved in your browser, and shared by its tabs. Start over erases it.
 
 ## The code
 
 | In site/src | What it has |
 |-|-|
-| rules/ | Phrases, turns, judging, the notebook, exercises and duets, with no vars or views |
+| rules/ | Phrases, speeds, turns, judging, the notebook, exercises and duets, with no vars or views |
 | acting/ | Mabel's scripts: what she plays, does and says, and when |
 | sound/ | The synthesizer, and the port to Web Audio |
 | views/ | The drawings and the controls, each with its style sheet |
 | lesson.stet, playback.stet, cast.stet | The page's state, its clock, and the poses that follow from them |
 
-The page uses Stet's look, icons and dialog, and leaves three parts that might have fitted. widgets/shortcuts maps keys to commands, and the one key here is a drum that needs the time of each press. extra/data_table is for rows to sort and filter, and the figures and the tally are short lists in a fixed order. widgets/toasts would only repeat what Mabel says.
+The page uses Stet's look, icons and dialog, and leaves four parts that might have fitted. widgets/shortcuts maps keys to commands, and the one key here is a drum that needs the time of each press. extra/data_table is for rows to sort and filter, and the figures and the tally are short lists in a fixed order. widgets/toasts would only repeat what Mabel says. widgets/tabs switches between panels and keeps the focus, and the speeds are three buttons that hand the space bar back to the drum.
