@@ -38,6 +38,19 @@ When she changes speed by herself, she tells you so with her verdict, before she
 
 **Saving.** Your choice, her speed and the count are saved with the notebook, and shared by tabs as it is. A new player starts at Trot, as does a notebook from before there were speeds, and Start over goes back to it.
 
+## Crossing off slips
+
+A slip is one kind of mistake at one place in one figure, so making it again doesn't make a second. Each starts out open.
+
+- **A right answer to a lesson crosses off the slip that it went back over,** and she tells you so with her praise. Any playing of that lesson counts, at any speed, including "Try that again" after a wrong answer.
+- **Nothing else crosses one off.** A cure doesn't, nor does a duet, and a lesson leaves the other slips in its figures alone.
+- **Her lessons go to open slips.** She goes back over a crossed-off one only when none is open.
+- **If she notes a crossed-off slip again, it's open again,** and she cures it as usual.
+
+Once you have a slip, the notebook shows how you're doing, as in "Slips crossed off: 1 of 3". Its counts for the five habits include what's crossed off. Crossing off changes no verdict, banana, habit count or speed.
+
+What's crossed off is saved with the notebook, and shared by tabs as it is. A notebook from before she crossed slips off opens with every slip open.
+
 ## When your turn starts
 
 - **If you've kept still since her first beat,** a thump 150 ms or more after her HOO! starts your turn at once, and is the first of your answer.
@@ -142,6 +155,8 @@ A saved notebook is checked as it's read. One that breaks its limits, whose worr
 - Choosing the speed that you'd already chosen is a choice too, so it brings her back to it. A choice during her verdict, or while she's paused, waits for her next playing.
 - Her parody slows down all through, gags included. The pauses for reading around it, and the 1.2 seconds after a verdict in which the button doesn't go on, are the same at every speed.
 - She tells you of a change of speed in the tab where you gave the answer. Other tabs just show her new speed.
+- She says that she's crossing a slip off only if it was open, and in the tab where you gave the answer. So she doesn't for one that's crossed off already, or that Start over has erased in another tab.
+- A right answer to a lesson crosses off its slip even if she noted that slip again after inventing the lesson, on an earlier try or in another tab.
 - The notebook is saved in your browser, and shared by its tabs. Start over erases it.
 
 ## The code
