@@ -1,6 +1,7 @@
 // A pretend player, for the tests of the rules.
+import ./exercise { Exercise }
 import ./judge { judge }
-import ./notebook { Notebook }
+import ./notebook { Notebook, Slip }
 import ./phrase { Figure, Phrase }
 
 pub fn phrases_of_three() -> List<Phrase> {
@@ -13,6 +14,13 @@ pub fn exact_taps(phrase: Phrase) -> List<Int> { phrase.beats().map(slot => slot
 
 pub fn play_right(edit notebook: Notebook, phrase: Phrase) {
   notebook.record(phrase, judge(phrase, exact_taps(phrase)))
+}
+
+// Returns the slip that the answer crosses off.
+pub fn answer(edit notebook: Notebook, exercise: Exercise, taps: [Int]) -> Slip? {
+  verdict = judge(exercise.phrase, taps)
+  notebook.record(exercise.phrase, verdict)
+  notebook.cross_off(exercise, verdict)
 }
 
 // The notebook of a player who has won this many bananas and never slipped.

@@ -1,5 +1,6 @@
 // What Mabel remembers about a player, which is all that the page saves.
 import json { Json }
+import ./exercise { Exercise }
 import ./judge { Verdict }
 import ./mistake { Fault, Habit, Mistake, is_main, main_mistake }
 import ./pacing { Pacing }
@@ -20,13 +21,16 @@ type Count = Int where 1 <= it <= 1_000_000
 
 // She teaches one figure at a time, so the number of bananas says which have been mastered.
 // `worry` is the slip that she's working on, and `slips` counts each that she has ever worked on.
+// Those that aren't in `crossed_off` are open.
 pub type Notebook {
   pub readonly bananas: Bananas = 0,
   pub readonly slips: Map<Slip, Count> = Map(),
   pub readonly worry: Slip? = none,
   pub readonly pacing: Pacing = Pacing(:trot),
+  pub readonly crossed_off: Set<Slip> = Set(),
 }
-  claim if @worry is some(slip) { @slips.has(slip) }
+  claim if @worry is some(slip) { @slips.has(slip) and not @crossed_off.has(slip) }
+  claim every slip in @crossed_off { @slips.has(slip) }
 
 pub Notebook is Json
 
@@ -99,6 +103,11 @@ pub fn Notebook.record(edit self, phrase: Phrase, verdict: Verdict) {
     }
   }
 
+  // The slip that she notes is open again. No other is, and none is crossed off.
+  claim every slip: Slip {
+    @crossed_off.has(slip) == ((old @crossed_off).has(slip) and @worry != slip)
+  }
+
   // A banana takes a right answer that has the figure in it, and is never taken away.
   spec is_earned =
     verdict.is_accepted() and old @learning() is some(figure) and phrase.figures.has(figure)
@@ -116,11 +125,41 @@ pub fn Notebook.record(edit self, phrase: Phrase, verdict: Verdict) {
   if main_mistake(verdict.mistakes) is some(mistake) {
     slip = slip_of(phrase, mistake)
     @slips[slip] = Count.of((@slips.get(slip) else 0) + 1) else 1_000_000
+    @crossed_off.swap_remove(slip)
     @worry = slip
   } else {
     @worry = none
     if @learning() is some(figure) and phrase.figures.has(figure) { @bananas += 1 }
   }
+}
+
+// Follows `record`, and returns the slip that the answer crosses off, if any.
+pub fn Notebook.cross_off(edit self, exercise: Exercise, verdict: Verdict) -> Slip? {
+  proved require if verdict.is_accepted() { @worry is none }
+  claim never panics
+
+  // A right answer to a lesson crosses off the slip that it went back over, if that's open.
+  claim every slip: Slip {
+    (result == slip)
+      == (verdict.is_accepted()
+        and exercise.purpose is :lesson(_)
+        and exercise.target == slip
+        and @slips.has(slip)
+        and not (old @crossed_off).has(slip))
+  }
+
+  claim every slip: Slip {
+    @crossed_off.has(slip) == ((old @crossed_off).has(slip) or result == slip)
+  }
+
+  // Nobody gains or loses a banana, a count or a speed by it.
+  claim identical(self, Notebook { ..old self, crossed_off: @crossed_off })
+
+  if not verdict.is_accepted() or exercise.purpose == :cure { return none }
+  slip = try exercise.target
+
+  // Another tab may have erased the slip, or crossed it off, since she invented the lesson.
+  if @slips.has(slip) and @crossed_off.add(slip) { slip } else { none }
 }
 
 pub fn Notebook.choose(edit self, speed: Speed) {

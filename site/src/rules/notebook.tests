@@ -1,4 +1,4 @@
-import ./helpers { flawless, play_right }
+import ./helpers { answer, flawless, play_right }
 import ./judge { judge }
 
 const lunch = Phrase { figures: [:coconut, :nap] }
@@ -90,4 +90,54 @@ test "the choice, her speed and the count read back, unless she's quicker than t
 test "a notebook from before there were speeds reads as it was, at Trot" {
   expect json.try_decode<Notebook>(`{"bananas":9,"slips":[],"worry":null}`) == flawless(9)
   expect flawless(9).pacing == Pacing(:trot)
+}
+
+const dropped_ape = Slip { fault: :dropped, figure: :big_ape, step: 2 }
+const ape_lesson = Exercise { phrase: two_apes, purpose: :lesson(:big_ape), target: dropped_ape }
+const right = [0, 640, 1280, 1920, 2560]
+const without_ape = [0, 1280, 1920, 2560]
+
+fn with_dropped_ape() -> Notebook {
+  var notebook = Notebook()
+  notebook.record(two_apes, judge(two_apes, without_ape))
+  notebook
+}
+
+test "only a right answer to a lesson crosses its slip off, and only once" {
+  var notebook = with_dropped_ape()
+  expect answer(edit notebook, Exercise { ..ape_lesson, purpose: :cure }, right) is none
+  expect answer(edit notebook, Exercise { ..ape_lesson, target: none }, right) is none
+  expect answer(edit notebook, ape_lesson, [0, 400, 800, 1200, 1600]) is none
+  expect notebook.crossed_off.is_empty()
+
+  expect answer(edit notebook, ape_lesson, right) == dropped_ape
+  expect answer(edit notebook, ape_lesson, right) is none
+  expect notebook.crossed_off.keys() == [dropped_ape] and notebook.slips.size == 2
+}
+
+test "a slip that has been erased isn't crossed off" {
+  var notebook = Notebook()
+  expect answer(edit notebook, ape_lesson, right) is none and notebook.crossed_off.is_empty()
+}
+
+test "a slip that she notes again is open again, and can be crossed off again" {
+  var notebook = with_dropped_ape()
+  expect answer(edit notebook, ape_lesson, right) == dropped_ape
+  expect answer(edit notebook, ape_lesson, without_ape) is none
+  expect notebook.crossed_off.is_empty() and notebook.worry == dropped_ape
+  expect answer(edit notebook, ape_lesson, right) == dropped_ape
+  expect notebook.slips.size == 1 and notebook.times_caught(:dropping) == 2
+}
+
+test "what's crossed off reads back, unless it's her worry or was never written down" {
+  var notebook = with_dropped_ape()
+  expect answer(edit notebook, ape_lesson, right) == dropped_ape
+  expect json.try_decode<Notebook>(json.encode(notebook)) == notebook
+
+  slip = json.encode(dropped_ape)
+  (noted, crossed) = (`"slips":[[` + slip + ",1]]", `"crossed_off":[` + slip + "]")
+  expect json.try_decode<Notebook>("\{{noted},{crossed}}")?.crossed_off.size == 1
+  expect json.try_decode<Notebook>("\{{noted}}")?.crossed_off.size == 0
+  expect json.try_decode<Notebook>("\{{crossed}}") is none
+  expect json.try_decode<Notebook>("\{{noted},{crossed},\"worry\":{slip}}") is none
 }
