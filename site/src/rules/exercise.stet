@@ -81,6 +81,11 @@ pub fn invent(notebook: Notebook, luck: Size) -> Exercise {
 
   claim if notebook.worry is some(slip) { result.target == slip and result.purpose == :cure }
 
+  // She never picks a crossed-off slip over an open one.
+  claim if result.target is some(slip) and notebook.crossed_off.has(slip) {
+    every other, _ in notebook.slips { notebook.crossed_off.has(other) }
+  }
+
   // Each habit gets its own cure, and nobody gets one when there's nothing to cure.
   claim if notebook.worry is some(slip) {
     is_cure(result.phrase.figures, slip, notebook)
@@ -117,7 +122,8 @@ pub fn invent(notebook: Notebook, luck: Size) -> Exercise {
     return Exercise { phrase: cure_for(slip, notebook, luck), purpose: :cure, target: slip }
   }
 
-  slips = notebook.slips.keys()
+  open = notebook.slips.keys().filter(slip => not notebook.crossed_off.has(slip))
+  slips = if open.is_empty() { notebook.slips.keys() } else { open }
   target = if slips.is_empty() { none } else { some(slips[luck % slips.size]) }
   topic = notebook.learning() else familiar(notebook, luck)
   partner = target?.figure else familiar(notebook, luck / 8)

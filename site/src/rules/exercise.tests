@@ -1,5 +1,5 @@
 import random
-import ./helpers { exact_taps, flawless, play_right }
+import ./helpers { answer, exact_taps, flawless, play_right }
 import ./judge { judge }
 
 const lunch = Phrase { figures: [:coconut, :nap, :fruit_salad] }
@@ -48,6 +48,25 @@ test "once a slip is cured, the next lesson goes back over it" (luck: Size) {
   expect lesson.purpose == :lesson(:fruit_salad)
   expect lesson.phrase.figures == [:coconut, :fruit_salad]
   expect lesson.target == Slip { fault: :dropped, figure: :coconut, step: 1 }
+}
+
+test "lessons go to each open slip once, and to any of them when all are crossed off" (luck: Size) {
+  var notebook = after([0, 640, 1280, 2560, 3200, 3520, 3840])
+  notebook.record(lunch, judge(lunch, [0, 320, 640, 1280, 1920, 2560, 2880, 3200]))
+  notebook.record(lunch, judge(lunch, [0, 320, 640, 1280, 2560, 3370, 3520, 3840]))
+  play_right(edit notebook, lunch)
+  for open in [3, 2, 1] {
+    expect targets(notebook).size == open and not targets(notebook).has_any(notebook.crossed_off)
+    lesson = invent(notebook, luck)
+    expect answer(edit notebook, lesson, exact_taps(lesson.phrase)) == lesson.target
+  }
+
+  expect notebook.crossed_off.size == 3 and targets(notebook).same_as(notebook.crossed_off)
+}
+
+// Every slip that her next phrase might go back over.
+fn targets(notebook: Notebook) -> Set<Slip> {
+  Set.of(List.filled_by(12, luck => invent(notebook, luck)).filter_map(lesson => lesson.target))
 }
 
 test "sixteen right answers master everything, and the lessons go on" (luck: Size) {
