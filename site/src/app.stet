@@ -23,7 +23,7 @@ claim before lesson.demonstrate(_, speed, _) { speed.pulse >= lesson.notes.pacin
 
 // The notebook gets only her verdicts, each with its own phrase, and is erased only after a yes.
 // All else that's saved is a choice of speed.
-claim before lesson.write_down(phrase, _, verdict) { judge(phrase, _) returned verdict }
+claim before lesson.write_down(played, _, verdict) { judge(played.phrase, _) returned verdict }
 claim before lesson.erase_notes() { dialog.confirm returned true }
 claim never uses Storage.set except [lesson.write_down, lesson.save_choice, lesson.erase_notes]
 
@@ -47,6 +47,7 @@ view Page() {
       >
         <h2 class="headline">{cast.words.headline}</h2>
         <p class="detail">{cast.words.detail}</p>
+        if cast.crossing_off is some(words) { <p class="crossing-off">{words}</p> }
         if cast.news is some(news) { <p class="news">{news}</p> }
       </Stage>
       <div class="sheet"><Sheet/></div>

@@ -39,6 +39,13 @@ pub live words: Speech = match lesson.phase {
   :bowing(duet, tally) => speech.applaud(duet, tally)
 }
 
+// This has a line of its own, so that the offer of a duet doesn't take its place.
+pub live crossing_off: Text? = if lesson.phase is :reviewing(attempt) {
+  attempt.crossed_off.map(slip => speech.cross_off(slip))
+} else {
+  none
+}
+
 // A change of speed stays up beside all that she says of the answer, unless a choice has undone it.
 pub live news: Text? = if lesson.phase is :reviewing(attempt)
     and attempt.new_speed == lesson.notes.pacing.speed {

@@ -12,18 +12,19 @@ import ./rules/duet { Duet, Tally, compose, figures_for_duet }
 import ./rules/exercise { Exercise, invent }
 import ./rules/judge { Verdict }
 import ./rules/mistake { main_mistake }
-import ./rules/notebook { Notebook }
-import ./rules/phrase { Figure, Phrase }
+import ./rules/notebook { Notebook, Slip }
+import ./rules/phrase { Figure }
 import ./rules/speed { Speed }
 import ./sound/speaker { Speaker }
 
-// `mastered` is the figure that this answer finished off, if any, and `new_speed` is the one that
-// it had her change to from `speed`.
+// `mastered` is the figure that this answer finished off, if any, `crossed_off` is the slip that it
+// had her cross off, and `new_speed` is the one that it had her change to from `speed`.
 pub data Attempt {
   exercise: Exercise,
   speed: Speed,
   verdict: Verdict,
   mastered: Figure?,
+  crossed_off: Slip?,
   new_speed: Speed?,
 }
 
@@ -184,7 +185,7 @@ fn finish(played: Exercise, answer: Answer, time: Int) {
 
   verdict = answer.verdict(played.phrase)
   learning = @notes.learning()
-  new_speed = write_down(played.phrase, answer.speed, verdict)
+  (crossed_off, new_speed) = write_down(played, answer.speed, verdict)
   mastered = if @notes.learning() == learning { none } else { learning }
   reaction = match main_mistake(verdict.mistakes) {
     some(mistake) => parody(played.phrase, mistake, answer.speed)
@@ -193,16 +194,17 @@ fn finish(played: Exercise, answer: Answer, time: Int) {
 
   playback.play(reaction, time)
   @phase =
-    :reviewing(Attempt { exercise: played, speed: answer.speed, verdict, mastered, new_speed })
+    :reviewing(Attempt { exercise: played, speed: answer.speed, verdict, mastered, crossed_off, new_speed })
 }
 
-// Returns her new speed, if the answer changes it.
-fn write_down(phrase: Phrase, speed: Speed, verdict: Verdict) -> Speed? {
-  proved require every mistake in verdict.mistakes { mistake.lies_in(phrase) }
+// Returns the slip that the answer crosses off, and her new speed if it changes that.
+fn write_down(played: Exercise, speed: Speed, verdict: Verdict) -> (Slip?, Speed?) {
+  proved require every mistake in verdict.mistakes { mistake.lies_in(played.phrase) }
 
   @saved.change(it => {
-    it.record(phrase, verdict)
-    if it.adapt(speed, verdict) { some(it.pacing.speed) } else { none }
+    it.record(played.phrase, verdict)
+    crossed_off = it.cross_off(played, verdict)
+    (crossed_off, if it.adapt(speed, verdict) { some(it.pacing.speed) } else { none })
   })
 }
 

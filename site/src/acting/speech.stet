@@ -4,6 +4,7 @@ import ../rules/duet { Duet, Player, Tally }
 import ../rules/exercise { Exercise }
 import ../rules/judge { Verdict }
 import ../rules/mistake { Habit, Mistake }
+import ../rules/notebook { Slip }
 import ../rules/phrase { Figure, Phrase }
 import ../rules/speed { Speed }
 import ../rules/steady { her_pulse }
@@ -134,6 +135,10 @@ fn name_beat(phrase: Phrase, slot: Int) -> Text {
 
 // A word comes at most twice in a figure, and a phrase has at most four of those.
 const ordinals = ["first", "second", "third", "fourth", "fifth", "sixth", "seventh", "eighth"]
+
+pub fn cross_off(slip: Slip) -> Text {
+  "I'm crossing off that you {slip.fault.habit.deed} in {slip.figure.title}."
+}
 
 pub fn change_speed(from: Speed, to: Speed) -> Text {
   if to.pulse > from.pulse {

@@ -3,6 +3,7 @@ section:last-of-type { flex: 1 }
 h2 { display: flex; align-items: baseline; justify-content: space-between; margin: 0 0.3rem 0.4rem; font-size: 1.05rem; font-weight: 900 }
 h2 small { color: var(--faint); font-size: 0.78rem; font-weight: 600 }
 p { margin: 0 0.3rem; color: var(--faint); font-size: 0.92rem; font-style: italic }
+.progress { margin-top: 0.3rem; color: var(--ink); font-size: 0.9rem; font-style: normal; font-weight: 700 }
 .plan { margin-top: 0.5rem }
 ul { margin: 0; padding: 0; list-style: none }
 li { margin: 0; align-items: center }

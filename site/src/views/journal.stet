@@ -47,6 +47,7 @@ pub view Habits(notes: Notebook) {
           </li>
         }
       </ul>
+      <p class="progress">"Slips crossed off: {notes.crossed_off.size} of {notes.slips.size}"</p>
       if notes.worry is some(slip) {
         <p class="plan">"To cure: you {slip.fault.habit.deed} in {slip.figure.title}."</p>
       } else {
