@@ -1,5 +1,5 @@
-import test_tabs { css, wait }
-import ./player { Ear, open_with }
+import test_tabs { BrowserTab, css, wait }
+import ./player { Ear, answer, next_phrase, open_with, thumps_since }
 import ./sound/speaker { Speaker }
 
 with test_tabs, Speaker = Ear {}
@@ -37,5 +37,39 @@ test "the choice and her speed show without scrolling, on any phone" {
     for box in boxes {
       expect box.height > 0.0 and box.y + box.height <= F64(height)
     }
+  }
+}
+
+const dropped_lar = `{"fault":"dropped","figure":"caterpillar","step":3}`
+
+fn bottom(tab: BrowserTab, selector: Str) -> F64 {
+  box = tab.bounding_box(css(selector))
+  box.y + box.height
+}
+
+test "her longest praise isn't cut off, with a duet, a slip crossed off and a change of speed" {
+  set_time_limit(120s)
+  tab = open_with(
+    `{"bananas":11,"pacing":{"speed":"stroll","rights":2},"slips":[[` + dropped_lar + ",1]]}"
+  )
+  tab.set_frame_rate(4)
+  next_phrase(tab)
+  answer(tab, thumps_since(0))
+  expect tab.count(css(".speech p")) == 3
+  for (width, height) in [
+    (320, 568), (360, 680), (641, 360), (667, 375), (844, 390), (1040, 600), (1050, 600),
+    (1280, 600),
+  ] {
+    tab.resize(width, height)
+    expect bottom(tab, ".speech") <= bottom(tab, ".stage")
+  }
+}
+
+test "the notebook fits a laptop, with what's crossed off and a long cure" {
+  set_time_limit(120s)
+  tab = open_with(`{"slips":[[` + dropped_lar + `,1]],"worry":` + dropped_lar + "}")
+  for height in [624, 650, 721] {
+    tab.resize(1280, height)
+    expect bottom(tab, "aside section:last-child") <= bottom(tab, ".lesson") + 1.0
   }
 }

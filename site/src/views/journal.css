@@ -31,6 +31,11 @@ li { margin: 0; align-items: center }
 
 @keyframes ripen { from { scale: 2.6; rotate: -50deg } }
 
+/* Beside the lesson, on a short screen, the figures leave room for all of the notebook. */
+@media (min-width: 1041px) and (max-height: 720px) {
+  .figures li { height: 1.75rem }
+}
+
 @media (prefers-reduced-motion: reduce) {
   .bananas .won { animation: none }
 }

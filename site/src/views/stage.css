@@ -51,6 +51,11 @@
 
 @keyframes pop { from { scale: 1.35 } }
 
+/* Crossing off a slip can come with all her other news, so the bubble makes more room for words. */
+@media (min-width: 641px) {
+  .speech:has(:global(.crossing-off)) { margin: -0.75rem -1rem 0; padding: 0.5rem 0.7rem }
+}
+
 @media (max-width: 640px) {
   .stage { grid-template: 8.6rem minmax(0, 1fr) / 62fr 38fr; padding: 0.6rem 0.7rem 0.4rem }
   .speech { grid-column: 1 / -1; padding: 0.55rem 0.8rem 0.65rem }
