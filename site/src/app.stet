@@ -3,6 +3,7 @@ import widgets/dialog
 import ./cast
 import ./lesson
 import ./rules/judge { judge }
+import ./rules/notebook { Notebook }
 import ./rules/steady { is_rising }
 import ./sound/speaker { Speaker, WebAudio }
 import ./views/chart
@@ -26,6 +27,9 @@ claim before lesson.demonstrate(_, speed, _) { speed.pulse >= lesson.notes.pacin
 claim before lesson.write_down(played, _, verdict) { judge(played.phrase, _) returned verdict }
 claim before lesson.erase_notes() { dialog.confirm returned true }
 claim never uses Storage.set except [lesson.write_down, lesson.save_choice, lesson.erase_notes]
+
+// Nothing but her verdict on an exercise can cross off its slip, so no duet or choice does.
+claim before Notebook.cross_off(_, played, verdict) { judge(played.phrase, _) returned verdict }
 
 view Page() {
   <main class="page light" on.keydown={if event.key == " " { press_by_key(event) }}>

@@ -193,8 +193,14 @@ fn finish(played: Exercise, answer: Answer, time: Int) {
   }
 
   playback.play(reaction, time)
-  @phase =
-    :reviewing(Attempt { exercise: played, speed: answer.speed, verdict, mastered, crossed_off, new_speed })
+  @phase = :reviewing(Attempt {
+    exercise: played,
+    speed: answer.speed,
+    verdict,
+    mastered,
+    crossed_off,
+    new_speed,
+  })
 }
 
 // Returns the slip that the answer crosses off, and her new speed if it changes that.
