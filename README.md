@@ -112,6 +112,8 @@ These are proved of the functions in site/src/rules, for every phrase, notebook,
 - **A bounce changes nothing.** A press joins your answer unless it's less than 50 ms after the last that did, or there are 32 already. Neither happens to an answer that keeps time. A duet leaves out bounces in the same way, and never takes thumps for two different beats for one. (`Answer.tap`, `Tally.tap`)
 - **She doesn't cut you off.** Her deadline comes after the last beat of any answer that keeps time, however long a hole it has, and grows in proportion at Walk and Stroll. Unless your taps are a right answer already, she also waits after each one for the phrase's longest gap, at half her tempo. (`Answer.deadline`)
 - **Each new exercise targets an error that you've made,** as she heard it. A wrong answer adds one mistake from its verdict to her notebook, the first of the kind that came up most. Once it has one, every phrase that she invents has a slip from the notebook as its target, and contains the figure in which you made it, with the same beat or rest at each trouble spot. After a wrong answer, the target is the mistake that she has just noted. (`Notebook.record`, `invent`, `trouble_comes_again`)
+- **A slip is crossed off exactly when you give a right answer to a lesson that went back over it,** if it's in the notebook, and that changes nothing else there: no banana, count or speed. Noting a slip opens it again, and opens no other. Choosing and adapting leave what's crossed off alone. (`Notebook.cross_off`, `Notebook.record`)
+- **She never picks a crossed-off slip over an open one,** and the slip that she's curing is always open. (`invent`, `Notebook`)
 - **Each habit gets its own cure,** made around that figure as in the table below. Two cures can come to the same phrase, as they all do for a beginner. (`invent`)
 - **A figure is mastered only by right answers that contain it,** and no answer takes one away. (`Notebook.record`)
 - **A duet is made of the figures that you've mastered,** all of them and no others, and is at her speed. (`compose`)
@@ -127,16 +129,17 @@ These are proved of the functions in site/src/rules, for every phrase, notebook,
 
 Noting a verdict, scripting its parody, inventing a phrase and composing a duet are proved never to panic too.
 
-Of the page as a whole, it's proved that she never judges a lone thump or taps that are out of order, that the speed with which she starts a phrase is never quicker than your choice as that tab has it, and that the notebook is only saved in three places: one is given her verdicts, each with its own phrase, one is given your choice of speed, and the last erases it after you say yes. That the first two keep what was saved before is only tested. Those claims are in site/src/app.stet, and rely on Stet's experimental model of a page.
+Of the page as a whole, it's proved that she never judges a lone thump or taps that are out of order, that the speed with which she starts a phrase is never quicker than your choice as that tab has it, that crossing off is only ever given an exercise with her verdict on its phrase, and that the notebook is only saved in three places: one is given her verdicts, each with its own phrase, one is given your choice of speed, and the last erases it after you say yes. That the first two keep what was saved before is only tested. Those claims are in site/src/app.stet, and rely on Stet's experimental model of a page.
 
 ## What's checked as it runs
 
-A saved notebook is checked as it's read. One that breaks its limits, whose worry isn't among its slips, or whose speed is quicker than its choice, gives way to a new one. Code with no claim against panics, such as the views, her speech and the sound, keeps a guard on each index or sum that isn't proved safe.
+A saved notebook is checked as it's read. One that breaks its limits, whose worry isn't among its open slips, that crosses off a slip which it doesn't have, or whose speed is quicker than its choice, gives way to a new one. Code with no claim against panics, such as the views, her speech and the sound, keeps a guard on each index or sum that isn't proved safe.
 
 ## What's only tested
 
 - **That the page gives the rules your presses at the right times,** starts each playing afresh, gives you your turn one half beat after her HOO! at the latest, keeps to her deadline, and shows what they return.
 - **That her phrases, parodies and duets sound at the speed that they're given,** that choosing starts the phrase again and is never a thump, that each answer is counted once and no duet is, and that she tells you of a change of speed.
+- **That the page crosses off after every right answer to a lesson,** with the slip that she said she had worked in, on any playing and in any tab, and that she tells you so and the notebook shows it.
 - **Naming any mistake, beyond what's above.** She tells rushing, dragging, dropped beats, swallowed rests and extra thumps apart by the likeliest explanation, and can be wrong. Outside the two rules for an odd thump, no claim says that a thump which she calls early or late really was. Over all 512 phrases of three figures, she names a simulated shaky player's habit at least nine times in ten. There, rushing and dragging are a tempo that slides, and she can do worse with one odd thump in a short phrase that's played away from her tempo.
 - **Two habits at once.** For eight of the ten pairs, she names one of the two at least nine times in ten, and for dragging with a swallowed rest it's at least 85%. For a dropped beat with an extra thump it's only about six in ten. That's an accepted limit: the number of taps is right, so it can't be told from shaky playing, and her reading stands even if it has early or late beats and she cures those. She finds both habits and no other in 60% to 97% of answers, depending on the pair. On top of another habit, a missing tap costs at most one more mistake at least nine times in ten.
 - **Which thump was meant for which beat.** With thumps missing or added, or a wildly uneven tempo, she can line them up with other beats than you meant. Outside the rule for a missing thump and an odd one, the 85% and 115% then go by her lineup, and not by what you meant.
