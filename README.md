@@ -95,29 +95,41 @@ This has no bearing on which answers she accepts, and at any tempo she names dro
 
 ## The rules, and what's proved
 
-These are proved of the functions in site/src/rules, for every phrase, notebook, speed and answer. Times have to be within 2^52 ms, where the page's clock stops. In the rules that name `judge`, they're the scaled times.
+These are proved of the functions in site/src/rules, for every phrase, notebook, speed and answer. Three limits go for all of them.
 
-- **An answer is judged at its own speed,** by scaling its taps as above and giving them to `judge`. At Trot that changes nothing. No tap changes an answer's speed. That the page gives it the speed of the playing that you heard is only tested. (`Answer.verdict`, `Answer.tap`)
-- **At every speed, a right answer at a slightly different steady tempo is accepted, and one with a hole has just one dropped beat,** with all its taps paired. In real time, that's sure for any half beat of whole milliseconds within 15% of that playing's, and taps within 65 ms of it at Trot, 75 at Walk and 90 at Stroll. She accepts up to about 81 and 97 ms, depending on the rounding. (`steady_is_accepted`, `hole_is_one_mistake`)
-- **Her speed is never quicker than your choice, and she adapts by the rules above.** She never slows down after a right or hurried answer, or speeds up after any other. Choosing and adapting touch no banana or slip. (`Pacing`, `Notebook.adapt`, `Notebook.choose`)
-- **At Stroll, every phrase that she invents has two figures,** which are those given above. (`invent`)
-- **A right answer at a slightly different steady tempo is accepted.** An answer is accepted exactly when each beat has one tap, and every tap is within 65 ms of one steady tempo. That tempo's half beat may be any whole number of milliseconds from 272 to 368, which is 15% either side of her 320. You can start whenever you like, once it's your turn. (`judge`)
-- **One missing tap is one mistake, and spoils no other tap.** If an answer is right but for one beat, the verdict is one dropped beat and nothing else, whether you left a hole or went straight on. The beat that she names is one whose absence explains the answer, and your taps are paired with all the others, in turn. Where several beats would explain it, her choice is only tested. (`judge`)
-- **One odd thump is your only mistake, and she says truly which way it was off,** in a wrong answer that meets the three conditions for one odd thump. It's early, late or a rest cut short as that rule says, and every tap is paired with its own beat. The verdict gives the score her own tempo, counted from your first tap. That the score then marks only that thump, on the right side, is only tested. (`judge`)
-- **A missing thump and an odd one are two mistakes at most,** in an answer that meets the four conditions above. Where her lineup would find more, she blames only a dropped beat and the odd thump, and pairs your taps with the other beats in turn. At the tempo of her verdict the other thumps keep time, and the odd one is more than 65 ms off in the way that she says, and no nearer to a dropped beat that's next to its own. Any other answer that's wrong by more than one missing tap, and isn't under the rule for one odd thump, gets her lineup's reading. Which of several readings she takes isn't proved. (`judge`)
-- **Every answer gets a verdict that accounts for every tap and beat.** Judging always ends, and never panics. She pairs your taps with her beats, in order and once each. Every other tap is an extra and one mistake, and every other beat is dropped once. That these are the pairs you meant is only tested. (`judge`)
-- **She blames only what's in the phrase.** A swallowed rest is at one of its rests, and any other mistake is at one of its beats. If she says that you thumped in a rest, you made an extra thump between the paired beats around it. (`judge`)
-- **Under 85% of her time the verdict has no dragging, and over 115% it has no rushing,** going by her first and last pairs. If the paired thumps don't keep time either, and one missing tap isn't why, the slow answer's verdict has dragging, and the quick one's has rushing or a rest cut short. (`judge`)
-- **If you keep still while she plays, you can answer from 150 ms after her HOO!** A thump starts your turn early exactly when it's that late and you haven't drummed along, as above. One that's in time with any of her beats never does. That the page then keeps that thump, and gives the verdict that it would have given later, is only tested. (`Cue.tap`)
-- **A bounce changes nothing.** A press joins your answer unless it's less than 50 ms after the last that did, or there are 32 already. Neither happens to an answer that keeps time. A duet leaves out bounces in the same way, and never takes thumps for two different beats for one. (`Answer.tap`, `Tally.tap`)
-- **She doesn't cut you off.** Her deadline comes after the last beat of any answer that keeps time, however long a hole it has, and grows in proportion at Walk and Stroll. Unless your taps are a right answer already, she also waits after each one for the phrase's longest gap, at half her tempo. (`Answer.deadline`)
-- **Each new exercise targets an error that you've made,** as she heard it. A wrong answer adds one mistake from its verdict to her notebook, the first of the kind that came up most. Once it has one, every phrase that she invents has a slip from the notebook as its target, and contains the figure in which you made it, with the same beat or rest at each trouble spot. After a wrong answer, the target is the mistake that she has just noted. (`Notebook.record`, `invent`, `trouble_comes_again`)
-- **A slip is crossed off exactly when you give a right answer to a lesson that went back over it,** if it's in the notebook, and that changes nothing else there: no banana, count or speed. Noting a slip opens it again, and opens no other. Choosing and adapting leave what's crossed off alone. (`Notebook.cross_off`, `Notebook.record`)
-- **She never picks a crossed-off slip over an open one,** and the slip that she's curing is always open. (`invent`, `Notebook`)
+- That the page gives these functions the right presses, speed and exercise, and shows and says what they return, is only tested.
+- An answer is the thumps that she heard before she stopped listening.
+- Times have to be within 2^52 ms, where the page's clock stops.
+
+### Listening
+
+- **If you keep still while she plays, you can answer from 150 ms after her HOO!** A thump starts your turn early exactly when it's that late and you haven't drummed along. One that's in time with any of her beats never does. (`Cue.tap`)
+- **Once you've begun an answer, a bounce adds nothing to it.** A press joins your answer unless it's less than 50 ms after the last that did, or there are 32 already. No tap of an answer that keeps time is lost that way. A bounce of a press from just before your turn can still begin an answer (REVIEWS.md, bug 3). (`Answer.tap`)
+- **She doesn't cut you off if you keep time within 15% of her tempo,** however many beats you miss. Unless your taps are a right answer already, she also waits after each one for the phrase's longest gap, at half her tempo. Both waits grow in proportion at Walk and Stroll. If you're more than 15% slow and miss a beat too, she can stop listening too soon (REVIEWS.md, bug 1). (`Answer.deadline`)
+
+### Judging
+
+The times here are as at Trot, and the claims are on `judge`, unless a rule says otherwise.
+
+- **A right answer at a slightly different steady tempo is accepted, and nothing else is.** An answer is right when each beat has one tap, and every tap is within 65 ms of one steady tempo. That tempo's half beat may be any whole number of milliseconds from 272 to 368, which is 15% either side of her 320.
+- **One missing tap is one mistake, and spoils no other tap.** That's proved of an answer that's otherwise right, and so within that 15%, whether you left a hole or went straight on. She finds one dropped beat, whose absence explains the answer, and pairs your taps with the other beats in turn. Where several beats would explain it, her choice is only tested.
+- **An answer is judged at its own speed,** by scaling its taps as under "Three speeds". At Trot that changes nothing, and no tap changes an answer's speed. (`Answer.verdict`, `Answer.tap`)
+- **At every speed, a right answer is accepted, and one with a hole has just one dropped beat,** with all its taps paired. In real time, that's proved for any half beat of whole milliseconds within 15% of that playing's, and taps within 65 ms of it at Trot, 75 at Walk and 90 at Stroll. She accepts up to about 81 ms at Walk and 97 at Stroll, depending on the rounding. (`steady_is_accepted`, `hole_is_one_mistake`)
+- **One odd thump is your only mistake,** in a wrong answer that meets the conditions under "One odd thump". It's early, late or a rest cut short as that rule says, and every tap is paired with its own beat. That goes by her tempo, counted from your first tap, so it may not be the thump that was off at yours.
+- **A missing thump and an odd one are two mistakes at most,** in an answer that meets the conditions under that heading. Where her usual lineup would find more, she blames just a dropped beat and the odd thump, and pairs your taps with the other beats in turn. The other thumps then keep a steady tempo. By that tempo the odd one is more than 65 ms off, in the way that she says, and is no nearer to a dropped beat that's next to its own. Which of several readings she takes isn't proved.
+- **Under 85% of her time she finds no dragging, and over 115% no rushing,** going by the first and last thumps that she pairs with beats. If the paired thumps don't keep time either, and one missing tap isn't why, she finds dragging in the slow answer, and rushing or a rest cut short in the quick one.
+- **Every answer gets a verdict that accounts for every tap and beat.** She pairs your taps with her beats, in order and once each. Each tap that's left over is one extra thump, and each beat that's left over is dropped. Any wrong answer that the rules for a missing or odd thump don't cover gets her usual lineup. That its pairs are the ones you meant is only tested.
+- **She blames only what's in the phrase.** A swallowed rest is at one of its rests, and any other mistake is at one of its beats. If she says that you thumped in a rest, you made an extra thump between the paired beats around it.
+
+### The notebook and her exercises
+
+- **Each new exercise targets a mistake that she has heard you make,** though she can mishear. A wrong answer adds one mistake to her notebook, the first of the habit that came up most in it, and that's her next target. Once you have a slip, every phrase that she invents targets one, and has its figure, with the same beat or rest that went wrong. (`Notebook.record`, `invent`, `trouble_comes_again`)
 - **Each habit gets its own cure,** made around that figure as in the table below. Two cures can come to the same phrase, as they all do for a beginner. (`invent`)
+- **A slip in the notebook is crossed off exactly when you give a right answer to a lesson that went back over it.** That changes no banana, count or speed. Noting a slip opens it again, and opens no other. (`Notebook.cross_off`, `Notebook.record`)
+- **She never picks a crossed-off slip over an open one,** and the slip that the notebook has down to cure is always open. (`invent`, `Notebook`)
 - **A figure is mastered only by right answers that contain it,** and no answer takes one away. (`Notebook.record`)
-- **A duet is made of the figures that you've mastered,** all of them and no others, and is at her speed. (`compose`)
-- **In a duet, you land a beat exactly when you tap within 130 ms of it,** or 162 at Walk and 195 at Stroll, whatever became of the beats before. A bounce isn't a tap. Only your own beats are landed, once each. A tap that lands nothing is one extra if the nearest half beat is in your part, and otherwise isn't counted. (`Tally.tap`)
+- **Her speed is never quicker than your choice, and she adapts as under "Three speeds".** She never slows down after a right or hurried answer, or speeds up after any other. Choosing and adapting change nothing else in the notebook. (`Pacing`, `Notebook.adapt`, `Notebook.choose`)
+- **At Stroll, every phrase that she invents has two figures,** which are those given under "Short phrases". (`invent`)
 
 | Habit | Its cure, whose short form is the first two figures |
 |-|-|
@@ -127,9 +139,22 @@ These are proved of the functions in site/src/rules, for every phrase, notebook,
 | Swallowed rests | The figure, on each side of Big ape |
 | Extra thumps | The figure, on each side of the emptiest that you know |
 
-Noting a verdict, scripting its parody, inventing a phrase and composing a duet are proved never to panic too.
+### Duets
 
-Of the page as a whole, it's proved that she never judges a lone thump or taps that are out of order, that the speed with which she starts a phrase is never quicker than your choice as that tab has it, that crossing off is only ever given an exercise with her verdict on its phrase, and that the notebook is only saved in three places: one is given her verdicts, each with its own phrase, one is given your choice of speed, and the last erases it after you say yes. That the first two keep what was saved before is only tested. Those claims are in site/src/app.stet, and rely on Stet's experimental model of a page.
+- **A duet is made of the figures that you've mastered,** all of them and no others, and is at her speed. (`compose`)
+- **You land a beat exactly when you tap within 130 ms of it,** or 162 at Walk and 195 at Stroll, whatever became of the beats before. Only your own beats are landed, once each. A tap that lands nothing is one extra if the nearest half beat is in your part, and otherwise isn't counted. (`Tally.tap`)
+- **A press less than 50 ms after a tap is a bounce, and changes nothing.** Thumps that land two different beats are never taken for one. (`Tally.tap`)
+
+Judging always ends, and never panics. Noting a verdict, scripting its parody, inventing a phrase and composing a duet never panic either.
+
+### The page as a whole
+
+These claims are in site/src/app.stet, and rely on Stet's experimental model of a page.
+
+- She never judges a lone thump, or taps that are out of order.
+- She never starts a phrase at a quicker speed than the choice that its tab shows.
+- The notebook is saved only with one of her verdicts, with your choice of speed, or to erase it after you say yes. That the first two keep what was saved before is only tested.
+- Whenever a verdict is handed over to be saved, or to cross off a slip, it comes with the phrase that she gave it on.
 
 ## What's checked as it runs
 
@@ -137,9 +162,9 @@ A saved notebook is checked as it's read. One that breaks its limits, whose worr
 
 ## What's only tested
 
-- **That the page gives the rules your presses at the right times,** starts each playing afresh, gives you your turn one half beat after her HOO! at the latest, keeps to her deadline, and shows what they return.
-- **That her phrases, parodies and duets sound at the speed that they're given,** that choosing starts the phrase again and is never a thump, that each answer is counted once and no duet is, and that she tells you of a change of speed.
-- **That the page crosses off after every right answer to a lesson,** with the slip that she said she had worked in, on any playing and in any tab, and that she tells you so and the notebook shows it.
+- **That the page gives the rules your presses at the right times,** starts each playing afresh, gives you your turn one half beat after her HOO! at the latest, keeps to her deadline, and shows what they return. That includes keeping the first thump of a prompt answer, which gets the verdict that it would have got later.
+- **That her phrases, parodies and duets sound at the speed that they're given,** that your answer is given the speed of the playing that you heard, that choosing starts the phrase again and is never a thump, that each answer is counted once and no duet is, and that she tells you of a change of speed.
+- **That the page crosses off after every right answer to a lesson,** with the slip that she said she had worked in, on any playing and in any tab, that it never does after a cure, and that she tells you so and the notebook shows it.
 - **Naming any mistake, beyond what's above.** She tells rushing, dragging, dropped beats, swallowed rests and extra thumps apart by the likeliest explanation, and can be wrong. Outside the two rules for an odd thump, no claim says that a thump which she calls early or late really was. Over all 512 phrases of three figures, she names a simulated shaky player's habit at least nine times in ten. There, rushing and dragging are a tempo that slides, and she can do worse with one odd thump in a short phrase that's played away from her tempo.
 - **Two habits at once.** For eight of the ten pairs, she names one of the two at least nine times in ten, and for dragging with a swallowed rest it's at least 85%. For a dropped beat with an extra thump it's only about six in ten. That's an accepted limit: the number of taps is right, so it can't be told from shaky playing, and her reading stands even if it has early or late beats and she cures those. She finds both habits and no other in 60% to 97% of answers, depending on the pair. On top of another habit, a missing tap costs at most one more mistake at least nine times in ten.
 - **Which thump was meant for which beat.** With thumps missing or added, or a wildly uneven tempo, she can line them up with other beats than you meant. Outside the rule for a missing thump and an odd one, the 85% and 115% then go by her lineup, and not by what you meant.
