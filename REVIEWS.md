@@ -50,3 +50,46 @@ I saw each of these on the page.
 | Nap, Nap | 0, 1766 | Quick, with no second NAP | Too slow |
 | Nap, Nap, Nap | 0, 640, 1280, 1920 | Swallowed every rest | Too fast |
 | Big ape, Coconut | 0, 640, 1280, 1920, 2240, 2560 | One dropped, and one extra | A late CO |
+
+## 2027-01-09, a second review, of commit c120c96
+
+Three more bugs, and none loses data. The program hasn't changed since the first review, so its bugs are still open, and these are numbered on from them. Times and notebooks are given as above.
+
+**Tried.** I looked where the first review didn't, on the built page in Chromium, in real time.
+
+- **The sound.** I measured the page's audio output, though I didn't listen to it. Her thumps came within 1 ms of their times, a cure's stresses were louder, and a flawless duet didn't clip.
+- **Controls and browsers.** Held keys, Enter, clicks with no press (as a screen reader sends), the focus around the dialog, going Back to the page, blocked storage, dark mode, high contrast, large text, and 34 quick thumps on a slowed processor. Phones and high contrast were emulated.
+- **The rules and the score.** I gave them about 69,000 answers to 640 phrases, including every lesson of four figures, and then 960 double hits. The first lot had steady tempos from 130 to 640 ms a half beat, hesitations of up to 1.5 seconds, and single mistakes at each place. Every wrong answer had a mark on the score, and no thump that she named as early or late was drawn on the other side. Away from her tempo she sometimes blamed the wrong thump, as README.md says.
+
+### Bugs
+
+**4. A double hit on one beat can be blamed on the beat before, even across a rest, and she then cures the wrong figure.**
+
+- **Input.** Open `{"bananas":6,"slips":[[{"fault":"dropped","figure":"nap","step":0},1]]}`, whose lesson is Nap, Fruit salad. Answer at 0, 1210, 1290, 1920, 2240, 2560. That's FRUIT hit twice, 80 ms apart, and all else exact.
+- **Right answer.** An extra thump beside FRUIT, acted out there and noted in Fruit salad. That's what she does at 0, 1270, 1350, 1920, 2240, 2560. SPEC.md has her play back "the troublesome part", and target an error that was "actually made".
+- **What it did.** She said "An extra thump sneaked in beside “NAP”", which was 1210 ms and a rest away, while her score drew it touching the thump for FRUIT. She honked straight after NAP, noted "you added a thump in Nap", and cured it with Nap, Nap, Nap.
+- **More of it.** The first phrase at 0, 640, 1210, 1290, 1920, 2560 doubles the second BIG, and she says "beside the first “APE”". With hits 70 ms before a beat and 10 ms after it, she named the beat before in all 320 cases, which is every beat but the first in every phrase of two figures. In 64 of them that's another figure.
+
+**5. If a finger stays on Start for more than about a second, she plays the first phrase in the wrong rhythm, and marks down a true copy of it.**
+
+- **Input.** On a touch screen, open the page in a new tab, with an empty notebook. Hold a finger on Start for 1.4 seconds, and lift it. Copy what she plays.
+- **Right answer.** She plays at 0, 640, 1280, 1920, 2560, as she does after a short tap or with the mouse held down, and a copy is accepted.
+- **What it did.** Her thumps sounded at 0, 293, 932, 1573, 2212. For a copy of that she said "You pounced on the first “APE”", and noted rushing. Held for 2 seconds, her first two thumps sounded as one, and held for 3, her first four did. It takes an unusually long first touch, but it's the first thing that a new player hears.
+
+**6. In high contrast, the dots and the duet's line are invisible.**
+
+- **Input.** Turn on a Windows contrast theme, or emulate `forced-colors: active`. Press Start, and thump twice on your turn. Then open `{"bananas":4}`, and choose "Play a duet".
+- **Right answer.** The dots and the line show, since she says "One thump for each of my dots" and "thump as your dots cross the line".
+- **What it did.** The score had her words, but no dots for her beats or the player's thumps. The duet had words and dotted bar lines, but no dots to land and no line to cross. The figures' patterns and the notebook's bars were gone too. The page can still be played by ear.
+
+### Gaps, for the owner to decide
+
+I saw each of these on the page.
+
+6. **Should she hear out someone who plays one Nap too many?** Open `{"bananas":5,"slips":[[{"fault":"extra","figure":"nap","step":4},1]]}`, and answer Nap, Nap, Nap at 0, 1280, 2560, 3840, 5120. She stops listening before the fifth thump, says "You've mastered Nap!", and crosses off "that you added a thump in Nap". README.md allows it, since the first four are a right answer already.
+7. **Should a try of the button count against the answer that follows?** Thump once on your turn, and play the first phrase perfectly from 2 seconds later. She notes an extra thump, and cures it. A lone thump is only forgiven once she has stopped listening.
+8. **Should she judge an answer to a playing that didn't sound right?** I forced each of these conditions, and don't know how often real devices meet them.
+   - With the page frozen for 800 ms during the first phrase, her second BIG never sounded. She told a true copy "You dropped the second “BIG”".
+   - With an audio buffer of 81 ms, two playings in five had a gap that was 50 ms off. With one of 163 ms, one in five had a gap that was 150 ms short. At 10 and 41 ms all were even.
+   - With the audio suspended, as a phone may do for a call, "Try that again" was silent. Her thumps then came in a heap, just after the player's first.
+9. **Are these small overlaps worth mending?** With storage blocked, the notice that says so covers the lower part of the big button until it's dismissed, at 390 by 664 and at 1280 by 720. At 320 px wide, "Try that again" beside "Play a duet" makes the page 353 px wide, though that depends on the font.
