@@ -1,4 +1,4 @@
-// What judging comes to at each speed, in the times at which the player really tapped.
+// What listening and judging come to at each speed, in the times at which the player really tapped.
 import ./answer { Answer }
 import ./phrase { Phrase }
 import ./speed { Speed }
@@ -48,6 +48,35 @@ pub proof fn hole_is_one_mistake(
   claim verdict.extras.is_empty() and verdict.pairs.size == answer.taps.size
 
   stays_steady(answer, beats[..missed] + beats[missed + 1..], start, pulse)
+}
+
+// Whether a tap is within 65 ms of its place, or more in proportion at a slower speed.
+spec fn is_near(time: Int, place: Int, speed: Speed) -> Bool {
+  (time - place).abs() * 320 <= 65 * speed.pulse
+}
+
+// At every speed, someone who misses one beat and otherwise keeps steady, at half her tempo or
+// quicker, is still being listened to when their next thump comes.
+pub proof fn hole_is_waited_out(
+  phrase: Phrase,
+  answer: Answer,
+  missed: Int,
+  start: Int,
+  pulse: Int,
+  next: Int,
+) {
+  spec beats = phrase.beats()
+
+  require 0 <= missed < beats.size and 0 < pulse <= 2 * answer.speed.pulse
+
+  spec played = beats[..missed] + beats[missed + 1..]
+
+  require answer.taps.size < played.size
+  require every i, time in answer.taps { is_near(time, start + played[i] * pulse, answer.speed) }
+  require is_near(next, start + played[answer.taps.size] * pulse, answer.speed)
+
+  claim not answer.is_full()
+  claim if answer.deadline(phrase) is some(deadline) { next < deadline }
 }
 
 // The scaled taps keep to the nearest whole pulse, laid through the middle of the longest phrase.
