@@ -60,6 +60,16 @@ Presses before her first beat make no difference, and each playing of a phrase s
 
 That leaves a limit: someone who joins in only after her HOO!, by 150 ms or more, has begun their answer, even if they meant to drum along.
 
+## When she stops listening
+
+She hears out anyone who misses one beat and otherwise keeps steady, down to half her tempo, with the usual 65 ms of leeway. So while your answer is two or more thumps short, she waits long enough for you to miss the next beat at that tempo and play the one after. That's 5251 ms at most, across two Naps. An answer that's at most one thump short gets no such wait. These times are as at Trot, and grow in proportion at Walk and Stroll.
+
+That leaves some limits:
+
+- If you're more than 15% slow and miss two beats, or you're slower than half her tempo, she can stop listening too soon.
+- A lone thump may be the start of such an answer, so she waits as long before she says "Just the one?" Whatever you play in that time joins it.
+- A slow answer with a hole has two mistakes, and she names and cures whichever came first. The score marks both.
+
 ## One odd thump
 
 This rule goes by her own tempo, and is for a wrong answer with as many thumps as she has beats. She lays your first thump on her first beat, and compares each of the others with her time for its beat. It applies if all of these are true:
@@ -105,7 +115,9 @@ These are proved of the functions in site/src/rules, for every phrase, notebook,
 
 - **If you keep still while she plays, you can answer from 150 ms after her HOO!** A thump starts your turn early exactly when it's that late and you haven't drummed along. One that's in time with any of her beats never does. (`Cue.tap`)
 - **Once you've begun an answer, a bounce adds nothing to it.** A press joins your answer unless it's less than 50 ms after the last that did, or there are 32 already. No tap of an answer that keeps time is lost that way. A bounce of a press from just before your turn can still begin an answer (REVIEWS.md, bug 3). (`Answer.tap`)
-- **She doesn't cut you off if you keep time within 15% of her tempo,** however many beats you miss. Unless your taps are a right answer already, she also waits after each one for the phrase's longest gap, at half her tempo. Both waits grow in proportion at Walk and Stroll. If you're more than 15% slow and miss a beat too, she can stop listening too soon (REVIEWS.md, bug 1). (`Answer.deadline`)
+- **She doesn't cut you off if you keep time within 15% of her tempo,** however many beats you miss. Unless your taps are a right answer already, she also waits after each one for the phrase's longest gap, at half her tempo. Both waits grow in proportion at Walk and Stroll. (`Answer.deadline`)
+- **If you miss one beat and otherwise keep steady, at half her tempo or quicker, she's still listening when each of your thumps comes.** In real time, that's proved for any half beat of whole milliseconds, and thumps within 65 ms of it at Trot, 81 at Walk and 97 at Stroll. Two thumps less than 50 ms apart are still a bounce. That she then blames the beat that you missed is only tested, if you're more than 15% slow. (`hole_is_waited_out`)
+- **She doesn't wait for a hole in an answer that's at most one thump short.** At Trot, she stops by the latest of these: the end of the slowest right answer, 2300 ms after your last thump, and the phrase's longest gap after it at half her tempo, with leeway. After a right answer, it's the first of those or 750 ms. (`deadline_at_trot`)
 
 ### Judging
 

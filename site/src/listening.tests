@@ -1,6 +1,6 @@
 // How long she listens to an answer that has a hole in it.
 import test_tabs { BrowserTab, css, wait }
-import ./player { Ear, answer, detail, drum, headline, next_phrase, once_dropped, open_with }
+import ./player { Ear, answer, drum, headline, next_phrase, once_dropped, open_with }
 import ./sound/speaker { Speaker }
 
 with test_tabs, Speaker = Ear {}
@@ -11,18 +11,31 @@ fn turn_with(notebook: Str) -> BrowserTab {
   tab
 }
 
+// Which of her beats, counted from 0, have no line to a thump on the score.
+fn untied_beats(tab: BrowserTab) -> List<Int> {
+  ties = List.filled_by(tab.count(css("line")), i => attribute(tab, "line", i, "x1"))
+  List
+    .filled_by(tab.count(css(".beat")), i => i)
+    .filter(i => not ties.any(x => attribute(tab, ".beat", i, "style").contains(" {x}")))
+}
+
+fn attribute(tab: BrowserTab, selector: Str, index: Int, name: Str) -> Text {
+  tab.attribute(css("{selector}:nth-child({index + 1} of {selector})"), name)
+    else panic("no {name}")
+}
+
 test "a slow player who misses one beat is heard out, and has dropped only that beat" {
-  (notebook, taps, missed): (Text, List<Int>, Text) = each(
-    (once_dropped("nap", 0, bananas: 5), [0, 1600, 4800], "the third “NAP”"),
-    (once_dropped("nap", 0, bananas: 5), [0, 2560, 7680], "the third “NAP”"),
-    (once_dropped("nap", 0, bananas: 5, speed: "stroll"), [0, 7680], "the second “NAP”"),
-    (once_dropped("mango", 0, bananas: 12), [0, 440, 3080, 3520], "“TIP”"),
-    (once_dropped("big_ape", 2, bananas: 4), [0, 960, 3840], "“NAP”"),
-    ("\{}", [0, 1280, 3840, 5120], "the second “BIG”"),
+  (notebook, taps, missed): (Text, List<Int>, Int) = each(
+    (once_dropped("nap", 0, bananas: 5), [0, 1600, 4800], 2),
+    (once_dropped("nap", 0, bananas: 5), [0, 2560, 7680], 2),
+    (once_dropped("nap", 0, bananas: 5, speed: "stroll"), [0, 7680], 1),
+    (once_dropped("mango", 0, bananas: 12), [0, 440, 3080, 3520], 2),
+    (once_dropped("big_ape", 2, bananas: 4), [0, 960, 3840], 2),
+    ("\{}", [0, 1280, 3840, 5120], 2),
   )
   tab = turn_with(notebook)
   answer(tab, taps)
-  expect detail(tab).starts_with("You dropped {missed}.")
+  expect untied_beats(tab) == [missed]
   expect tab.count(css("line")) == taps.size and tab.count(css(".hole")) == 1
   expect tab.texts(css(".dot.wrong")) == ["too slow"]
   expect tab.attribute(css(".track"), "aria-label")?.ends_with("has 2 mistakes.") == true

@@ -105,6 +105,13 @@ pub fn Answer.deadline(self, phrase: Phrase) -> Int? {
     }
   }
 
+  // Nor one at half her tempo who misses the next beat, and has more to play after it.
+  spec made = @taps.size
+  claim if result is some(deadline) and made < beats.size - 1 {
+    ((beats[made + 1] - beats[made - 1]) * 640 + 2 * 65) * @speed.pulse
+      < (deadline - @taps[made - 1]) * 320
+  }
+
   first = try @taps.first()
   first + @speed.stretch((try deadline_at_trot(phrase, @scaled())) - first)
 }
@@ -133,12 +140,31 @@ fn deadline_at_trot(phrase: Phrase, taps: [Int]) -> Int? {
     }
   }
 
+  // If they miss the next beat and have more to play, she waits out that hole too.
+  spec made = taps.size
+  claim if result is some(deadline) and made < beats.size - 1 {
+    taps[made - 1] + (beats[made + 1] - beats[made - 1]) * 640 + 2 * 65 < deadline
+  }
+
   // She does stop, though, and soonest after a right answer.
+  spec patience = if is_steady(beats, taps) {
+    750
+  } else if made >= beats.size - 1 {
+    2700
+  } else {
+    5251
+  }
+
   claim if result is some(deadline) {
-    deadline <= max(
-      taps[0] + phrase.last_slot() * 368 + 131,
-      taps[taps.size - 1] + (if is_steady(beats, taps) { 750 } else { 2700 }),
-    )
+    deadline <= max(taps[0] + phrase.last_slot() * 368 + 131, taps[made - 1] + patience)
+  }
+
+  // An answer that's at most one tap short never waits for a hole, but only for one of her gaps.
+  claim if result is some(deadline) and made >= beats.size - 1 {
+    deadline <= max(taps[0] + phrase.last_slot() * 368 + 131, taps[made - 1] + 2300)
+      or any next in 1..beats.size {
+        deadline <= taps[made - 1] + (beats[next] - beats[next - 1]) * 640 + 131
+      }
   }
 
   (first, last) = (try taps.first(), try taps.last())
@@ -148,14 +174,15 @@ fn deadline_at_trot(phrase: Phrase, taps: [Int]) -> Int? {
 
   // Someone who surely has taps still to make may be hesitating too, even in a phrase of short
   // gaps.
-  slowest_gap = longest_gap(hers) * 2 * her_pulse + 2 * wobble + 1
+  slowest_gap = longest_wait(hers, taps.size) * 2 * her_pulse + 2 * wobble + 1
   pause = if taps.size < hers.size { max(slowest_gap, 2300) } else { slowest_gap }
   max(slowest_end, last + pause)
 }
 
-// The most slots that there are from one beat to the next.
-fn longest_gap(beats: [Int]) -> Int {
-  var longest = 0
+// The most slots that can pass before the next tap, once this many have been made. That's her
+// longest gap, or the hole if the next beat is missed and there's another after it.
+fn longest_wait(beats: [Int], made: Int) -> Int {
+  var longest = if made < beats.size - 1 { beats[made + 1] - beats[made - 1] } else { 0 }
   for next in 1..beats.size { longest = max(longest, beats[next] - beats[next - 1]) }
   longest
 }

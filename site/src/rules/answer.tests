@@ -17,12 +17,17 @@ test "an answer stops growing at 32 taps" {
 
 test "she waits for ever for the first tap, and then for as long as the slowest right answer" {
   expect Answer(:trot).deadline(two_naps) is none
-  expect answer_of([1000]).deadline(two_naps) == 1000 + 8 * 368 + 131
+  expect answer_of([1000]).deadline(two_apes) == 1000 + 8 * 368 + 131
 }
 
 test "a slow player gets longer while there are taps still to come" {
-  expect answer_of([0, 2000]).deadline(two_apes) == 4300
+  expect answer_of([0, 700, 1400, 2000]).deadline(two_apes) == 4300
   expect answer_of([0, 2000]).deadline(two_naps) == 2000 + 4 * 640 + 131
+}
+
+test "with two or more taps to come, she waits out a missed beat at half her tempo" {
+  expect answer_of([0, 2000]).deadline(two_apes) == 2000 + 4 * 640 + 131
+  expect answer_of([1000]).deadline(two_naps) == 1000 + 8 * 640 + 131
 }
 
 test "after as many taps as beats, she waits out the longest gap unless the answer is right" {
@@ -36,8 +41,10 @@ test "a bounce is 50 ms at every speed" {
 }
 
 test "she waits longer in proportion" {
-  expect answer_of([1000], speed: :stroll).deadline(two_naps) == 1000 + 8 * 552 + 197
-  expect answer_of([0, 2500], speed: :walk).deadline(two_apes) == 2500 + 2875
+  expect answer_of([1000], speed: :stroll).deadline(two_apes) == 1000 + 8 * 552 + 197
+  expect answer_of([1000], speed: :stroll).deadline(two_naps) == 1000 + 8 * 960 + 197
+  expect answer_of([0, 2500], speed: :walk).deadline(two_apes) == 2500 + 4 * 800 + 164
+  expect answer_of([0, 800, 1600, 2500], speed: :walk).deadline(two_apes) == 2500 + 2875
   expect answer_of([0, 960, 1920, 2880, 3840], speed: :stroll).deadline(two_apes) == 3840 + 1125
 }
 

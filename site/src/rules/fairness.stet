@@ -77,6 +77,13 @@ pub proof fn hole_is_waited_out(
 
   claim not answer.is_full()
   claim if answer.deadline(phrase) is some(deadline) { next < deadline }
+
+  // Only the tempo's limit matters to the gap that's under way.
+  made = answer.taps.size
+  prove if made > 0 {
+    played[made] * pulse - played[made - 1] * pulse
+      <= (played[made] - played[made - 1]) * 2 * answer.speed.pulse
+  }
 }
 
 // The scaled taps keep to the nearest whole pulse, laid through the middle of the longest phrase.

@@ -44,6 +44,18 @@ test "in every phrase, one missing tap in the middle is blamed on its own beat" 
   }
 }
 
+test "down to half her tempo, a missing tap in the middle is the only dropped beat" {
+  set_time_limit(120s)
+  pulse = each(400, 640)
+  for phrase in Figure.all.flat_map(a => Figure.all.map(b => Phrase { figures: [a, b] })) {
+    for index in 1..phrase.beats().size - 1 {
+      verdict = judge(phrase, without(played(phrase, pulse), index))
+      expect verdict.pairs.map(pair => pair.slot) == without(phrase.beats(), index)
+      expect verdict.mistakes.map(mistake => mistake.fault) == [:dropped, :too_slow]
+    }
+  }
+}
+
 test "a missing first or last tap is one mistake too" {
   expect faults(played(lunch, 320)[1..]) == [(:dropped, 0)]
   expect faults(played(lunch, 320)[..7]) == [(:dropped, 12)]
