@@ -1,0 +1,50 @@
+// Which beat an extra thump is blamed on.
+import test_tabs { BrowserTab, becomes_true, css }
+import ./player { Ear, answer, detail, next_phrase, once_dropped, open_with }
+import ./sound/speaker { Speaker }
+
+with test_tabs, Speaker = Ear {}
+
+fn answered(notebook: Str, taps: [Int]) -> BrowserTab {
+  tab = open_with(notebook)
+  next_phrase(tab)
+  answer(tab, taps)
+  tab
+}
+
+// The lesson is NAP shh FRUIT SA LAD HOO!, at 0 1280 1920 2240 2560.
+fn nap_and_salad(taps: [Int]) -> BrowserTab { answered(once_dropped("nap", 0, bananas: 6), taps) }
+
+// The word that's lit on the score when she honks.
+fn honked_at(tab: BrowserTab) -> List<Text> {
+  expect becomes_true(10s, () => tab.texts(css(".shout")) == ["HONK"])
+  tab.texts(css(".lit"))
+}
+
+test "a beat that's hit twice is the one that she names, acts out, notes and cures" {
+  tab = nap_and_salad([0, 1210, 1290, 1920, 2240, 2560])
+  expect detail(tab) == "An extra thump sneaked in beside “FRUIT”."
+  expect tab.texts(css(".dot.wrong")) == ["extra"] and tab.count(css(".hole")) == 0
+  expect tab.texts(css(".band.trouble")) == ["Fruit salad"]
+  expect honked_at(tab) == ["FRUIT"]
+  expect tab.texts(css(".plan")) == ["To cure: you added a thump in Fruit salad."]
+  tab.press_in("Hear the cure", "enter")
+  expect tab.texts(css(".band.trouble")) == ["Fruit salad", "Fruit salad"]
+}
+
+test "a thump in a rest is still in the rest" {
+  tab = nap_and_salad([0, 640, 1280, 1920, 2240, 2560])
+  expect detail(tab).starts_with("You thumped in the rest after “NAP”.")
+}
+
+test "an extra thump goes with the next beat from less than 160 ms before it" {
+  (taps, which, word): (List<Int>, Text, Text) = each(
+    ([0, 640, 1210, 1290, 1920, 2560], "the second ", "BIG"),
+    ([0, 640, 1121, 1280, 1920, 2560], "the second ", "BIG"),
+    ([0, 640, 1120, 1280, 1920, 2560], "the first ", "APE"),
+    ([0, 640, 1280, 1920, 2490, 2570], "", "HOO!"),
+  )
+  tab = answered("\{}", taps)
+  expect detail(tab) == "An extra thump sneaked in beside {which}“{word}”."
+  expect honked_at(tab) == [word]
+}
