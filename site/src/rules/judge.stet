@@ -109,6 +109,43 @@ spec fn are_really_filled(mistakes: [Mistake], pairs: [Pair], extras: [Int]) -> 
   }
 }
 
+// Whether a thump is less than 160 ms before this pair's, and nearer to it than to the one before.
+// One that's before the first pair has nowhere else to go.
+spec fn leads_into(time: Int, pairs: [Pair], index: Int) -> Bool {
+  ahead = pairs[index].time - time
+  ahead > 0 and (index == 0 or (ahead < 160 and ahead < time - pairs[index - 1].time))
+}
+
+// An extra thump belongs to the pair that it leads into, and otherwise to the last one before it.
+spec fn belongs_to(time: Int, pairs: [Pair], index: Int) -> Bool {
+  leads_into(time, pairs, index)
+    or (pairs[index].time <= time
+      and (index == pairs.size - 1
+        or (time < pairs[index + 1].time and not leads_into(time, pairs, index + 1))))
+}
+
+// Whether no paired thump within 160 ms of this time is nearer to it than that pair's.
+spec fn has_none_nearer(time: Int, pairs: [Pair], index: Int) -> Bool {
+  every other in pairs {
+    (time - other.time).abs() >= min(160, (time - pairs[index].time).abs())
+  }
+}
+
+spec fn is_well_placed(mistake: Mistake, time: Int, pairs: [Pair]) -> Bool {
+  mistake.fault == :rest_filled or any index in 0..pairs.size {
+    pairs[index].slot == mistake.slot
+      and belongs_to(time, pairs, index)
+      and has_none_nearer(time, pairs, index)
+  }
+}
+
+// The mistakes for the extra thumps are in the order of those thumps.
+spec fn are_well_placed(mistakes: [Mistake], pairs: [Pair], extras: [Int]) -> Bool {
+  blamed = mistakes.filter(mistake => mistake.fault is :extra | :rest_filled)
+  blamed.size == extras.size
+    and every i in 0..extras.size { is_well_placed(blamed[i], extras[i], pairs) }
+}
+
 pub fn judge(phrase: Phrase, taps: [Int]) -> Verdict {
   proved require are_times(taps)
   spec beats = phrase.beats()
@@ -168,6 +205,12 @@ pub fn judge(phrase: Phrase, taps: [Int]) -> Verdict {
   // Nobody is told that they thumped in a rest unless they thumped between the beats around it.
   claim if is_rising(taps) {
     are_really_filled(result.mistakes, result.pairs, result.extras)
+  }
+
+  // Any other extra thump is blamed on the beat that it belongs to. So nobody who hits a beat twice
+  // is blamed for a beat that's further off.
+  claim if is_rising(taps) {
+    are_well_placed(result.mistakes, result.pairs, result.extras)
   }
 
   // Nobody who played much faster than she did has dragged, and nobody much slower has rushed.
@@ -367,6 +410,10 @@ fn diagnose(phrase: Phrase, taps: [Int]) -> Verdict {
     are_really_filled(result.mistakes, result.pairs, result.extras)
   }
 
+  claim if is_rising(taps) {
+    are_well_placed(result.mistakes, result.pairs, result.extras)
+  }
+
   claim never_blames_the_opposite(result.pairs, result.mistakes)
   claim are_in_time(result.pairs) or blames_the_tempo(result.pairs, result.mistakes)
 
@@ -403,6 +450,8 @@ fn blame_extra(phrase: Phrase, lineup: Lineup, time: Int) -> Mistake {
   claim if result.fault == :rest_filled and are_in_order(lineup.pairs) {
     is_during(time, result.slot, lineup.pairs)
   }
+
+  claim if are_in_order(lineup.pairs) { is_well_placed(result, time, lineup.pairs) }
 
   before = lineup.pairs.last_where(pair => pair.time <= time)
     else return Mistake { fault: :extra, slot: lineup.pairs[0].slot }
