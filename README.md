@@ -93,6 +93,12 @@ She finds two mistakes at most in an answer of which all of these are true:
 
 She lines such an answer up like any other, and if that finds one or two mistakes, it stands, even as a poor reading. If it finds more, she finds just the dropped beat and the odd thump, early or late, and lines the others up with their beats. An odd thump that could be a try at either of two beats goes to the nearer, at your tempo. If several readings still fit, she takes the one whose other thumps keep the best time.
 
+## An extra thump
+
+An extra thump belongs to the next beat that she pairs with a thump, if it's less than 160 ms before that thump, and nearer to it than to the paired thump before. Any other belongs to the beat of the paired thump before it, or to the first paired beat if it's before them all. She names it, acts it out and notes it there. One beside HOO! is noted in the last figure.
+
+That leaves two limits. A thump that she finds in a rest stays a swallowed rest, however soon the next one comes. And the rule goes by her lineup, so it doesn't help where she has paired the thumps with other beats than you meant.
+
 ## Rushing or dragging
 
 She takes the first and last thumps that she lines up with beats, and compares the time between them with her own time between those two beats.
@@ -132,6 +138,7 @@ The times here are as at Trot, and the claims are on `judge`, unless a rule says
 - **Under 85% of her time she finds no dragging, and over 115% no rushing,** going by the first and last thumps that she pairs with beats. If the paired thumps don't keep time either, and one missing tap isn't why, she finds dragging in the slow answer, and rushing or a rest cut short in the quick one.
 - **Every answer gets a verdict that accounts for every tap and beat.** She pairs your taps with her beats, in order and once each. Each tap that's left over is one extra thump, and each beat that's left over is dropped. Any wrong answer that the rules for a missing or odd thump don't cover gets her usual lineup. That its pairs are the ones you meant is only tested.
 - **She blames only what's in the phrase.** A swallowed rest is at one of its rests, and any other mistake is at one of its beats. If she says that you thumped in a rest, you made an extra thump between the paired beats around it.
+- **An extra thump is blamed on the beat that it belongs to,** as under "An extra thump", unless she finds it in a rest. So if it's within 160 ms of a paired thump, she never puts it beside a beat whose thump is further off. Which thumps she finds in a rest is only tested.
 
 ### The notebook and her exercises
 

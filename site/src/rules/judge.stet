@@ -84,6 +84,10 @@ spec fn extra_count(mistakes: [Mistake]) -> Int {
   mistakes.count(mistake => mistake.fault is :extra | :rest_filled)
 }
 
+spec fn for_extras(mistakes: [Mistake]) -> [Mistake] {
+  mistakes.filter(mistake => mistake.fault is :extra | :rest_filled)
+}
+
 spec fn dropped_beats(mistakes: [Mistake]) -> [Int] {
   mistakes.filter(mistake => mistake.fault == :dropped).map(mistake => mistake.slot)
 }
@@ -141,7 +145,7 @@ spec fn is_well_placed(mistake: Mistake, time: Int, pairs: [Pair]) -> Bool {
 
 // The mistakes for the extra thumps are in the order of those thumps.
 spec fn are_well_placed(mistakes: [Mistake], pairs: [Pair], extras: [Int]) -> Bool {
-  blamed = mistakes.filter(mistake => mistake.fault is :extra | :rest_filled)
+  blamed = for_extras(mistakes)
   blamed.size == extras.size
     and every i in 0..extras.size { is_well_placed(blamed[i], extras[i], pairs) }
 }
@@ -424,6 +428,7 @@ fn diagnose(phrase: Phrase, taps: [Int]) -> Verdict {
   for at, time in lineup.extras {
     invariant extra_count(mistakes) == at
     invariant dropped_beats(mistakes) == beats_left_over(phrase.beats(), lineup.pairs)
+    invariant if is_rising(taps) { are_well_placed(mistakes, lineup.pairs, lineup.extras[..at]) }
 
     mistakes.push(blame_extra(phrase, lineup, time))
   }
@@ -435,14 +440,19 @@ fn diagnose(phrase: Phrase, taps: [Int]) -> Verdict {
 
   story = explain_timing(phrase, lineup)
 
-  // A story is only about timing, so it drops no more beats.
+  // A story is only about timing, so it drops no more beats and adds no more thumps.
   prove dropped_beats(story.mistakes).size == 0
   prove dropped_beats(mistakes + story.mistakes) == dropped_beats(mistakes)
+  prove for_extras(story.mistakes).size == 0
+  prove for_extras(mistakes + story.mistakes) == for_extras(mistakes)
 
   first = lineup.pairs[0]
   pace = Pace { start: first.time - first.slot * story.pulse, pulse: story.pulse }
   Verdict { mistakes: mistakes + story.mistakes, pairs: lineup.pairs, extras: lineup.extras, pace }
 }
+
+// An extra thump that's less than this before a paired one may be a first try at the same beat.
+const double_hit = 160
 
 fn blame_extra(phrase: Phrase, lineup: Lineup, time: Int) -> Mistake {
   proved require every pair in lineup.pairs { phrase.beats().has(pair.slot) }
@@ -462,6 +472,11 @@ fn blame_extra(phrase: Phrase, lineup: Lineup, time: Int) -> Mistake {
       and not phrase.beats().has(nearest)
       and not lineup.pairs.any(pair => before.slot < pair.slot < rest) {
     return Mistake { fault: :rest_filled, slot: rest }
+  }
+
+  if lineup.pairs.first_where(pair => pair.time > time) is some(next)
+      and next.time - time < min(double_hit, time - before.time) {
+    return Mistake { fault: :extra, slot: next.slot }
   }
 
   Mistake { fault: :extra, slot: before.slot }

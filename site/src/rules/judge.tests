@@ -113,6 +113,21 @@ test "an extra tap outside a rest is only extra" {
   expect faults([0, 320, 640, 1280, 2560, 3200, 3520, 3840, 4160]) == [(:extra, 12)]
 }
 
+test "an extra tap that's close to two paired ones goes to the nearer, or on a tie to the first" {
+  coconuts = Phrase { figures: [:coconut, :coconut] }
+  expect faults_in(coconuts, [0, 141, 280, 560, 1120, 1400, 1680, 2240]) == [(:extra, 1)]
+  expect faults_in(coconuts, [0, 140, 280, 560, 1120, 1400, 1680, 2240]) == [(:extra, 0)]
+}
+
+test "an extra tap goes past a dropped beat to the next that's paired" {
+  expect faults([0, 320, 640, 2490, 2560, 3200, 3520, 3840]) == [(:dropped, 4), (:extra, 8)]
+}
+
+test "a tap that she finds in a rest stays there, however soon the next one comes" {
+  expect faults_in(Phrase { figures: [:tiptoe, :big_ape] }, [0, 720, 870, 1280, 1920, 2560])
+    .has((:rest_filled, 2))
+}
+
 test "thumps in a hesitation before NAP aren't in the rest that comes after it" {
   expect faults_in(Phrase { figures: [:coconut, :nap] }, [0, 320, 640, 1700, 2000, 2800, 4080])
     == [(:extra, 2), (:extra, 2), (:late, 4)]

@@ -31,8 +31,8 @@ pub fn Fault.is_throughout(self) -> Bool {
   self is :speeding_up | :too_fast | :slowing_down | :too_slow
 }
 
-// `slot` is the beat or the rest that went wrong. For an extra thump it's the beat before, and for
-// a fault of the whole answer it's the beat where that was worst, or where it last showed.
+// `slot` is the beat or the rest that went wrong. For an extra thump it's the beat that it's
+// beside, and for a fault of the whole answer it's the beat where that was worst, or last showed.
 pub data Mistake { fault: Fault, slot: Int }
 
 // A swallowed rest is at one of the phrase's rests, and any other mistake is at one of its beats.
