@@ -5,6 +5,7 @@ import ./acting/call { call, cheer, lead_in }
 import ./acting/concert { concert, count_in, tune }
 import ./acting/parody { parody }
 import ./acting/show { Show }
+import ./focus
 import ./playback
 import ./rules/answer { Answer }
 import ./rules/cue { Cue }
@@ -148,7 +149,7 @@ pub action start_over() {
     stop_at(:welcome)
   }
 
-  Window.focus("pad")
+  focus.to_pad()
 }
 
 fn demonstrate(take next: Exercise, speed: Speed, time: Int) {

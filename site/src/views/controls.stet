@@ -1,5 +1,6 @@
 // The one big button, and the small ones beside it.
 import icons { Icon }
+import ../focus
 import ../lesson
 import ../playback { whole_ms }
 import ../sound/speaker { Speaker }
@@ -59,7 +60,7 @@ view Pad() {
     class.resting={lesson.phase is :calling(_, _) or lesson.is_settling}
     class.hit={playback.pupil_hand is not none}
     data-allow-double-press=""
-    autofocus
+    on.mount={focus.to_pad()}
     on.pointerdown={if event.button == 0 { lesson.press(whole_ms(event.time_stamp)) }}
     on.keydown={if event.key == "Enter" { press_by_key(event) }}
     on.keyup={
@@ -96,7 +97,7 @@ pub view SideButton(on.choose: Int, children: view(), ...button) {
     on.keydown={event.stop_propagation()}
     on.click={
       on.choose(whole_ms(event.time_stamp))
-      Window.focus("pad")
+      focus.to_pad()
     }
   >
     children()
