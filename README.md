@@ -109,6 +109,12 @@ She takes the first and last thumps that she lines up with beats, and compares t
 
 This has no bearing on which answers she accepts, and at any tempo she names dropped beats, swallowed rests and extra thumps. A swallowed rest or a skipped beat can make an answer short without its being rushed.
 
+## On a phone
+
+The page opens at its top, and no button scrolls it. Her speed and the choices, Mabel, all her words, the score or the duet's dots, and the big button are in view together, in a window from 320 by 553 upright or 640 by 360 sideways. On a short phone the score and her words are smaller, and the small buttons go beside the big one. Held sideways, the buttons are beside the score.
+
+The figures and the notebook need scrolling to. In a smaller window, or with enlarged text, the lesson may too.
+
 ## The rules, and what's proved
 
 These are proved of the functions in site/src/rules, for every phrase, notebook, speed and answer. Three limits go for all of them.
@@ -188,6 +194,7 @@ A saved notebook is checked as it's read. One that breaks its limits, whose worr
 - **Two habits at once.** For eight of the ten pairs, she names one of the two at least nine times in ten, and for dragging with a swallowed rest it's at least 85%. For a dropped beat with an extra thump it's only about six in ten. That's an accepted limit: the number of taps is right, so it can't be told from shaky playing, and her reading stands even if it has early or late beats and she cures those. She finds both habits and no other in 60% to 97% of answers, depending on the pair. On top of another habit, a missing tap costs at most one more mistake at least nine times in ten.
 - **Which thump was meant for which beat.** With thumps missing or added, or a wildly uneven tempo, she can line them up with other beats than you meant. Outside the rule for a missing thump and an odd one, the 85% and 115% then go by her lineup, and not by what you meant.
 - **When a cure is short** at Trot and Walk, its shaker and stresses, her parodies, her words, the score, the totals on screen and the saving.
+- **That the lesson fits a phone,** at about 30 sizes, with her longest words, phrase and duet. Those are windows in Chromium, and no real phone has been tried.
 - **The sound.** Tests check the waveforms and the times of the notes. Nobody has listened to it, and the leeway was chosen with simulated players, not people.
 
 ## Choices that the brief left open
@@ -215,5 +222,6 @@ A saved notebook is checked as it's read. One that breaks its limits, whose worr
 | sound/ | The synthesizer, and the port to Web Audio |
 | views/ | The drawings and the controls, each with its style sheet |
 | lesson.stet, playback.stet, cast.stet | The page's state, its clock, and the poses that follow from them |
+| focus.stet | How the big button gets the keyboard |
 
 The page uses Stet's look, icons and dialog, and leaves four parts that might have fitted. widgets/shortcuts maps keys to commands, and the one key here is a drum that needs the time of each press. extra/data_table is for rows to sort and filter, and the figures and the tally are short lists in a fixed order. widgets/toasts would only repeat what Mabel says. widgets/tabs switches between panels and keeps the focus, and the speeds are three buttons that hand the space bar back to the drum.

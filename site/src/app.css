@@ -59,3 +59,33 @@ aside { display: flex; flex-direction: column; gap: 1rem }
   .news, .crossing-off { font-size: clamp(0.75rem, 3.8vw, 0.92rem) }
   .steps { grid-template-columns: 1fr; gap: 0.35rem; padding: 0 0.9rem; font-size: 0.82rem }
 }
+
+/* On a short phone, the header and the lesson fill the window. The views shrink at these sizes too. */
+@media (max-width: 640px) and (max-height: 740px), (max-width: 1040px) and (max-height: 640px) {
+  .page { --header: 3.3rem; gap: 0.3rem; padding: 0.2rem 0.5rem 1rem }
+  header { gap: 0.4rem; min-height: var(--header) }
+  h1 { font-size: clamp(0.8rem, 3.8vw, 1.1rem); line-height: 1.15 }
+  .lesson { height: max(28rem, 100dvh - var(--header) - 0.5rem) }
+  .headline { margin-bottom: 0.15rem; font-size: 1.05rem }
+  .detail { font-size: 0.875rem; line-height: 1.25 }
+  .news, .crossing-off { font-size: 0.8rem }
+  .sheet { height: 8.25rem }
+  .steps { grid-template-columns: 1fr; gap: 0.25rem; padding: 0 0.7rem; font-size: 0.75rem }
+  .steps li { padding-left: 2.1rem; line-height: 1.25; min-height: 1.6rem; align-content: center }
+  .steps b { display: inline; margin-right: 0.4em }
+  .steps li::before { top: calc(50% - 0.8rem); width: 1.6rem; height: 1.6rem }
+}
+
+/* Held sideways, it has the buttons beside the score. */
+@media (max-width: 1040px) and (max-height: 640px) and (orientation: landscape) {
+  .page { --header: 2.4rem }
+  h1 { font-size: clamp(0.8rem, 2.3vw, 1.1rem) }
+
+  .lesson {
+    grid-template: minmax(0, 1fr) auto / minmax(0, 1fr) clamp(12rem, 28vw, 16rem);
+    column-gap: 0.5rem;
+    height: auto;
+    min-height: max(17rem, 100dvh - var(--header) - 0.5rem);
+    padding-bottom: 0.4rem;
+  }
+}

@@ -57,8 +57,8 @@ test "her longest praise isn't cut off, with a duet, a slip crossed off and a ch
   answer(tab, thumps_since(0))
   expect tab.count(css(".speech p")) == 3
   for (width, height) in [
-    (320, 568), (360, 680), (641, 360), (667, 375), (844, 390), (1040, 600), (1050, 600),
-    (1280, 600),
+    (320, 568), (360, 680), (568, 320), (641, 360), (667, 375), (844, 390), (1040, 600),
+    (1050, 600), (1280, 600),
   ] {
     tab.resize(width, height)
     expect bottom(tab, ".speech") <= bottom(tab, ".stage")

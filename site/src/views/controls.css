@@ -41,3 +41,17 @@ button:focus-visible { outline: 3px solid var(--paper); outline-offset: 2px }
   .side { justify-content: start }
   .side:last-child { justify-content: end }
 }
+
+/* With no room for a row of small buttons, they go on each side of the big one. */
+@media (max-width: 359px), (max-width: 640px) and (max-height: 740px), (max-width: 1040px) and (max-height: 640px) {
+  .controls { grid-template: 4rem / minmax(0, 1fr) minmax(0, 2.2fr) minmax(0, 1fr); gap: 0.35rem; padding: 0.45rem 0 0.75rem }
+  .pad { grid-area: auto; height: 4rem; padding: 0; font-size: clamp(1rem, 5vw, 1.3rem) }
+  .side :is(button, .locked) { flex: 1; flex-direction: column; gap: 0.1rem; font-size: 0.7rem; line-height: 1.1; text-align: center }
+  .side button { height: auto; padding: 0.3rem 0.15rem; border-radius: 1rem; white-space: normal }
+}
+
+@media (max-width: 1040px) and (max-height: 640px) and (orientation: landscape) {
+  .controls { grid-template: minmax(0, 1fr) 2.6rem / repeat(2, minmax(0, 1fr)); gap: 0.75rem 0.35rem; padding: 0.45rem 0 0 }
+  .pad { grid-area: 1 / 1 / 2 / 3; height: 100%; font-size: clamp(1rem, 3vw, 1.3rem) }
+  .side :is(button, .locked) { flex-direction: row; gap: 0.25rem; padding-inline: 0.4rem }
+}

@@ -53,7 +53,7 @@ line.wrong { stroke: var(--wrong) }
   .cell span { font-size: 0.8rem }
 }
 
-@media (max-width: 640px) {
+@media (max-width: 640px), (max-width: 1040px) and (max-height: 640px) {
   .chart { --dot: 1.05rem; padding: 0 0.6rem }
   .name { left: 0.7rem; font-size: 0.7rem }
   .hers { display: none }
@@ -63,6 +63,12 @@ line.wrong { stroke: var(--wrong) }
   .cell span { bottom: 0.8rem; font-size: 0.65rem }
   .offbeat span { bottom: 1.55rem }
   .dot span { top: 0.75rem; font-size: 0.7rem }
+}
+
+@media (max-width: 640px) and (max-height: 740px), (max-width: 1040px) and (max-height: 640px) {
+  .chart { --her-row: 3.7rem; --your-row: 5.7rem; padding-left: 1.3rem }
+  .yours { top: calc(var(--your-row) + 1.95rem) }
+  .band { top: 0.3rem; height: 4.3rem; line-height: 1 }
 }
 
 @media (prefers-reduced-motion: reduce) {

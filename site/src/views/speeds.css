@@ -12,3 +12,7 @@
   .choices { gap: 0.15rem }
   .choices :global(button) { padding-inline: 0.45rem; font-size: 0.8rem }
 }
+
+@media (max-width: 1040px) and (max-height: 640px) and (orientation: landscape) {
+  .speeds { flex-direction: row; gap: 0.3rem }
+}

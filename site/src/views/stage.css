@@ -57,11 +57,37 @@
 }
 
 @media (max-width: 640px) {
-  .stage { grid-template: 8.6rem minmax(0, 1fr) / 62fr 38fr; padding: 0.6rem 0.7rem 0.4rem }
+  .stage { grid-template: minmax(8.6rem, auto) minmax(0, 1fr) / 62fr 38fr; padding: 0.6rem 0.7rem 0.4rem }
   .speech { grid-column: 1 / -1; padding: 0.55rem 0.8rem 0.65rem }
   .speech::after { top: auto; right: 66%; bottom: -12px; rotate: 135deg }
   .pupil { max-height: 58% }
   .shout { top: 8%; left: 82% }
+}
+
+@media (max-width: 640px) and (max-height: 740px), (max-width: 1040px) and (max-height: 640px) {
+  .speech { padding: 0.45rem 0.7rem 0.55rem }
+}
+
+@media (max-width: 640px) and (max-height: 740px) {
+  .stage { grid-template-rows: minmax(6.4rem, auto) minmax(0, 1fr) }
+}
+
+@media (max-width: 1040px) and (max-height: 640px) and (orientation: landscape) {
+  .stage {
+    grid-column: 1 / -1;
+    grid-template: minmax(0, 1fr) / minmax(0, 52fr) minmax(0, 32fr) minmax(0, 16fr);
+    padding: 0.5rem 0.7rem 0.3rem;
+    border-bottom-right-radius: var(--panel-radius);
+  }
+
+  /* Only her words can make the clearing taller, in a window that's too small for them. */
+  .teacher { position: absolute; grid-area: 1 / 2 / 2 / 3; bottom: 0 }
+  .pupil { position: absolute; grid-area: 1 / 3 / 2 / 4; bottom: 0 }
+
+  .speech { grid-column: auto }
+  .speech:has(:global(.crossing-off)) { margin: 0 }
+  .speech::after { top: 1.6rem; right: -12px; bottom: auto; rotate: 45deg }
+  .shout { top: 6%; left: 72% }
 }
 
 @media (prefers-reduced-motion: reduce) {
