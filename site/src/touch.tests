@@ -1,7 +1,7 @@
 // A finger that stays on the big button. A browser keeps the page silent until it lifts, so only
 // the notes that the speaker is given after that are heard in time.
 import test_tabs { BrowserTab, css, wait }
-import ./player { Ear, answer, await_turn, headline, open_with, thumps_since }
+import ./player { Ear, answer, await_turn, headline, next_phrase, open_with, thumps_since }
 import ./sound/speaker { Speaker }
 
 with test_tabs, Speaker = Ear {}
@@ -26,5 +26,68 @@ test "however long Start is held, her whole phrase follows, and a copy of it is 
   await_turn(tab)
   expect thumps_since(notes) == right
   answer(tab, right)
+  expect headline(tab) == "That's it!"
+}
+
+// What the button can say when it will have her play a phrase.
+type Offer = start | next | cure | carry_on
+
+type Hold = Int where 0 <= it <= 10_000
+
+fn offering(offer: Offer) -> BrowserTab {
+  tab = open_with("\{}")
+  tab.set_frame_rate(4)
+  if offer != :start { next_phrase(tab) }
+  match offer {
+    :start => {}
+    :next => answer(tab, right)
+    :cure => answer(tab, [0, 640, 1920, 2560])
+    :carry_on => {
+      tab.hide()
+      tab.show()
+    }
+  }
+
+  tab
+}
+
+test "whenever the button has her play, her whole phrase comes after the finger lifts" (
+  offer: Offer,
+  time: Hold,
+) {
+  set_time_limit(120s)
+  tab = offering(offer)
+  notes = hold(tab, time)
+  await_turn(tab)
+  expect thumps_since(notes) == List.filled_by(tab.count(css(".beat")), i => i * 640)
+  expect tab.count(css(".dot")) == 0
+}
+
+test "a duet's count-in comes after the finger lifts too" {
+  set_time_limit(120s)
+  tab = open_with(`{"bananas":3}`)
+  tab.set_frame_rate(4)
+  next_phrase(tab)
+  answer(tab, thumps_since(0))
+  notes = hold(tab, 3000)
+  wait(4s)
+  expect headline(tab) == "Our duet!"
+  expect Speaker.play.calls[..notes].all(call => call.args.note.sound != :shaker)
+}
+
+test "a thump sounds and counts as the finger lands, and its lifting does nothing" {
+  set_time_limit(120s)
+  tab = offering(:start)
+  next_phrase(tab)
+
+  // The last one is held until the button would go on from her verdict.
+  for i, time in [30, 600, 250, 450, 4000] {
+    tab.finger_down(css("#pad"), 100.0, 30.0)
+    expect Speaker.play.calls.count(call => call.args.note.sound == :small_thump) == i + 1
+    wait(Duration.from_ms(time))
+    tab.finger_up()
+    wait(Duration.from_ms(max(0, 640 - time)))
+  }
+
   expect headline(tab) == "That's it!"
 }
