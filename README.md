@@ -51,6 +51,12 @@ Once you have a slip, the notebook shows how you're doing, as in "Slips crossed 
 
 What's crossed off is saved with the notebook, and shared by tabs as it is. A notebook from before she crossed slips off opens with every slip open.
 
+## Holding the button
+
+A thump sounds and counts as your finger lands. When the big button would have her play, as Start does, she waits for a finger or a pen to lift, since a browser keeps a page silent until then. So however long you hold it, her whole phrase or count-in follows. If the touch is interrupted, as by a call, she doesn't begin. With a mouse or a key, she begins as it goes down.
+
+That leaves a limit: she doesn't check that the sound is really on, so she still plays on if the phone takes it away (REVIEWS.md, gap 8).
+
 ## When your turn starts
 
 - **If you've kept still since her first beat,** a thump 150 ms or more after her HOO! starts your turn at once, and is the first of your answer.
@@ -194,6 +200,7 @@ A saved notebook is checked as it's read. One that breaks its limits, whose worr
 - **Two habits at once.** For eight of the ten pairs, she names one of the two at least nine times in ten, and for dragging with a swallowed rest it's at least 85%. For a dropped beat with an extra thump it's only about six in ten. That's an accepted limit: the number of taps is right, so it can't be told from shaky playing, and her reading stands even if it has early or late beats and she cures those. She finds both habits and no other in 60% to 97% of answers, depending on the pair. On top of another habit, a missing tap costs at most one more mistake at least nine times in ten.
 - **Which thump was meant for which beat.** With thumps missing or added, or a wildly uneven tempo, she can line them up with other beats than you meant. Outside the rule for a missing thump and an odd one, the 85% and 115% then go by her lineup, and not by what you meant.
 - **When a cure is short** at Trot and Walk, its shaker and stresses, her parodies, her words, the score, the totals on screen and the saving.
+- **That she waits for a finger to lift,** and that a thump doesn't. Touch is emulated, and a pen hasn't been tried.
 - **That the lesson fits a phone,** at about 30 sizes, with her longest words, phrase and duet. Those are windows in Chromium, and no real phone has been tried.
 - **The sound.** Tests check the waveforms and the times of the notes. Nobody has listened to it, and the leeway was chosen with simulated players, not people.
 

@@ -73,6 +73,11 @@ live exercise: Exercise? = match @phase {
 
 // The one button. It's a drum while there's something to play, and otherwise it goes on.
 pub fn press(time: Int) {
+  if not drum(time) { go_on(time) }
+}
+
+// Thumps if the button is a drum just now, and returns whether it is.
+pub fn drum(time: Int) -> Bool {
   Speaker.wake()
   catch_up(time)
   if edit @phase is :calling(current, cue)
@@ -85,6 +90,17 @@ pub fn press(time: Int) {
     :calling(_, _) | :listening(_, _) => playback.thump()
     :duetting(_, _) => play_along(time)
     _ if @is_settling => playback.thump()
+    else => return false
+  }
+
+  true
+}
+
+// Has her play whatever comes next, unless the button has become a drum again.
+pub fn go_on(time: Int) {
+  match @phase {
+    :calling(_, _) | :listening(_, _) | :duetting(_, _) => {}
+    _ if @is_settling => {}
     _ if @is_duet_due => start_duet(time)
     :welcome | :reviewing(_) | :bowing(_, _) =>
       demonstrate(invent(@notes, Random.below(1 << 20)), @notes.pacing.speed, time)

@@ -32,8 +32,6 @@ test "however long Start is held, her whole phrase follows, and a copy of it is 
 // What the button can say when it will have her play a phrase.
 type Offer = start | next | cure | carry_on
 
-type Hold = Int where 0 <= it <= 10_000
-
 fn offering(offer: Offer) -> BrowserTab {
   tab = open_with("\{}")
   tab.set_frame_rate(4)
@@ -51,13 +49,12 @@ fn offering(offer: Offer) -> BrowserTab {
   tab
 }
 
-test "whenever the button has her play, her whole phrase comes after the finger lifts" (
-  offer: Offer,
-  time: Hold,
-) {
+test "whenever the button has her play, her whole phrase comes after the finger lifts" {
   set_time_limit(120s)
-  tab = offering(offer)
-  notes = hold(tab, time)
+  tab = offering(each(Offer.start, :next, :cure, :carry_on))
+
+  // These last until her first thump would be sent, and until her whole phrase would be over.
+  notes = hold(tab, each(1101, 7000))
   await_turn(tab)
   expect thumps_since(notes) == List.filled_by(tab.count(css(".beat")), i => i * 640)
   expect tab.count(css(".dot")) == 0
@@ -90,4 +87,26 @@ test "a thump sounds and counts as the finger lands, and its lifting does nothin
   }
 
   expect headline(tab) == "That's it!"
+}
+
+test "an interrupted touch starts nothing, and two fingers or a finger and a key start her once" {
+  set_time_limit(120s)
+  tab = offering(:start)
+  tab.finger_down(css("#pad"), 100.0, 30.0)
+  tab.cancel_touch()
+  wait(2s)
+  expect headline(tab) == "No rhythm? Nonsense."
+
+  tab.finger_down(css("#pad"), 100.0, 30.0)
+  if each(true, false) {
+    tab.finger_down(css("#pad"), 150.0, 30.0, finger: 2)
+    tab.finger_up(finger: 2)
+  } else {
+    tab.press("space")
+  }
+
+  wait(2s)
+  tab.finger_up()
+  await_turn(tab)
+  expect thumps_since(0) == right and Speaker.play.calls.size == right.size
 }

@@ -49,9 +49,13 @@ view DuetButton() {
   }
 }
 
-// A drum has to sound as it's hit and not as it's let go, so this doesn't wait for a click.
+// A drum has to sound as it's hit and not as it's let go, so this doesn't wait for a click. But
+// a finger or a pen only gives a page the right to make sound as it lifts, so she waits for that.
 view Pad() {
   var released_at: F64? = none
+
+  // The pointer whose lifting will have her go on.
+  var awaited: Int? = none
 
   <button
     id="pad"
@@ -61,7 +65,15 @@ view Pad() {
     class.hit={playback.pupil_hand is not none}
     data-allow-double-press=""
     on.mount={focus.to_pad()}
-    on.pointerdown={if event.button == 0 { lesson.press(whole_ms(event.time_stamp)) }}
+    on.pointerdown={
+      if event.button != 0 { return }
+      time = whole_ms(event.time_stamp)
+      if event.touch or event.pen {
+        @awaited = if lesson.drum(time) { none } else { some(event.id) }
+      } else {
+        lesson.press(time)
+      }
+    }
     on.keydown={if event.key == "Enter" { press_by_key(event) }}
     on.keyup={
       // Firefox clicks a focused button as the space bar comes up, which would be a second thump.
@@ -69,10 +81,12 @@ view Pad() {
     }
     on.pointerup={
       @released_at = event.time_stamp
-
-      // A finger only gives a page the right to make sound as it lifts.
       Speaker.wake()
+      if @awaited != event.id { return }
+      @awaited = none
+      lesson.go_on(whole_ms(event.time_stamp))
     }
+    on.pointercancel={if @awaited == event.id { @awaited = none }}
     on.click={
       // A screen reader or a switch sends a click with no press before it.
       if @released_at is some(time) and event.time_stamp - time < 400.0 { return }
