@@ -18,17 +18,19 @@ function prepare(notebook) {
   };
 }
 
+const setColors = (tab, forced) => tab.send("Emulation.setEmulatedMedia", {
+  features: [
+    { name: "forced-colors", value: forced },
+    { name: "prefers-color-scheme", value: tab.theme },
+  ],
+});
+
 async function start(openTab, theme, notebook) {
-  const tab = await openTab();
+  const tab = { ...await openTab(), theme };
   await tab.send("Emulation.setDeviceMetricsOverride", {
     width: 1280, height: 800, deviceScaleFactor: 1, mobile: false,
   });
-  await tab.send("Emulation.setEmulatedMedia", {
-    features: [
-      { name: "forced-colors", value: "active" },
-      { name: "prefers-color-scheme", value: theme },
-    ],
-  });
+  await setColors(tab, "active");
   await tab.visit(prepare, notebook);
   return tab;
 }
@@ -54,8 +56,8 @@ async function picture(tab) {
   return (await tab.send("Page.captureScreenshot")).data;
 }
 
-// For each box, the share of its pixels that have a contrast of 3 to 1 between the two pictures.
-async function compare(pictures, boxes) {
+// For each box, the share of its pixels that have this much contrast between the two pictures.
+async function compare(pictures, boxes, contrast) {
   const pens = await Promise.all(pictures.map(async data => {
     const image = await createImageBitmap(new Blob([Uint8Array.from(atob(data), c => c.charCodeAt(0))]));
     const pen = new OffscreenCanvas(image.width, image.height).getContext("2d");
@@ -69,7 +71,7 @@ async function compare(pictures, boxes) {
     let changed = 0;
     for (let at = 0; at < a.length; at += 4) {
       const ratio = light(a, at) / light(b, at);
-      if (ratio >= 3 || ratio <= 1 / 3) changed++;
+      if (ratio >= contrast || ratio <= 1 / contrast) changed++;
     }
 
     return changed / (a.length / 4);
@@ -78,7 +80,7 @@ async function compare(pictures, boxes) {
 
 // How much of each match stands out from what's behind it. It leaves out a duet's dots that have
 // slid out of view.
-async function inkOf(tab, selector) {
+async function inkOf(tab, selector, contrast = 3) {
   const shown = await picture(tab);
   const boxes = await tab.run(selector => {
     window.marks = [...document.querySelectorAll(selector)].filter(mark => {
@@ -92,7 +94,7 @@ async function inkOf(tab, selector) {
   }, selector);
   const hidden = await picture(tab);
   await tab.run(() => marks.forEach(mark => mark.style.visibility = ""));
-  return tab.run(compare, [shown, hidden], boxes);
+  return tab.run(compare, [shown, hidden], boxes, contrast);
 }
 
 async function expectShown(tab, selector, count) {
@@ -101,15 +103,53 @@ async function expectShown(tab, selector, count) {
   return inks;
 }
 
+// Forced colors keep words and take away backgrounds. So whatever is drawn without words in ordinary
+// colors, however faintly, has to stand out in forced ones. Pictures and icons keep their colors.
+async function expectNothingLost(tab) {
+  const wordless = "main :empty:not(svg, svg *)";
+  await setColors(tab, "none");
+  const ordinary = await inkOf(tab, wordless, 1.3);
+  await setColors(tab, "active");
+  const forced = await inkOf(tab, wordless);
+  const names = await tab.run(() => marks.map(mark => mark.parentElement.outerHTML.slice(0, 80)));
+  assert.equal(forced.length, ordinary.length);
+  assert.deepEqual(names.filter((_, i) => ordinary[i] > 0.1 && forced[i] <= 0.1), []);
+}
+
+// The first match has to look different without the attribute that marks it out from its fellows.
+async function expectMarkedOut(tab, selector, name, plain) {
+  const marked = await picture(tab);
+  const box = await tab.run((selector, name, plain) => {
+    const mark = document.querySelector(selector), value = mark.getAttribute(name);
+    const box = (mark.querySelector(":scope > i") ?? mark).getBoundingClientRect().toJSON();
+    mark.setAttribute(name, value.replace(...plain));
+    window.undo = () => mark.setAttribute(name, value);
+    return box;
+  }, selector, name, plain);
+  const unmarked = await picture(tab);
+  await tab.run(() => undo());
+  const [ink] = await tab.run(compare, [marked, unmarked], [box], 3);
+  assert(ink > 0.03, `${selector} looks like the others`);
+}
+
 async function lesson(tab) {
+  await expectNothingLost(tab);
   await expectShown(tab, ".pattern i.struck", 20);
-  await drum(tab, [0, 5000, 640]);
+  await expectMarkedOut(tab, "[aria-pressed=true]", "aria-pressed", ["true", "false"]);
+  await drum(tab, [0]);
+  await wait(tab, 1600);
+  await expectMarkedOut(tab, ".lit", "class", ["lit", ""]);
+  await drum(tab, [3400, 640]);
+  await expectNothingLost(tab);
   await expectShown(tab, ".beat i", 5);
   await expectShown(tab, ".dot i", 2);
 
   // The second BIG is dropped, and there's a thump too many after HOO!
   await drum(tab, [1280, 640, 100]);
   await wait(tab, 2000);
+  await expectNothingLost(tab);
+  await expectMarkedOut(tab, ".trouble", "class", ["trouble", ""]);
+  await expectMarkedOut(tab, ".dot.wrong", "class", ["wrong", "right"]);
   await expectShown(tab, ".right i", 4);
   await expectShown(tab, ".wrong i", 1);
   await expectShown(tab, ".hole i", 1);
@@ -124,6 +164,7 @@ async function duet(tab) {
   // BIG is landed, and APE is missed.
   await drum(tab, [24 * 320]);
   await wait(tab, 2 * 320 + 160);
+  await expectNothingLost(tab);
   await expectShown(tab, ".lane .line", 1);
   await expectShown(tab, ".hers .beat", 3);
   await expectShown(tab, ".yours .beat", 5);
