@@ -6,10 +6,11 @@ She beats out a short phrase and waits. You answer with one button: the space ba
 
 It's written in Stet, whose pages are experimental. It has only been tried in Chromium. You need Node 22.15 or later.
 
-    stet run --watch    # serves it at http://127.0.0.1:8080
-    stet test           # runs the tests, a few of them in Chromium
-    stet prove          # proves the claims
-    stet release        # writes the site to site/dist
+    stet run --watch       # serves it at http://127.0.0.1:8080
+    stet test              # runs the tests, a few of them in Chromium
+    stet test --scripts    # also looks at the built page in high contrast
+    stet prove             # proves the claims
+    stet release           # writes the site to site/dist
 
 ## Three speeds
 
@@ -121,6 +122,10 @@ The page opens at its top, and no button scrolls it. Her speed and the choices, 
 
 The figures and the notebook need scrolling to. In a smaller window, or with enlarged text, the lesson may too.
 
+## In high contrast
+
+With a contrast theme, dark or light, the score, the duet, the figures' patterns and the notebook's bars are drawn in the theme's colors. Shapes take the place of red and green: a wrong thump is square, and a dropped or missed beat is a dashed ring. A beat that you land in a duet has the theme's highlight color. The picture of the clearing keeps its own colors.
+
 ## The rules, and what's proved
 
 These are proved of the functions in site/src/rules, for every phrase, notebook, speed and answer. Three limits go for all of them.
@@ -202,6 +207,7 @@ A saved notebook is checked as it's read. One that breaks its limits, whose worr
 - **When a cure is short** at Trot and Walk, its shaker and stresses, her parodies, her words, the score, the totals on screen and the saving.
 - **That she waits for a finger to lift,** and that a thump doesn't. Touch is emulated, and a pen hasn't been tried.
 - **That the lesson fits a phone,** at about 30 sizes, with her longest words, phrase and duet. Those are windows in Chromium, and no real phone has been tried.
+- **That everything shows in high contrast.** test/contrast.mjs looks at the built page's pixels, in the dark and light themes that Chromium emulates. Windows itself hasn't been tried.
 - **The sound.** Tests check the waveforms and the times of the notes. Nobody has listened to it, and the leeway was chosen with simulated players, not people.
 
 ## Choices that the brief left open

@@ -97,9 +97,9 @@ async function inkOf(tab, selector, contrast = 3) {
   return tab.run(compare, [shown, hidden], boxes, contrast);
 }
 
-async function expectShown(tab, selector, count) {
+async function expectShown(tab, selector, count, least = 0.1) {
   const inks = await inkOf(tab, selector);
-  assert.equal(inks.filter(ink => ink > 0.1).length, count, `${selector} shows as ${inks}`);
+  assert.equal(inks.filter(ink => ink > least).length, count, `${selector} shows as ${inks}`);
   return inks;
 }
 
@@ -144,17 +144,20 @@ async function lesson(tab) {
   await expectShown(tab, ".beat i", 5);
   await expectShown(tab, ".dot i", 2);
 
-  // The second BIG is dropped, and there's a thump too many after HOO!
-  await drum(tab, [1280, 640, 100]);
-  await wait(tab, 2000);
+  // The second BIG is dropped, and HOO! is late.
+  await drum(tab, [1280, 900]);
+  await wait(tab, 3000);
   await expectNothingLost(tab);
   await expectMarkedOut(tab, ".trouble", "class", ["trouble", ""]);
   await expectMarkedOut(tab, ".dot.wrong", "class", ["wrong", "right"]);
-  await expectShown(tab, ".right i", 4);
+  await expectShown(tab, ".right i", 3);
   await expectShown(tab, ".wrong i", 1);
   await expectShown(tab, ".hole i", 1);
-  await expectShown(tab, ".track line", 4);
   await expectShown(tab, ".worry .bar i", 1);
+  await expectShown(tab, ".track line:not(.wrong)", 3);
+
+  // This one slants, and so fills little of its box.
+  await expectShown(tab, ".track line.wrong", 1, 0.01);
 }
 
 async function duet(tab) {
@@ -166,7 +169,7 @@ async function duet(tab) {
   await wait(tab, 2 * 320 + 160);
   await expectNothingLost(tab);
   await expectShown(tab, ".lane .line", 1);
-  await expectShown(tab, ".hers .beat", 3);
+  await expectShown(tab, ".hers .beat", 5);
   await expectShown(tab, ".yours .beat", 5);
   const [landed] = await expectShown(tab, ".landed .beat", 1);
   const [missed] = await expectShown(tab, ".missed .beat", 1);

@@ -55,3 +55,7 @@ button:focus-visible { outline: 3px solid var(--paper); outline-offset: 2px }
   .pad { grid-area: 1 / 1 / 2 / 3; height: 100%; font-size: clamp(1rem, 3vw, 1.3rem) }
   .side :is(button, .locked) { flex-direction: row; gap: 0.25rem; padding-inline: 0.4rem }
 }
+
+@media (forced-colors: active) {
+  .pad { border: 3px solid }
+}

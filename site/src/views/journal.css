@@ -39,3 +39,9 @@ li { margin: 0; align-items: center }
 @media (prefers-reduced-motion: reduce) {
   .bananas .won { animation: none }
 }
+
+@media (forced-colors: active) {
+  .pattern i, .bar i { background: CanvasText }
+  .worry .bar i { background: Highlight }
+  .bar, .figures [aria-current] { outline: 1px solid }
+}

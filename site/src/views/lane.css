@@ -37,3 +37,9 @@ i { position: absolute; width: var(--dot); height: var(--dot); border-radius: 50
   .name { padding-block: 1.8rem }
   .recap li { padding-block: 0.3rem }
 }
+
+@media (forced-colors: active) {
+  .line, .landed .beat { background: Highlight }
+  .beat { background: CanvasText }
+  .missed .beat, .name { background: Canvas }
+}

@@ -75,3 +75,15 @@ line.wrong { stroke: var(--wrong) }
   .band, .cell, .dot { transition: none }
   .dot i { animation: none }
 }
+
+/* A contrast theme takes away backgrounds, unless they're in its own colors. */
+@media (forced-colors: active) {
+  :is(.beat, .gap, .dot) i { background: CanvasText }
+  .lit i { background: Highlight }
+  .dot i::after { color: Canvas; forced-color-adjust: none }
+  .wrong i { border-radius: 15% }
+  .hole i { background: Canvas }
+  .band.trouble { outline: 2px solid Highlight; outline-offset: -2px }
+  line, line.wrong { stroke: CanvasText }
+  line.wrong { stroke-dasharray: 4 }
+}

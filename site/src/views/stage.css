@@ -93,3 +93,8 @@
 @media (prefers-reduced-motion: reduce) {
   .shout { animation: none }
 }
+
+/* It's part of the picture, and in a contrast theme's one color its outline would blot it out. */
+@media (forced-colors: active) {
+  .shout { forced-color-adjust: none }
+}
