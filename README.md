@@ -118,7 +118,7 @@ This has no bearing on which answers she accepts, and at any tempo she names dro
 
 ## On a phone
 
-The page opens at its top, and no button scrolls it. Her speed and the choices, Mabel, all her words, the score or the duet's dots, and the big button are in view together, in a window from 320 by 553 upright or 640 by 360 sideways. On a short phone the score and her words are smaller, and the small buttons go beside the big one. Held sideways, the buttons are beside the score.
+The page opens at its top, even after a reload, and no button scrolls it. Her speed and the choices, Mabel, all her words, the score or the duet's dots, and the big button are in view together, in a window from 320 by 553 upright or 640 by 360 sideways. On a short phone the score and her words are smaller, and the small buttons go beside the big one. Held sideways, the buttons are beside the score.
 
 The figures and the notebook need scrolling to. In a smaller window, or with enlarged text, the lesson may too.
 
@@ -235,6 +235,6 @@ A saved notebook is checked as it's read. One that breaks its limits, whose worr
 | sound/ | The synthesizer, and the port to Web Audio |
 | views/ | The drawings and the controls, each with its style sheet |
 | lesson.stet, playback.stet, cast.stet | The page's state, its clock, and the poses that follow from them |
-| focus.stet | How the big button gets the keyboard |
+| focus.stet | What keeps the keyboard on the big button, and the page from scrolling by itself |
 
 The page uses Stet's look, icons and dialog, and leaves four parts that might have fitted. widgets/shortcuts maps keys to commands, and the one key here is a drum that needs the time of each press. extra/data_table is for rows to sort and filter, and the figures and the tally are short lists in a fixed order. widgets/toasts would only repeat what Mabel says. widgets/tabs switches between panels and keeps the focus, and the speeds are three buttons that hand the space bar back to the drum.

@@ -133,3 +133,14 @@ test "a window that's too small for the lesson opens at the top too, and no choi
   wait(1s)
   expect tab.bounding_box(css(".page")).y == 0.0 and tab.is_focused(css("#pad"))
 }
+
+test "a page that was scrolled down opens at the top again" {
+  set_time_limit(120s)
+  tab = open_on(844, 390, "\{}")
+  tab.scroll_by(css(".sheet"), 0.0, 300.0)
+  wait(1s)
+  expect tab.bounding_box(css(".page")).y < 0.0
+  tab.reload()
+  wait(1s)
+  expect tab.bounding_box(css(".page")).y == 0.0
+}
