@@ -75,7 +75,7 @@ That leaves some limits:
 
 - If you're more than 15% slow and miss two beats, or you're slower than half her tempo, she can stop listening too soon.
 - A lone thump may be the start of such an answer, so she waits as long before she says "Just the one?" Whatever you play in that time joins it.
-- A slow answer with a hole has two mistakes, and she names and cures whichever came first. The score marks both.
+- A slow answer with a hole has two mistakes, and she names and cures whichever she places first in the phrase, which may be the slowness. The score marks both.
 
 ## One odd thump
 
@@ -155,7 +155,7 @@ The times here are as at Trot, and the claims are on `judge`, unless a rule says
 - **Under 85% of her time she finds no dragging, and over 115% no rushing,** going by the first and last thumps that she pairs with beats. If the paired thumps don't keep time either, and one missing tap isn't why, she finds dragging in the slow answer, and rushing or a rest cut short in the quick one.
 - **Every answer gets a verdict that accounts for every tap and beat.** She pairs your taps with her beats, in order and once each. Each tap that's left over is one extra thump, and each beat that's left over is dropped. Any wrong answer that the rules for a missing or odd thump don't cover gets her usual lineup. That its pairs are the ones you meant is only tested.
 - **She blames only what's in the phrase.** A swallowed rest is at one of its rests, and any other mistake is at one of its beats. If she says that you thumped in a rest, you made an extra thump between the paired beats around it.
-- **An extra thump is blamed on the beat that it belongs to,** as under "An extra thump", unless she finds it in a rest. So if it's within 160 ms of a paired thump, she never puts it beside a beat whose thump is further off. Which thumps she finds in a rest is only tested.
+- **An extra thump is blamed on the beat that it belongs to,** as under "An extra thump", unless she finds it in a rest. So if it's less than 160 ms from a paired thump, she never puts it beside a beat whose thump is further off. Which thumps she finds in a rest is only tested.
 
 ### The notebook and her exercises
 

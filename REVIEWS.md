@@ -1,5 +1,7 @@
 # Reviews
 
+Bugs 1, 2, 4, 5 and 6 have since been fixed, and so has the page's width in gap 9. The other findings stand.
+
 ## 2027-01-09, of commit 570f620
 
 Three bugs, and none in crossing off slips or in saving. Times are in milliseconds from the first thump, at Trot. "The first phrase" is BIG APE BIG APE HOO!, with an empty notebook. A notebook in JSON goes in local storage, under `notebook`.
