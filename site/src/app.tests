@@ -40,6 +40,18 @@ test "a steady answer at another tempo is accepted" {
     and detail(tab).starts_with("About 10% quicker")
 }
 
+test "she remarks on a steady tempo from 4% off hers" {
+  (gap, praise): (Int, Text) = each(
+    (616, "About 4% quicker than me, but steady, and steady is what counts."),
+    (620, "Every thump in its place, and right at my tempo."),
+    (660, "Every thump in its place, and right at my tempo."),
+    (664, "About 4% slower than me, but steady, and steady is what counts."),
+  )
+  tab = first_turn()
+  answer(tab, List.filled_by(5, i => i * gap))
+  expect detail(tab) == praise
+}
+
 test "a dropped beat is named, mimicked, played properly and cured" {
   tab = first_turn()
   answer(tab, [0, 640, 1920, 2560])
@@ -119,6 +131,21 @@ test "the mouse, a finger, Enter and a screen reader's click each make one thump
   }
 
   await_verdict(tab)
+  expect headline(tab) == "That's it!"
+}
+
+test "a right click doesn't start her, and adds no thump to an answer" {
+  set_time_limit(120s)
+  tab = open_with("\{}")
+  tab.right_click(css("#pad"))
+  wait(2s)
+  expect headline(tab) == "No rhythm? Nonsense."
+  next_phrase(tab)
+  drum(tab, [0, 640])
+  wait(300ms)
+  tab.right_click(css("#pad"))
+  expect tab.count(css(".dot")) == 2
+  answer(tab, [340, 980, 1620])
   expect headline(tab) == "That's it!"
 }
 

@@ -68,6 +68,22 @@ test "a choice during her verdict waits for the next playing" {
   expect thumps_since(notes) == at_stroll
 }
 
+test "a choice while she's paused waits until the player carries on" {
+  tab = first_turn()
+  drum(tab, [0, 640])
+  tab.hide()
+  tab.show()
+  notes = Speaker.play.calls.size
+  tab.click("Stroll")
+  wait(10s)
+  expect headline(tab) == "I'll wait." and Speaker.play.calls.size == notes
+  tab.click("Carry on")
+  await_turn(tab)
+  expect thumps_since(notes) == at_stroll and tab.count(css(".dot")) == 0
+  answer(tab, at_stroll)
+  expect headline(tab) == "That's it!"
+}
+
 test "a choice in another window doesn't change how this one's answer is judged" {
   tab = open_with("\{}")
   tab.press("space")

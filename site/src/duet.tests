@@ -10,8 +10,8 @@ const part = [8, 10, 12, 13, 14, 24, 25, 26, 28, 30, 32, 34, 36, 37, 38, 40, 42,
 // The duet's first slot comes after sixteen that count it in.
 fn times(slots: [Int]) -> List<Int> { slots.map(slot => (16 + slot) * 320) }
 
-fn start_duet() -> BrowserTab {
-  tab = open_with(`{"bananas":5}`)
+fn start_duet(bananas: Int = 5) -> BrowserTab {
+  tab = open_with(`{"bananas":` + "{bananas}}")
 
   // The player's notes have a time of 0, and this keeps her first one from having it too.
   wait(1s)
@@ -77,6 +77,21 @@ test "a missed beat costs one, and only the thumps that land ring a note" {
   ) == 20
 }
 
+test "it's music from two thirds of the beats, less the thumps to spare" {
+  (slots, applause, count): (List<Int>, Text, Text) = each(
+    (part[..14], "That was music.", "14 of your 21 beats"),
+    (part[..13], "The forest has heard worse.", "13 of your 21 beats"),
+    (
+      part[..14] + [39],
+      "The forest has heard worse.",
+      "14 of your 21 beats, with 1 thump to spare",
+    ),
+  )
+  tab = start_duet(bananas: 4)
+  answer(tab, times(slots))
+  expect headline(tab) == applause and detail(tab) == "You landed {count}."
+}
+
 test "a thump lands from 130 ms either side of its beat, and no further" {
   tab = start_duet()
   due = times(part)
@@ -105,6 +120,29 @@ test "a duet stops when it's told to, or when the tab is hidden" {
   notes = Speaker.play.calls.size
   wait(5s)
   expect headline(tab) == "There you are." and Speaker.play.calls.size == notes
+}
+
+test "an answer that's left for a duet is never judged" {
+  tab = open_with(`{"bananas":4}`)
+  next_phrase(tab)
+  drum(tab, [0, 200])
+  tab.press_in("Play a duet", "enter")
+  expect headline(tab) == "Our duet!"
+  wait(20s)
+  await_verdict(tab)
+  expect tab.count(css(".won")) == 4 and tab.count(css(".habits li")) == 0
+}
+
+test "Start over stops a duet, even if the player then keeps their notebook" {
+  set_time_limit(120s)
+  tab = start_duet(bananas: 4)
+  wait(6s)
+  tab.press_in("Start over", "enter")
+  tab.press("escape")
+  notes = Speaker.play.calls.size
+  wait(5s)
+  expect headline(tab) == "There you are." and Speaker.play.calls.size == notes
+  expect tab.count(css(".lane")) == 0 and tab.count(css(".won")) == 4
 }
 
 test "a key that bounces is one thump in a duet too" {

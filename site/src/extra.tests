@@ -48,3 +48,9 @@ test "an extra thump goes with the next beat from less than 160 ms before it" {
   expect detail(tab) == "An extra thump sneaked in beside {which}“{word}”."
   expect honked_at(tab) == [word]
 }
+
+test "at Stroll, that's from less than 240 ms before it" {
+  (extra, beat): (Int, Text) = each((1681, "second “BIG”"), (1680, "first “APE”"))
+  tab = answered(`{"pacing":{"speed":"stroll"}}`, [0, 960, extra, 1920, 2880, 3840])
+  expect detail(tab) == "An extra thump sneaked in beside the {beat}."
+}

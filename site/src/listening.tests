@@ -51,3 +51,26 @@ test "an answer that's at most one thump short has a prompt verdict" {
   wait(within)
   expect headline(tab) == verdict
 }
+
+test "in a slow answer with a hole, she names the mistake that she places first" {
+  (speed, lesson, taps, verdict, plan): (Text, Text, List<Int>, Text, Text) = each(
+    ("trot", "Nap Nap Nap", [0, 1600, 4800], "Aha. Dragging.", "dragged"),
+    ("stroll", "Nap Nap", [0, 7680], "Aha. Dropped beats.", "dropped a beat"),
+  )
+  tab = turn_with(once_dropped("nap", 0, bananas: 5, speed: speed))
+  expect tab.texts(css(".band")).join(" ") == lesson
+  answer(tab, taps)
+  expect headline(tab) == verdict and tab.texts(css(".plan")) == ["To cure: you {plan} in Nap."]
+}
+
+test "she waits after a lone thump as she would for a hole, and then notes nothing" {
+  (notebook, still_waiting): (Text, Duration) =
+    each(("\{}", 3000ms), (once_dropped("nap", 0, bananas: 5), 5200ms))
+  tab = turn_with(notebook)
+  before = tab.stored(:local, "notebook")
+  drum(tab, [0])
+  wait(still_waiting)
+  expect headline(tab) == "Your turn."
+  wait(150ms)
+  expect headline(tab) == "Just the one?" and tab.stored(:local, "notebook") == before
+}
