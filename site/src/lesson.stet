@@ -11,11 +11,11 @@ import ./rules/answer { Answer }
 import ./rules/cue { Cue }
 import ./rules/duet { Duet, Tally, compose, figures_for_duet }
 import ./rules/exercise { Exercise, invent }
-import ./rules/judge { Verdict }
 import ./rules/mistake { main_mistake }
 import ./rules/notebook { Notebook, Slip }
 import ./rules/phrase { Figure }
 import ./rules/speed { Speed }
+import ./rules/verdict { Verdict }
 import ./sound/speaker { Speaker }
 
 // `mastered` is the figure that this answer finished off, if any, `crossed_off` is the slip that it

@@ -2,12 +2,12 @@
 import ./show { Scene }
 import ../rules/duet { Duet, Player, Tally }
 import ../rules/exercise { Exercise }
-import ../rules/judge { Verdict }
 import ../rules/mistake { Habit, Mistake }
 import ../rules/notebook { Slip }
 import ../rules/phrase { Figure, Phrase }
 import ../rules/speed { Speed }
 import ../rules/steady { her_pulse }
+import ../rules/verdict { Verdict }
 
 pub data Speech { headline: Text, detail: Text }
 

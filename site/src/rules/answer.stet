@@ -1,11 +1,12 @@
 // An answer that's still being played, and when it counts as over.
-import ./judge { Verdict, judge }
+import ./judge { judge }
 import ./phrase { Phrase }
 import ./speed { Speed }
 import ./steady {
   Time, are_times, bounce, her_pulse, is_rising, is_steady, keeps_time, longest_pulse, steady_fit,
   wobble,
 }
+import ./verdict { Verdict }
 
 // That's about twice as many as any phrase has beats.
 const most_taps = 32

@@ -1,12 +1,12 @@
 // What Mabel remembers about a player, which is all that the page saves.
 import json { Json }
 import ./exercise { Exercise }
-import ./judge { Verdict }
 import ./mistake { Fault, Habit, Mistake, is_main, main_mistake }
 import ./pacing { Pacing }
 import ./phrase { Figure, Phrase, figure_slots }
 import ./speed { Speed }
 import ./timing { are_too_fast, is_much_faster }
+import ./verdict { Verdict }
 
 // A mistake, placed by its figure so that it means something in another phrase. Step 4 is the
 // thump that follows the figure.

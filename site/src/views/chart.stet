@@ -1,10 +1,10 @@
 // Works out where everything in the score goes. Positions are percentages of its width.
 import ../rules/exercise { Exercise }
-import ../rules/judge { Verdict }
 import ../rules/mistake { Fault, main_mistake }
 import ../rules/notebook { figure_at_fault }
 import ../rules/phrase { Phrase, figure_slots }
 import ../rules/steady { Pace, her_pulse }
+import ../rules/verdict { Verdict }
 
 pub data Chart {
   description: Text,
