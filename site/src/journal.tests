@@ -1,6 +1,6 @@
 import test_tabs { css, wait }
-import ./sound/speaker { Speaker }
 import ./player { Ear, answer, detail, drum, headline, next_phrase, open_with }
+import ./sound/speaker { Speaker }
 
 with test_tabs, Speaker = Ear {}
 
@@ -34,7 +34,7 @@ test "the notebook counts one slip for each wrong answer, and a right one wins a
   expect tab.count(css(".worry")) == 0 and tab.count(css(".won")) == 1
 }
 
-test "of a missing tap and a stray one, both are marked and the first is noted" {
+test "of a missing tap and an odd one, both are marked and the first is noted" {
   (taps, said, label, counts) = each(
     ([0, 1280, 1700, 2560], "You dropped the first “APE”.", "early", "0 0 1 0 0"),
     ([0, 440, 1280, 2560], "You pounced on the first “APE”", "early", "1 0 0 0 0"),

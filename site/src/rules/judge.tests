@@ -1,7 +1,8 @@
 import random
 import ./helpers { phrases_of_three }
-import ./mistake { Fault, Habit, main_mistake }
+import ./mistake { Fault, Habit, Mistake, main_mistake }
 import ./phrase { Figure }
+import ./steady { without }
 
 // CO CO NUT, NAP shh, FRUIT SA LAD, HOO! Its beats are at 0 1 2 4 8 10 11 12.
 const lunch = Phrase { figures: [:coconut, :nap, :fruit_salad] }
@@ -181,20 +182,20 @@ test "different mistakes in one answer are each counted once" {
   expect faults([0, 640, 1280, 2560, 3520, 3840]) == [(:dropped, 1), (:dropped, 10)]
 }
 
-test "a missing tap and a stray one are two mistakes, and spoil no other tap" {
+test "a missing tap and an odd one are two mistakes, and spoil no other tap" {
   expect faults_in(first_phrase, [0, 1280, 1700, 2560]) == [(:dropped, 2), (:early, 6)]
   expect faults_in(first_phrase, [0, 440, 1280, 2560]) == [(:dropped, 6), (:early, 2)]
   expect faults_in(first_phrase, [0, 840, 1280, 2560]) == [(:dropped, 6), (:late, 2)]
   expect faults_in(first_phrase, [0, 1400, 1860, 2800]) == [(:dropped, 2), (:early, 6)]
 }
 
-test "a stray tap between two unanswered beats goes to the nearer" {
+test "an odd tap between two unanswered beats goes to the nearer" {
   expect faults_in(ape_nap, [0, 1070, 2560]) == [(:dropped, 2), (:early, 4)]
   expect faults_in(ape_nap, [0, 961, 2560]) == [(:dropped, 2), (:early, 4)]
   expect faults_in(ape_nap, [0, 959, 2560]) == [(:dropped, 4), (:late, 2)]
 }
 
-test "beside a stray tap, the others get the tempos and the leeway of a right answer" {
+test "beside an odd tap, the others get the tempos and the leeway of a right answer" {
   expect faults_in(first_phrase, [0, 1088, 1440, 2176]) == [(:dropped, 2), (:early, 6)]
   expect faults_in(first_phrase, [0, 1472, 2400, 2944]) == [(:dropped, 2), (:late, 6)]
   expect faults_in(first_phrase, [0, 1410, 1700, 2560]) == [(:dropped, 2), (:early, 6)]

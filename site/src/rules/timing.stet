@@ -173,7 +173,7 @@ fn accidents(phrase: Phrase, gaps: [Gap], pulse: Int) -> Story {
   var i = 0
   while i < gaps.size {
     gap = gaps[i]
-    if gaps.get(i + 1) is some(next) and is_one_stray_tap(gap, next) {
+    if gaps.get(i + 1) is some(next) and cancel_out(gap, next) {
       story.mistakes.push(mistimed(phrase, gap))
       story.unexplained += square(F64(gap.error + next.error))
       i += 1
@@ -191,7 +191,7 @@ fn accidents(phrase: Phrase, gaps: [Gap], pulse: Int) -> Story {
 
 // A tap that's out of place shortens the gap on one side and lengthens the other, and that's one
 // mistake and not two.
-fn is_one_stray_tap(gap: Gap, next: Gap) -> Bool {
+fn cancel_out(gap: Gap, next: Gap) -> Bool {
   (smaller, larger) =
     (min(gap.error.abs(), next.error.abs()), max(gap.error.abs(), next.error.abs()))
   larger > slack and smaller > slack / 2 and (gap.error + next.error).abs() <= slack
