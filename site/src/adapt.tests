@@ -4,6 +4,7 @@ import ./player {
   Ear, answer, await_turn, await_verdict, detail, headline, next_phrase, open_with, speeds,
   thumps_since,
 }
+import ./rules/samples { at_trot, at_walk }
 import ./sound/speaker { Speaker }
 
 with test_tabs, Speaker = Ear {}
@@ -50,7 +51,7 @@ test "after two wrong answers she says that she's slowing down, and plays at Wal
   notes = Speaker.play.calls.size
   tab.press_in(each("Hear the cure", "Try that again"), "enter")
   await_turn(tab)
-  expect thumps_since(notes) == [0, 800, 1600, 2400, 3200] and news(tab) == ""
+  expect thumps_since(notes) == at_walk and news(tab) == ""
 }
 
 test "her replay of the answer that slowed her is still at Trot, and the news outlasts it" {
@@ -58,7 +59,7 @@ test "her replay of the answer that slowed her is still at Trot, and the news ou
   expect becomes_true(15s, () => headline(tab) == "…and I go like this.")
   notes = Speaker.play.calls.size
   expect becomes_true(15s, () => headline(tab) == "I know just the cure.")
-  expect thumps_since(notes) == [0, 640, 1280, 1920, 2560] and news(tab).starts_with("No hurry.")
+  expect thumps_since(notes) == at_trot and news(tab).starts_with("No hurry.")
 }
 
 test "she goes down to Stroll and no further, and comes back a speed for each three right" {
@@ -79,8 +80,7 @@ test "she goes down to Stroll and no further, and comes back a speed for each th
 
 test "a right answer between two wrong ones keeps her at Trot" {
   tab = open_with("\{}")
-  expect play(tab, [dropped, [0, 640, 1280, 1920, 2560], [0, 640, 1920, 2560, 3200, 3840]])
-    == "Trot Trot Trot"
+  expect play(tab, [dropped, at_trot, [0, 640, 1920, 2560, 3200, 3840]]) == "Trot Trot Trot"
   expect headline(tab) == "Aha. Dropped beats."
 }
 
@@ -105,7 +105,7 @@ test "three hurried answers bring her back up, and earn no banana" {
 
 test "someone who can go no quicker than 400 ms a half beat gets past the first phrase" {
   tab = open_with("\{}")
-  expect play(tab, List.filled(3, [0, 800, 1600, 2400, 3200])) == "Trot Walk Walk"
+  expect play(tab, List.filled(3, at_walk)) == "Trot Walk Walk"
   expect headline(tab) == "Cured!" and tab.count(css(".won")) == 1
 }
 

@@ -1,13 +1,11 @@
 import test_tabs { BrowserTab, becomes_true, css, wait }
-import ./sound/speaker { Speaker }
 import ./player {
   Ear, answer, await_turn, await_verdict, detail, drum, headline, next_phrase, open_with,
 }
+import ./rules/samples { at_trot }
+import ./sound/speaker { Speaker }
 
 with test_tabs, Speaker = Ear {}
-
-// The first phrase is BIG APE BIG APE HOO!
-const right = [0, 640, 1280, 1920, 2560]
 
 fn first_turn() -> BrowserTab {
   tab = open_with("\{}")
@@ -25,7 +23,7 @@ test "she plays, waits as long as it takes, and accepts a right answer" {
   expect tab.texts(css(".shout")) == ["APE"]
   wait(10m)
   expect headline(tab) == "Your turn."
-  answer(tab, right)
+  answer(tab, at_trot)
   expect headline(tab) == "That's it!"
   expect detail(tab) == "Every thump in its place, and right at my tempo."
 }
@@ -64,7 +62,7 @@ test "a dropped beat is named, mimicked, played properly and cured" {
   tab.press_in("Hear the cure", "enter")
   expect detail(tab).starts_with("The beat you dropped keeps coming round")
   await_turn(tab)
-  answer(tab, right)
+  answer(tab, at_trot)
   expect headline(tab) == "Cured!"
   tab.press_in("Next", "enter")
   expect detail(tab) == "I've worked in some Big ape, where you once dropped a beat."
@@ -73,9 +71,9 @@ test "a dropped beat is named, mimicked, played properly and cured" {
 test "drumming along with her isn't part of the answer" {
   tab = open_with("\{}")
   tab.press("space")
-  drum(tab, right.map(time => time + 1600))
+  drum(tab, at_trot.map(time => time + 1600))
   await_turn(tab)
-  answer(tab, right)
+  answer(tab, at_trot)
   expect headline(tab) == "That's it!"
 }
 
@@ -84,7 +82,7 @@ test "a lone thump is a false start, and isn't held against anyone" {
   drum(tab, [0])
   wait(4s)
   expect headline(tab) == "Just the one?"
-  answer(tab, right)
+  answer(tab, at_trot)
   expect headline(tab) == "That's it!"
 }
 
@@ -96,7 +94,7 @@ test "she waits through a long hole in the slowest steady answer" {
 
 test "a late tap doesn't skip the verdict" {
   tab = first_turn()
-  drum(tab, right + [3700])
+  drum(tab, at_trot + [3700])
   expect headline(tab) == "That's it!"
 }
 
@@ -112,7 +110,7 @@ test "a held key is one thump" {
 
 test "a key that bounces is one thump" {
   tab = first_turn()
-  answer(tab, right.flat_map(time => [time, time + 30]))
+  answer(tab, at_trot.flat_map(time => [time, time + 30]))
   expect headline(tab) == "That's it!" and tab.count(css(".dot")) == 5
 }
 
@@ -155,7 +153,7 @@ test "hearing it again forgets a half-played answer, and gives the space bar bac
   tab.press_in("Hear it again", "space")
   expect headline(tab) == "Listen: Big ape." and tab.is_focused(css("#pad"))
   await_turn(tab)
-  answer(tab, right)
+  answer(tab, at_trot)
   expect headline(tab) == "That's it!"
 }
 
@@ -165,7 +163,7 @@ test "a wrong answer can be tried again" {
   expect headline(tab) == "Aha. Rushing."
   tab.press_in("Try that again", "enter")
   await_turn(tab)
-  answer(tab, right)
+  answer(tab, at_trot)
   expect headline(tab) == "That's it!"
 }
 

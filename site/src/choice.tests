@@ -4,12 +4,10 @@ import ./player {
   Ear, answer, await_turn, await_verdict, drum, headline, next_phrase, open_with, speeds,
   thumps_since,
 }
+import ./rules/samples { at_stroll, at_trot, at_walk }
 import ./sound/speaker { Speaker }
 
 with test_tabs, Speaker = Ear {}
-
-const at_trot = [0, 640, 1280, 1920, 2560]
-const at_stroll = [0, 960, 1920, 2880, 3840]
 
 fn first_turn() -> BrowserTab {
   tab = open_with("\{}")
@@ -25,7 +23,7 @@ test "a new player starts at Trot, and a choice is saved without starting anythi
   tab.reload()
   expect speeds(tab) == ["Walk", "Walk"]
   next_phrase(tab)
-  expect thumps_since(0) == [0, 800, 1600, 2400, 3200]
+  expect thumps_since(0) == at_walk
 }
 
 test "choosing during an answer forgets it and plays the phrase again, and is never a thump" {

@@ -3,6 +3,7 @@ import test_tabs { BrowserTab, becomes_true, css, wait }
 import ./player {
   Ear, answer, await_turn, detail, drum, headline, next_phrase, open_with, thumps_since,
 }
+import ./rules/samples { at_stroll, at_walk }
 import ./sound/speaker { Speaker }
 
 with test_tabs, Speaker = Ear {}
@@ -21,8 +22,8 @@ fn answered_at(speed: Str, taps: [Int]) -> BrowserTab {
 }
 
 test "at Walk she plays a half beat in 400 ms, and that's her tempo" {
-  tab = answered_at("walk", [0, 800, 1600, 2400, 3200])
-  expect thumps_since(0) == [0, 800, 1600, 2400, 3200]
+  tab = answered_at("walk", at_walk)
+  expect thumps_since(0) == at_walk
   expect detail(tab) == "Every thump in its place, and right at my tempo."
   expect tab.count(css(".won")) == 1
 }
@@ -72,7 +73,7 @@ test "a lone thump at Stroll is forgotten, and the next try is still judged at S
   drum(tab, [0])
   wait(5s)
   expect headline(tab) == "Just the one?"
-  answer(tab, [0, 960, 1920, 2880, 3840])
+  answer(tab, at_stroll)
   expect headline(tab) == "That's it!"
 }
 
@@ -89,7 +90,7 @@ test "her proper replay is at the speed of the playing" {
   expect becomes_true(15s, () => headline(tab) == "…and I go like this.")
   notes = Speaker.play.calls.size
   expect becomes_true(15s, () => headline(tab) == "I know just the cure.")
-  expect thumps_since(notes) == [0, 960, 1920, 2880, 3840]
+  expect thumps_since(notes) == at_stroll
 }
 
 test "a duet's thump lands within 162 ms at Walk and 195 at Stroll, and no further" {

@@ -2,12 +2,10 @@
 // the notes that the speaker is given after that are heard in time.
 import test_tabs { BrowserTab, css, wait }
 import ./player { Ear, answer, await_turn, headline, next_phrase, open_with, thumps_since }
+import ./rules/samples { at_trot }
 import ./sound/speaker { Speaker }
 
 with test_tabs, Speaker = Ear {}
-
-// The first phrase is BIG APE BIG APE HOO!
-const right = [0, 640, 1280, 1920, 2560]
 
 // Returns how many notes the speaker had been given when the finger lifted.
 fn hold(tab: BrowserTab, time: Int) -> Int {
@@ -24,8 +22,8 @@ test "however long Start is held, her whole phrase follows, and a copy of it is 
   tab.set_frame_rate(4)
   notes = hold(tab, each(100, 1400, 2000, 3000))
   await_turn(tab)
-  expect thumps_since(notes) == right
-  answer(tab, right)
+  expect thumps_since(notes) == at_trot
+  answer(tab, at_trot)
   expect headline(tab) == "That's it!"
 }
 
@@ -38,7 +36,7 @@ fn offering(offer: Offer) -> BrowserTab {
   if offer != :start { next_phrase(tab) }
   match offer {
     :start => {}
-    :next => answer(tab, right)
+    :next => answer(tab, at_trot)
     :cure => answer(tab, [0, 640, 1920, 2560])
     :carry_on => {
       tab.hide()
@@ -108,5 +106,5 @@ test "an interrupted touch starts nothing, and two fingers or a finger and a key
   wait(2s)
   tab.finger_up()
   await_turn(tab)
-  expect thumps_since(0) == right and Speaker.play.calls.size == right.size
+  expect thumps_since(0) == at_trot and Speaker.play.calls.size == at_trot.size
 }

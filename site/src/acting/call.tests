@@ -1,8 +1,7 @@
 import ./show { Sound }
 import ../rules/mistake { Fault }
 import ../rules/notebook { Slip }
-
-const lunch = Phrase { figures: [:coconut, :nap] }
+import ../rules/samples { coconut_nap }
 
 fn times(show: Show, sound: Sound) -> List<Int> {
   show.notes.filter(note => note.sound == sound).map(note => note.at - lead_in)
@@ -10,13 +9,17 @@ fn times(show: Show, sound: Sound) -> List<Int> {
 
 fn cure(fault: Fault, speed: Speed = :trot) -> Show {
   call(
-    Exercise { phrase: lunch, purpose: :cure, target: Slip { fault, figure: :coconut, step: 1 } },
+    Exercise {
+      phrase: coconut_nap,
+      purpose: :cure,
+      target: Slip { fault, figure: :coconut, step: 1 },
+    },
     speed,
   )
 }
 
 test "she thumps each beat and hushes each rest, at her own tempo" {
-  show = call(Exercise { phrase: lunch, purpose: :lesson(:nap), target: none }, :trot)
+  show = call(Exercise { phrase: coconut_nap, purpose: :lesson(:nap), target: none }, :trot)
   expect times(show, :thump) == [0, 320, 640, 1280, 2560]
   expect times(show, :shh) == [1920]
   expect times(show, :shaker) == []

@@ -1,21 +1,22 @@
 import ./show { Scene, Sound }
 
-const lunch = Phrase { figures: [:big_ape, :coconut, :nap, :big_ape] }
+// BIG APE, CO CO NUT, NAP shh, BIG APE, HOO! She never replays all of it.
+const long_phrase = Phrase { figures: [:big_ape, :coconut, :nap, :big_ape] }
 
 // The gaps between the thumps of one scene.
 fn gaps(fault: Fault, slot: Int, scene: Scene = :mimicking, speed: Speed = :trot) -> List<Int> {
-  show = parody(lunch, Mistake { fault, slot }, speed)
+  show = parody(long_phrase, Mistake { fault, slot }, speed)
   thumps = show.notes.filter(note => note.sound == :thump and show.pose_at(note.at).scene == scene)
   List.filled_by(thumps.size - 1, i => thumps[i + 1].at - thumps[i].at)
 }
 
 fn has_sound(fault: Fault, slot: Int, sound: Sound) -> Bool {
-  parody(lunch, Mistake { fault, slot }, :trot).notes.any(note => note.sound == sound)
+  parody(long_phrase, Mistake { fault, slot }, :trot).notes.any(note => note.sound == sound)
 }
 
 test "she replays only the troublesome part, and then plays it properly" {
-  expect excerpt(lunch, Mistake { fault: :rest_cut_short, slot: 10 }) == (4, 12)
-  expect excerpt(lunch, Mistake { fault: :dropped, slot: 0 }) == (0, 8)
+  expect excerpt(long_phrase, Mistake { fault: :rest_cut_short, slot: 10 }) == (4, 12)
+  expect excerpt(long_phrase, Mistake { fault: :dropped, slot: 0 }) == (0, 8)
   expect gaps(:rest_cut_short, 10, scene: :modeling) == [320, 320, 640, 1280]
 }
 

@@ -1,5 +1,4 @@
-const two_naps = Phrase { figures: [:nap, :nap] }
-const two_apes = Phrase { figures: [:big_ape, :big_ape] }
+import ./samples { two_apes, two_naps }
 
 fn answer_of(times: [Int], speed: Speed = :trot) -> Answer {
   var answer = Answer(speed)

@@ -1,8 +1,7 @@
 import random
 import ./helpers { answer, exact_taps, flawless, play_right }
 import ./judge { judge }
-
-const lunch = Phrase { figures: [:coconut, :nap, :fruit_salad] }
+import ./samples { lunch }
 
 fn after(taps: [Int]) -> Notebook {
   var notebook = flawless(6)

@@ -2,22 +2,14 @@ import random
 import ./helpers { phrases_of_three }
 import ./mistake { Fault, Habit, Mistake, main_mistake }
 import ./phrase { Figure }
+import ./samples { coconut_nap, lunch, two_apes, two_naps }
 import ./steady { without }
-
-// CO CO NUT, NAP shh, FRUIT SA LAD, HOO! Its beats are at 0 1 2 4 8 10 11 12.
-const lunch = Phrase { figures: [:coconut, :nap, :fruit_salad] }
-
-// BIG APE BIG APE HOO! She plays it at 0 640 1280 1920 2560.
-const first_phrase = Phrase { figures: [:big_ape, :big_ape] }
 
 // BIG APE NAP shh HOO! She plays it at 0 640 1280 2560.
 const ape_nap = Phrase { figures: [:big_ape, :nap] }
 
 // NAP shh BIG APE HOO! She plays it at 0 1280 1920 2560.
 const nap_ape = Phrase { figures: [:nap, :big_ape] }
-
-// NAP shh NAP shh HOO! She plays it at 0 1280 2560.
-const two_naps = Phrase { figures: [:nap, :nap] }
 
 fn faults(taps: [Int]) -> List<(Fault, Int)> { faults_in(lunch, taps) }
 
@@ -63,7 +55,7 @@ test "a missing first or last tap is one mistake too" {
 }
 
 test "in an even run of beats, she blames the last for a missing end" {
-  expect faults_in(first_phrase, [0, 640, 1280, 1920]) == [(:dropped, 8)]
+  expect faults_in(two_apes, [0, 640, 1280, 1920]) == [(:dropped, 8)]
 }
 
 test "a missing tap that's skipped over, with no gap left for it, doesn't spoil the rest" {
@@ -97,7 +89,7 @@ test "beside an odd thump, the others may be 100 ms from hers and no more" {
 
 test "a slip that's carried on from has no odd thump, and nor has a right answer" {
   expect faults_in(nap_ape, [0, 1280, 1680, 2320]) == [(:early, 6)]
-  expect faults_in(first_phrase, [0, 640, 1390, 1920, 2560]) == []
+  expect faults_in(two_apes, [0, 640, 1390, 1920, 2560]) == []
 }
 
 test "coming in early and carrying on from there is one mistake" {
@@ -130,7 +122,7 @@ test "a tap that she finds in a rest stays there, however soon the next one come
 }
 
 test "thumps in a hesitation before NAP aren't in the rest that comes after it" {
-  expect faults_in(Phrase { figures: [:coconut, :nap] }, [0, 320, 640, 1700, 2000, 2800, 4080])
+  expect faults_in(coconut_nap, [0, 320, 640, 1700, 2000, 2800, 4080])
     == [(:extra, 2), (:extra, 2), (:late, 4)]
 }
 
@@ -140,8 +132,8 @@ test "a tempo that slides is one mistake" {
 }
 
 test "a hurried answer that eases off is too fast, and a slow one that picks up is too slow" {
-  expect faults_in(first_phrase, [0, 440, 910, 1400, 1920]) == [(:too_fast, 8)]
-  expect faults_in(first_phrase, [0, 960, 1870, 2730, 3520]) == [(:too_slow, 8)]
+  expect faults_in(two_apes, [0, 440, 910, 1400, 1920]) == [(:too_fast, 8)]
+  expect faults_in(two_apes, [0, 960, 1870, 2730, 3520]) == [(:too_slow, 8)]
 }
 
 test "no tap of a hurried answer is late, and no tap of a slow one is early" {
@@ -153,8 +145,8 @@ test "no tap of a hurried answer is late, and no tap of a slow one is early" {
 
 test "a hurried answer with a missing tap has two mistakes, and she names the dropped beat" {
   taps = [0, 440, 1400, 1920]
-  expect faults_in(first_phrase, taps) == [(:dropped, 4), (:too_fast, 8)]
-  expect main_mistake(judge(first_phrase, taps).mistakes)?.fault == :dropped
+  expect faults_in(two_apes, taps) == [(:dropped, 4), (:too_fast, 8)]
+  expect main_mistake(judge(two_apes, taps).mistakes)?.fault == :dropped
 }
 
 test "an answer that's only short of a rest has swallowed it, and isn't rushed" {
@@ -164,17 +156,17 @@ test "an answer that's only short of a rest has swallowed it, and isn't rushed" 
 }
 
 test "from 85% to 115% of her time, a tempo may slide either way" {
-  expect faults_in(first_phrase, [0, 520, 1160, 1920, 2800]) == [(:slowing_down, 8)]
-  expect faults_in(first_phrase, [0, 760, 1400, 1920, 2320]) == [(:speeding_up, 8)]
+  expect faults_in(two_apes, [0, 520, 1160, 1920, 2800]) == [(:slowing_down, 8)]
+  expect faults_in(two_apes, [0, 760, 1400, 1920, 2320]) == [(:speeding_up, 8)]
 }
 
 test "exactly 85% and 115% of her time aren't far from it, and a millisecond beyond is" {
-  expect faults_in(first_phrase, [0, 544, 1088, 1632, 2176]) == []
-  expect faults_in(first_phrase, [0, 736, 1472, 2208, 2944]) == []
-  expect faults_in(first_phrase, [0, 400, 900, 1490, 2176]) == [(:slowing_down, 8)]
-  expect faults_in(first_phrase, [0, 400, 900, 1490, 2175]) == [(:too_fast, 4)]
-  expect faults_in(first_phrase, [0, 880, 1660, 2350, 2944]) == [(:speeding_up, 8)]
-  expect faults_in(first_phrase, [0, 880, 1660, 2350, 2945]) == [(:too_slow, 4)]
+  expect faults_in(two_apes, [0, 544, 1088, 1632, 2176]) == []
+  expect faults_in(two_apes, [0, 736, 1472, 2208, 2944]) == []
+  expect faults_in(two_apes, [0, 400, 900, 1490, 2176]) == [(:slowing_down, 8)]
+  expect faults_in(two_apes, [0, 400, 900, 1490, 2175]) == [(:too_fast, 4)]
+  expect faults_in(two_apes, [0, 880, 1660, 2350, 2944]) == [(:speeding_up, 8)]
+  expect faults_in(two_apes, [0, 880, 1660, 2350, 2945]) == [(:too_slow, 4)]
 }
 
 test "different mistakes in one answer are each counted once" {
@@ -183,10 +175,10 @@ test "different mistakes in one answer are each counted once" {
 }
 
 test "a missing tap and an odd one are two mistakes, and spoil no other tap" {
-  expect faults_in(first_phrase, [0, 1280, 1700, 2560]) == [(:dropped, 2), (:early, 6)]
-  expect faults_in(first_phrase, [0, 440, 1280, 2560]) == [(:dropped, 6), (:early, 2)]
-  expect faults_in(first_phrase, [0, 840, 1280, 2560]) == [(:dropped, 6), (:late, 2)]
-  expect faults_in(first_phrase, [0, 1400, 1860, 2800]) == [(:dropped, 2), (:early, 6)]
+  expect faults_in(two_apes, [0, 1280, 1700, 2560]) == [(:dropped, 2), (:early, 6)]
+  expect faults_in(two_apes, [0, 440, 1280, 2560]) == [(:dropped, 6), (:early, 2)]
+  expect faults_in(two_apes, [0, 840, 1280, 2560]) == [(:dropped, 6), (:late, 2)]
+  expect faults_in(two_apes, [0, 1400, 1860, 2800]) == [(:dropped, 2), (:early, 6)]
 }
 
 test "an odd tap between two unanswered beats goes to the nearer" {
@@ -196,10 +188,10 @@ test "an odd tap between two unanswered beats goes to the nearer" {
 }
 
 test "beside an odd tap, the others get the tempos and the leeway of a right answer" {
-  expect faults_in(first_phrase, [0, 1088, 1440, 2176]) == [(:dropped, 2), (:early, 6)]
-  expect faults_in(first_phrase, [0, 1472, 2400, 2944]) == [(:dropped, 2), (:late, 6)]
-  expect faults_in(first_phrase, [0, 1410, 1700, 2560]) == [(:dropped, 2), (:early, 6)]
-  expect faults_in(first_phrase, [0, 1411, 1700, 2560]) == [(:dropped, 2), (:early, 6), (:late, 8)]
+  expect faults_in(two_apes, [0, 1088, 1440, 2176]) == [(:dropped, 2), (:early, 6)]
+  expect faults_in(two_apes, [0, 1472, 2400, 2944]) == [(:dropped, 2), (:late, 6)]
+  expect faults_in(two_apes, [0, 1410, 1700, 2560]) == [(:dropped, 2), (:early, 6)]
+  expect faults_in(two_apes, [0, 1411, 1700, 2560]) == [(:dropped, 2), (:early, 6), (:late, 8)]
 }
 
 test "a tap between two answered beats isn't taken past them for a try at a missed one" {
@@ -273,7 +265,7 @@ test "a shaky player at a very different tempo is told so, and never the opposit
     (240, Habit.rushing, Habit.dragging),
     (430, :dragging, :rushing),
   ] {
-    for phrase in List.filled(400, first_phrase) + phrases_of_three() {
+    for phrase in List.filled(400, two_apes) + phrases_of_three() {
       verdict = judge(phrase, played(phrase, pulse).map(time => time + rng.between(-45, 45)))
       expect main_mistake(verdict.mistakes)?.fault.habit == habit
       expect verdict.mistakes.all(mistake => mistake.fault.habit != opposite)

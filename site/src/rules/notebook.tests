@@ -1,7 +1,6 @@
 import ./helpers { answer, flawless, play_right }
 import ./judge { judge }
-
-const lunch = Phrase { figures: [:coconut, :nap] }
+import ./samples { at_trot, coconut_nap, dropped_ape, two_apes }
 
 test "two right answers master a figure, and then she teaches the next" {
   expect flawless(1).mastered().is_empty() and flawless(1).learning() == :big_ape
@@ -12,39 +11,37 @@ test "two right answers master a figure, and then she teaches the next" {
 
 test "a right answer without the new figure wins no banana" {
   var notebook = flawless(6)
-  play_right(edit notebook, lunch)
+  play_right(edit notebook, coconut_nap)
   expect notebook.bananas == 6
 }
 
 test "a mistake is her worry until the next right answer, and stays in the tally" {
   var notebook = flawless(4)
   for _ in 0..2 {
-    notebook.record(lunch, judge(lunch, [0, 320, 640, 1280, 1920]))
+    notebook.record(coconut_nap, judge(coconut_nap, [0, 320, 640, 1280, 1920]))
   }
 
   expect notebook.worry == Slip { fault: :rest_cut_short, figure: :nap, step: 2 }
-  play_right(edit notebook, lunch)
+  play_right(edit notebook, coconut_nap)
   expect notebook.worry is none
   expect Habit.all.map(habit => notebook.times_caught(habit)) == [0, 0, 0, 2, 0]
 }
 
 test "a mistake on the join between figures goes to the one that caused it" {
-  expect slip_of(lunch, Mistake { fault: :early, slot: 4 })
+  expect slip_of(coconut_nap, Mistake { fault: :early, slot: 4 })
     == Slip { fault: :early, figure: :coconut, step: 4 }
-  expect slip_of(lunch, Mistake { fault: :dropped, slot: 4 })
+  expect slip_of(coconut_nap, Mistake { fault: :dropped, slot: 4 })
     == Slip { fault: :dropped, figure: :nap, step: 0 }
-  expect slip_of(lunch, Mistake { fault: :dropped, slot: 8 })
+  expect slip_of(coconut_nap, Mistake { fault: :dropped, slot: 8 })
     == Slip { fault: :dropped, figure: :nap, step: 4 }
 }
 
 test "a notebook reads back, unless its worry was never written down" {
   var notebook = flawless(4)
-  notebook.record(lunch, judge(lunch, [0, 640, 1280, 2560]))
+  notebook.record(coconut_nap, judge(coconut_nap, [0, 640, 1280, 2560]))
   expect json.try_decode<Notebook>(json.encode(notebook)) == notebook
   expect json.try_decode<Notebook>(`{"worry":{"fault":"early","figure":"nap","step":4}}`) is none
 }
-
-const two_apes = Phrase { figures: [:big_ape, :big_ape] }
 
 // What she notes of an answer at Trot, and whether it counts as a right one.
 fn counted(phrase: Phrase, taps: [Int]) -> (Habit?, Bool) {
@@ -63,7 +60,7 @@ test "a wrong answer counts as right only if it's noted as rushing, and under 85
   expect counted(two_apes, [0, 544, 880, 1632, 2175]) == (some(:rushing), true)
   expect counted(two_apes, [0, 544, 880, 1632, 2176]) == (some(:rushing), false)
   expect counted(two_apes, [0, 640, 1100, 1920, 2560]) == (some(:rushing), false)
-  expect counted(lunch, [0, 320, 640, 1280, 1920]) == (some(:swallowing), false)
+  expect counted(coconut_nap, [0, 320, 640, 1280, 1920]) == (some(:swallowing), false)
 }
 
 test "a choice starts the count afresh, even if it's the speed that she has already" {
@@ -92,9 +89,7 @@ test "a notebook from before there were speeds reads as it was, at Trot" {
   expect flawless(9).pacing == Pacing(:trot)
 }
 
-const dropped_ape = Slip { fault: :dropped, figure: :big_ape, step: 2 }
 const ape_lesson = Exercise { phrase: two_apes, purpose: :lesson(:big_ape), target: dropped_ape }
-const right = [0, 640, 1280, 1920, 2560]
 const without_ape = [0, 1280, 1920, 2560]
 
 fn with_dropped_ape() -> Notebook {
@@ -105,33 +100,33 @@ fn with_dropped_ape() -> Notebook {
 
 test "only a right answer to a lesson crosses its slip off, and only once" {
   var notebook = with_dropped_ape()
-  expect answer(edit notebook, Exercise { ..ape_lesson, purpose: :cure }, right) is none
-  expect answer(edit notebook, Exercise { ..ape_lesson, target: none }, right) is none
+  expect answer(edit notebook, Exercise { ..ape_lesson, purpose: :cure }, at_trot) is none
+  expect answer(edit notebook, Exercise { ..ape_lesson, target: none }, at_trot) is none
   expect answer(edit notebook, ape_lesson, [0, 400, 800, 1200, 1600]) is none
   expect notebook.crossed_off.is_empty()
 
-  expect answer(edit notebook, ape_lesson, right) == dropped_ape
-  expect answer(edit notebook, ape_lesson, right) is none
+  expect answer(edit notebook, ape_lesson, at_trot) == dropped_ape
+  expect answer(edit notebook, ape_lesson, at_trot) is none
   expect notebook.crossed_off.keys() == [dropped_ape] and notebook.slips.size == 2
 }
 
 test "a slip that has been erased isn't crossed off" {
   var notebook = Notebook()
-  expect answer(edit notebook, ape_lesson, right) is none and notebook.crossed_off.is_empty()
+  expect answer(edit notebook, ape_lesson, at_trot) is none and notebook.crossed_off.is_empty()
 }
 
 test "a slip that she notes again is open again, and can be crossed off again" {
   var notebook = with_dropped_ape()
-  expect answer(edit notebook, ape_lesson, right) == dropped_ape
+  expect answer(edit notebook, ape_lesson, at_trot) == dropped_ape
   expect answer(edit notebook, ape_lesson, without_ape) is none
   expect notebook.crossed_off.is_empty() and notebook.worry == dropped_ape
-  expect answer(edit notebook, ape_lesson, right) == dropped_ape
+  expect answer(edit notebook, ape_lesson, at_trot) == dropped_ape
   expect notebook.slips.size == 1 and notebook.times_caught(:dropping) == 2
 }
 
 test "what's crossed off reads back, unless it's her worry or was never written down" {
   var notebook = with_dropped_ape()
-  expect answer(edit notebook, ape_lesson, right) == dropped_ape
+  expect answer(edit notebook, ape_lesson, at_trot) == dropped_ape
   expect json.try_decode<Notebook>(json.encode(notebook)) == notebook
 
   slip = json.encode(dropped_ape)
