@@ -1,5 +1,6 @@
 // How she slows down, and comes back.
 import test_tabs { BrowserTab, becomes_true, css, wait }
+import ./notebooks { saved }
 import ./player {
   Ear, answer, await_turn, await_verdict, detail, headline, next_phrase, open_with, speeds,
   thumps_since,
@@ -38,7 +39,7 @@ fn echo(tab: BrowserTab, times: Int) -> Text {
 }
 
 fn slowed() -> BrowserTab {
-  tab = open_with("\{}")
+  tab = open_with(saved())
   expect play(tab, [dropped]) == "Trot" and news(tab) == ""
   expect play(tab, [dropped]) == "Walk"
   tab
@@ -79,19 +80,19 @@ test "she goes down to Stroll and no further, and comes back a speed for each th
 }
 
 test "a right answer between two wrong ones keeps her at Trot" {
-  tab = open_with("\{}")
+  tab = open_with(saved())
   expect play(tab, [dropped, at_trot, [0, 640, 1920, 2560, 3200, 3840]]) == "Trot Trot Trot"
   expect headline(tab) == "Aha. Dropped beats."
 }
 
 test "right answers never make her quicker than the choice" {
-  tab = open_with("\{}")
+  tab = open_with(saved())
   tab.press_in("Walk", "enter")
   expect echo(tab, 3) == "Walk Walk Walk" and tab.count(css(".won")) == 3 and news(tab) == ""
 }
 
 test "hurried answers are noted as rushing, but don't slow her down" {
-  tab = open_with("\{}")
+  tab = open_with(saved())
   expect play(tab, List.filled(2, [0, 400, 800, 1200, 1600])) == "Trot Trot"
   expect tab.texts(css(".habits b")) == ["2", "0", "0", "0", "0"]
 }
@@ -104,7 +105,7 @@ test "three hurried answers bring her back up, and earn no banana" {
 }
 
 test "someone who can go no quicker than 400 ms a half beat gets past the first phrase" {
-  tab = open_with("\{}")
+  tab = open_with(saved())
   expect play(tab, List.filled(3, at_walk)) == "Trot Walk Walk"
   expect headline(tab) == "Cured!" and tab.count(css(".won")) == 1
 }
@@ -120,7 +121,7 @@ test "choosing Trot again brings her back to it, and she takes back her news" {
 
 test "the count and her speed outlast a reload, and starting over goes back to Trot" {
   set_time_limit(120s)
-  tab = open_with("\{}")
+  tab = open_with(saved())
   expect play(tab, [dropped]) == "Trot"
   tab.reload()
   expect play(tab, [dropped]) == "Walk"
@@ -133,7 +134,7 @@ test "the count and her speed outlast a reload, and starting over goes back to T
 }
 
 test "tabs that answer at once share the count, and an answer at her old speed isn't counted" {
-  tabs = List.filled_by(4, _ => open_with("\{}"))
+  tabs = List.filled_by(4, _ => open_with(saved()))
   for tab in tabs { next_phrase(tab) }
   for gap in [640ms, 1280ms, 640ms, 5s] {
     for tab in tabs { tab.press("space") }

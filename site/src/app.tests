@@ -1,4 +1,5 @@
 import test_tabs { BrowserTab, becomes_true, css, wait }
+import ./notebooks { saved }
 import ./player {
   Ear, answer, await_turn, await_verdict, detail, drum, headline, next_phrase, open_with,
 }
@@ -8,13 +9,13 @@ import ./sound/speaker { Speaker }
 with test_tabs, Speaker = Ear {}
 
 fn first_turn() -> BrowserTab {
-  tab = open_with("\{}")
+  tab = open_with(saved())
   next_phrase(tab)
   tab
 }
 
 test "she plays, waits as long as it takes, and accepts a right answer" {
-  tab = open_with("\{}")
+  tab = open_with(saved())
   expect headline(tab) == "No rhythm? Nonsense."
   tab.press_in("Start", "enter")
   wait(1550ms)
@@ -69,7 +70,7 @@ test "a dropped beat is named, mimicked, played properly and cured" {
 }
 
 test "drumming along with her isn't part of the answer" {
-  tab = open_with("\{}")
+  tab = open_with(saved())
   tab.press("space")
   drum(tab, at_trot.map(time => time + 1600))
   await_turn(tab)
@@ -134,7 +135,7 @@ test "the mouse, a finger, Enter and a screen reader's click each make one thump
 
 test "a right click doesn't start her, and adds no thump to an answer" {
   set_time_limit(120s)
-  tab = open_with("\{}")
+  tab = open_with(saved())
   tab.right_click(css("#pad"))
   wait(2s)
   expect headline(tab) == "No rhythm? Nonsense."

@@ -1,5 +1,6 @@
 // Choosing a speed.
 import test_tabs { BrowserTab, css, open_tab, wait }
+import ./notebooks { from_before_speeds, saved }
 import ./player {
   Ear, answer, await_turn, await_verdict, drum, headline, next_phrase, open_with, speeds,
   thumps_since,
@@ -10,13 +11,13 @@ import ./sound/speaker { Speaker }
 with test_tabs, Speaker = Ear {}
 
 fn first_turn() -> BrowserTab {
-  tab = open_with("\{}")
+  tab = open_with(saved())
   next_phrase(tab)
   tab
 }
 
 test "a new player starts at Trot, and a choice is saved without starting anything" {
-  tab = open_with("\{}")
+  tab = open_with(saved())
   expect speeds(tab) == ["Trot", "Trot"]
   tab.click("Walk")
   expect speeds(tab) == ["Walk", "Walk"] and headline(tab) == "No rhythm? Nonsense."
@@ -46,7 +47,7 @@ test "choosing during an answer forgets it and plays the phrase again, and is ne
 }
 
 test "choosing while she plays starts the same phrase again, however long it is" {
-  tab = open_with(`{"bananas":1}`)
+  tab = open_with(saved(bananas: 1))
   tab.press("space")
   wait(2s)
   notes = Speaker.play.calls.size
@@ -83,7 +84,7 @@ test "a choice while she's paused waits until the player carries on" {
 }
 
 test "a choice in another window doesn't change how this one's answer is judged" {
-  tab = open_with("\{}")
+  tab = open_with(saved())
   tab.press("space")
   if each(true, false) { await_turn(tab) }
   open_tab("/").click("Stroll")
@@ -97,7 +98,7 @@ test "a choice in another window doesn't change how this one's answer is judged"
 }
 
 test "no speed can be chosen until a duet ends or is stopped" {
-  tab = open_with(`{"bananas":4}`)
+  tab = open_with(saved(bananas: 4))
   tab.click("Play a duet")
   expect ["Trot", "Walk", "Stroll"].all(name => tab.is_disabled(name))
   if each(true, false) {
@@ -112,7 +113,7 @@ test "no speed can be chosen until a duet ends or is stopped" {
 }
 
 test "a duet keeps its speed through a choice in another window" {
-  tab = open_with(`{"bananas":4}`)
+  tab = open_with(saved(bananas: 4))
   tab.click("Play a duet")
   open_tab("/").click("Stroll")
   drum(tab, [24 * 320, 26 * 320 + 131])
@@ -120,8 +121,7 @@ test "a duet keeps its speed through a choice in another window" {
 }
 
 test "a notebook from before there were speeds opens at Trot, with nothing lost" {
-  slip = `{"fault":"rest_cut_short","figure":"nap","step":2}`
-  tab = open_with(`{"bananas":9,"slips":[[` + slip + `,3]],"worry":` + slip + "}")
+  tab = open_with(from_before_speeds)
   expect speeds(tab) == ["Trot", "Trot"] and tab.count(css(".won")) == 9
   expect tab.texts(css(".habits b")) == ["0", "0", "0", "3", "0"]
   next_phrase(tab)

@@ -1,29 +1,30 @@
 // How slips are crossed off, and opened again.
+import json
 import test_tabs { BrowserTab, css, open_tab, wait }
+import ./notebooks { from_before_crossing_off, saved }
 import ./player {
   Ear, answer, await_turn, detail, headline, next_phrase, open_with, speeds, thumps_since,
 }
+import ./rules/notebook { Notebook, Slip }
+import ./rules/samples { dropped_ape, dropped_nap, early_ape }
+import ./rules/speed { Speed }
 import ./sound/speaker { Speaker }
 
 with test_tabs, Speaker = Ear {}
 
-const early_coconut = `{"fault":"early","figure":"coconut","step":1}`
-const dropped_nap = `{"fault":"dropped","figure":"nap","step":0}`
-const dropped_ape = `{"fault":"dropped","figure":"big_ape","step":2}`
-const early_ape = `{"fault":"early","figure":"big_ape","step":2}`
+const early_coconut = Slip { fault: :early, figure: :coconut, step: 1 }
 
 // BIG APE CO CO NUT HOO!
 const ape_coconut = [0, 640, 1280, 1600, 1920, 2560]
-
-// Opens a notebook that has these fields, and has each of these slips once.
-fn open_noted(fields: Str, slips: [Str]) -> BrowserTab {
-  open_with("\{{fields},\"slips\":[{slips.map(slip => "[{slip},1]").join(",")}]}")
-}
 
 fn progress(tab: BrowserTab) -> Text { tab.texts(css(".progress")).join("") }
 fn crossing_off(tab: BrowserTab) -> Text { tab.texts(css(".crossing-off")).join("") }
 fn counts(tab: BrowserTab) -> Text { tab.texts(css(".habits b")).join(" ") }
 fn figures(tab: BrowserTab) -> Text { tab.texts(css(".band")).join(", ") }
+
+fn saved_as_crossed_off(tab: BrowserTab) -> List<Slip> {
+  json.decode<Notebook>(tab.stored(:local, "notebook") else "").crossed_off.keys()
+}
 
 // Listens to her next phrase, and returns the times of its thumps.
 fn hear_next(tab: BrowserTab) -> List<Int> {
@@ -33,15 +34,14 @@ fn hear_next(tab: BrowserTab) -> List<Int> {
 }
 
 // Her luck is the same on every run, so the two orders have her pick each slip.
-fn either_order(a: Str, b: Str) -> List<Str> {
+fn either_order(a: Slip, b: Slip) -> List<Slip> {
   if each(false, true) { [a, b] } else { [b, a] }
 }
 
 test "a right answer to a lesson crosses off its slip, and the next lesson goes to the other" {
-  speed = each("trot", "stroll")
-  tab = open_noted(
-    "\"bananas\":9,\"pacing\":\{\"choice\":\"{speed}\",\"speed\":\"{speed}\"}",
-    either_order(early_coconut, dropped_nap),
+  choice = each(Speed.trot, :stroll)
+  tab = open_with(
+    saved(bananas: 9, slips: either_order(early_coconut, dropped_nap), choice: choice)
   )
   expect progress(tab) == "Slips crossed off: 0 of 2"
   taps = hear_next(tab)
@@ -51,7 +51,7 @@ test "a right answer to a lesson crosses off its slip, and the next lesson goes 
     ("Nap", "Coconut", "dropped a beat")
   }
 
-  expect figures(tab) == (if speed == "trot" { "Mango, {first}, Mango" } else { "{first}, Mango" })
+  expect figures(tab) == (if choice == :trot { "Mango, {first}, Mango" } else { "{first}, Mango" })
   answer(tab, taps)
   expect headline(tab) == "You've mastered Mango!"
   expect crossing_off(tab) == "I'm crossing off that you {deed} in {first}."
@@ -67,7 +67,7 @@ test "a right answer to a lesson crosses off its slip, and the next lesson goes 
 }
 
 test "the line shows from the first slip on, and a cure crosses nothing off" {
-  tab = open_with("\{}")
+  tab = open_with(saved())
   expect progress(tab) == ""
   next_phrase(tab)
   answer(tab, [0, 640, 1920, 2560])
@@ -79,7 +79,7 @@ test "the line shows from the first slip on, and a cure crosses nothing off" {
 }
 
 test "of two slips in one figure, she crosses off just the one that she said she had worked in" {
-  tab = open_noted(`"bananas":2`, either_order(dropped_ape, early_ape))
+  tab = open_with(saved(bananas: 2, slips: either_order(dropped_ape, early_ape)))
   tab.press("space")
   (deed, other) = if detail(tab).contains("rushed") {
     ("rushed", "dropped a beat")
@@ -99,7 +99,7 @@ test "of two slips in one figure, she crosses off just the one that she said she
 }
 
 test "a second try at a lesson crosses off its own slip, and not the one from the first try" {
-  tab = open_noted(`"bananas":2`, either_order(dropped_ape, early_ape))
+  tab = open_with(saved(bananas: 2, slips: either_order(dropped_ape, early_ape)))
   tab.press("space")
   target = if detail(tab).contains("rushed") { early_ape } else { dropped_ape }
   await_turn(tab)
@@ -110,11 +110,11 @@ test "a second try at a lesson crosses off its own slip, and not the one from th
   await_turn(tab)
   answer(tab, ape_coconut)
   expect progress(tab) == "Slips crossed off: 1 of 3"
-  expect (tab.stored(:local, "notebook") else "").contains(`"crossed_off":[` + target + "]")
+  expect saved_as_crossed_off(tab) == [target]
 }
 
 fn with_dropped_ape_crossed_off() -> BrowserTab {
-  tab = open_noted(`"bananas":2,"crossed_off":[` + dropped_ape + "]", [dropped_ape, early_ape])
+  tab = open_with(saved(bananas: 2, slips: [dropped_ape, early_ape], crossed_off: [dropped_ape]))
   next_phrase(tab)
   expect progress(tab) == "Slips crossed off: 1 of 2" and figures(tab) == "Big ape, Coconut"
   tab
@@ -133,15 +133,12 @@ test "the same kind of mistake in another place is a new slip, and opens no othe
   answer(tab, [0, 640, 1280, 1920, 2560])
   expect detail(tab).starts_with("You dropped the second “CO”.")
   expect progress(tab) == "Slips crossed off: 1 of 3"
-  expect (tab.stored(:local, "notebook") else "").contains(`"crossed_off":[` + dropped_ape + "]")
+  expect saved_as_crossed_off(tab) == [dropped_ape]
 }
 
 test "an older notebook has every slip open, a duet leaves them so, and Start over erases them" {
   set_time_limit(120s)
-  tab = open_with(
-    "\{\"bananas\":9,\"slips\":[[{early_coconut},2],[{dropped_nap},1],[{dropped_ape},4]],"
-      + `"worry":null,"pacing":{"choice":"trot","speed":"walk","wrongs":0,"rights":1}}`
-  )
+  tab = open_with(from_before_crossing_off)
   expect tab.count(css(".won")) == 9 and counts(tab) == "2 0 5 0 0"
   expect speeds(tab) == ["Trot", "Walk"] and progress(tab) == "Slips crossed off: 0 of 3"
 
@@ -160,7 +157,7 @@ test "an older notebook has every slip open, a duet leaves them so, and Start ov
 }
 
 test "a lesson that's heard again at another speed still counts" {
-  tab = open_noted(`"bananas":2`, [dropped_ape])
+  tab = open_with(saved(bananas: 2, slips: [dropped_ape]))
   next_phrase(tab)
   tab.press_in("Hear it again", "enter")
   tab.press_in("Walk", "enter")
@@ -170,7 +167,7 @@ test "a lesson that's heard again at another speed still counts" {
 }
 
 test "when all are crossed off she goes back over one, and has nothing to cross off" {
-  tab = open_noted(`"bananas":2,"crossed_off":[` + dropped_ape + "]", [dropped_ape])
+  tab = open_with(saved(bananas: 2, slips: [dropped_ape], crossed_off: [dropped_ape]))
   tab.press("space")
   expect detail(tab) == "I've worked in some Big ape, where you once dropped a beat."
   await_turn(tab)
@@ -180,7 +177,7 @@ test "when all are crossed off she goes back over one, and has nothing to cross 
 }
 
 test "she tells of crossing off beside the offer of a duet and a change of speed" {
-  tab = open_noted(`"bananas":3,"pacing":{"speed":"walk","rights":2}`, [dropped_ape])
+  tab = open_with(saved(bananas: 3, slips: [dropped_ape], speed: :walk, rights: 2))
   answer(tab, hear_next(tab))
   expect tab.texts(css(".speech > *")) == [
     "You've mastered Coconut!",
@@ -191,7 +188,7 @@ test "she tells of crossing off beside the offer of a duet and a change of speed
 }
 
 test "tabs that answer the same lesson at once cross its slip off once" {
-  tabs = [open_noted(`"bananas":2`, [dropped_ape]), open_tab("/"), open_tab("/")]
+  tabs = [open_with(saved(bananas: 2, slips: [dropped_ape])), open_tab("/"), open_tab("/")]
   for tab in tabs { next_phrase(tab) }
   for gap in [640ms, 640ms, 320ms, 320ms, 640ms, 3s] {
     for tab in tabs { tab.press("space") }
@@ -203,7 +200,7 @@ test "tabs that answer the same lesson at once cross its slip off once" {
 }
 
 test "a slip that one tab crosses off is open again when another notes it" {
-  (first, second) = (open_noted(`"bananas":2`, [dropped_ape]), open_tab("/"))
+  (first, second) = (open_with(saved(bananas: 2, slips: [dropped_ape])), open_tab("/"))
   next_phrase(first)
   next_phrase(second)
   answer(first, ape_coconut)
@@ -213,9 +210,9 @@ test "a slip that one tab crosses off is open again when another notes it" {
 }
 
 test "a lesson from before another tab started over crosses nothing off" {
-  tab = open_noted(`"bananas":2`, [dropped_ape])
+  tab = open_with(saved(bananas: 2, slips: [dropped_ape]))
   next_phrase(tab)
-  tab.store(:local, "notebook", "\{}")
+  tab.store(:local, "notebook", saved())
   answer(tab, ape_coconut)
   expect headline(tab) == "That's it!" and crossing_off(tab) == "" and progress(tab) == ""
 }

@@ -1,5 +1,8 @@
 import test_tabs { BrowserTab, css, wait }
+import ./notebooks { saved }
 import ./player { Ear, answer, await_verdict, detail, drum, headline, next_phrase, open_with }
+import ./rules/notebook { Slip }
+import ./rules/phrase { Figure }
 import ./sound/speaker { Speaker }
 
 with test_tabs, Speaker = Ear {}
@@ -11,7 +14,7 @@ const part = [8, 10, 12, 13, 14, 24, 25, 26, 28, 30, 32, 34, 36, 37, 38, 40, 42,
 fn times(slots: [Int]) -> List<Int> { slots.map(slot => (16 + slot) * 320) }
 
 fn start_duet(bananas: Int = 5) -> BrowserTab {
-  tab = open_with(`{"bananas":` + "{bananas}}")
+  tab = open_with(saved(bananas: bananas))
 
   // The player's notes have a time of 0, and this keeps her first one from having it too.
   wait(1s)
@@ -20,7 +23,7 @@ fn start_duet(bananas: Int = 5) -> BrowserTab {
 }
 
 test "mastering a second figure leads to a duet, with the one button, and then back to lessons" {
-  tab = open_with(`{"bananas":3}`)
+  tab = open_with(saved(bananas: 3))
   expect tab.is_visible("Master two figures for a duet") and not tab.is_visible("Play a duet")
   next_phrase(tab)
   answer(tab, [0, 320, 640, 1280, 1920, 2560, 2880, 3200, 3840])
@@ -34,14 +37,15 @@ test "mastering a second figure leads to a duet, with the one button, and then b
 }
 
 test "she asks for a duet again at the fourth figure, and not at the third" {
-  (bananas, figure, taps, offer): (Int, Text, List<Int>, Text) = each(
-    (5, "nap", [0, 1280, 2560], "Next"),
-    (7, "fruit_salad", [0, 640, 960, 1280, 1920, 2240, 2560], "Play our duet"),
+  (bananas, figure, taps, offer): (Int, Figure, List<Int>, Text) = each(
+    (5, :nap, [0, 1280, 2560], "Next"),
+    (7, :fruit_salad, [0, 640, 960, 1280, 1920, 2240, 2560], "Play our duet"),
   )
 
   // The short cure for a dropped beat is its figure twice over, which leaves nothing to luck.
-  slip = `{"fault":"dropped","step":0,"figure":"` + figure + `"}`
-  tab = open_with(`{"slips":[[` + slip + `,2]],"worry":` + slip + `,"bananas":` + "{bananas}}")
+  tab = open_with(
+    saved(bananas: bananas, worry: Slip { fault: :dropped, figure, step: 0 }, times: 2)
+  )
   next_phrase(tab)
   answer(tab, taps)
   expect headline(tab).starts_with("You've mastered") and tab.texts(css("#pad span")) == [offer]
@@ -123,7 +127,7 @@ test "a duet stops when it's told to, or when the tab is hidden" {
 }
 
 test "an answer that's left for a duet is never judged" {
-  tab = open_with(`{"bananas":4}`)
+  tab = open_with(saved(bananas: 4))
   next_phrase(tab)
   drum(tab, [0, 200])
   tab.press_in("Play a duet", "enter")

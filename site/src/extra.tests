@@ -1,6 +1,8 @@
 // Which beat an extra thump is blamed on.
 import test_tabs { BrowserTab, becomes_true, css }
-import ./player { Ear, answer, detail, next_phrase, once_dropped, open_with }
+import ./notebooks { saved }
+import ./player { Ear, answer, detail, next_phrase, open_with }
+import ./rules/samples { dropped_nap }
 import ./sound/speaker { Speaker }
 
 with test_tabs, Speaker = Ear {}
@@ -13,7 +15,9 @@ fn answered(notebook: Str, taps: [Int]) -> BrowserTab {
 }
 
 // The lesson is NAP shh FRUIT SA LAD HOO!, at 0 1280 1920 2240 2560.
-fn nap_and_salad(taps: [Int]) -> BrowserTab { answered(once_dropped("nap", 0, bananas: 6), taps) }
+fn nap_and_salad(taps: [Int]) -> BrowserTab {
+  answered(saved(bananas: 6, slips: [dropped_nap]), taps)
+}
 
 // The word that's lit on the score when she honks.
 fn honked_at(tab: BrowserTab) -> List<Text> {
@@ -44,13 +48,13 @@ test "an extra thump goes with the next beat from less than 160 ms before it" {
     ([0, 640, 1120, 1280, 1920, 2560], "the first ", "APE"),
     ([0, 640, 1280, 1920, 2490, 2570], "", "HOO!"),
   )
-  tab = answered("\{}", taps)
+  tab = answered(saved(), taps)
   expect detail(tab) == "An extra thump sneaked in beside {which}“{word}”."
   expect honked_at(tab) == [word]
 }
 
 test "at Stroll, that's from less than 240 ms before it" {
   (extra, beat): (Int, Text) = each((1681, "second “BIG”"), (1680, "first “APE”"))
-  tab = answered(`{"pacing":{"speed":"stroll"}}`, [0, 960, extra, 1920, 2880, 3840])
+  tab = answered(saved(choice: :stroll), [0, 960, extra, 1920, 2880, 3840])
   expect detail(tab) == "An extra thump sneaked in beside the {beat}."
 }

@@ -1,11 +1,13 @@
 import test_tabs { css, wait }
-import ./player { Ear, answer, detail, drum, headline, next_phrase, open_with }
+import ./notebooks { saved }
+import ./player { Ear, answer, detail, drum, headline, next_phrase, open_with, speeds }
+import ./rules/samples { dropped_ape }
 import ./sound/speaker { Speaker }
 
 with test_tabs, Speaker = Ear {}
 
 test "the figures show what's mastered, what's being learned and each banana" {
-  tab = open_with(`{"bananas":5}`)
+  tab = open_with(saved(bananas: 5))
   expect tab.texts(css(".mastered")) == ["Big ape", "Coconut"]
   expect tab.texts(css("[aria-current]")) == ["Nap"]
   expect tab.is_visible("2 of 8 mastered") and tab.count(css(".won")) == 5
@@ -14,7 +16,7 @@ test "the figures show what's mastered, what's being learned and each banana" {
 }
 
 test "the notebook counts one slip for each wrong answer, and a right one wins a banana" {
-  tab = open_with("\{}")
+  tab = open_with(saved())
   expect tab.count(css(".habits li")) == 0
   wrong: List<List<Int>> = [[0, 640, 1920, 2560], [0, 1280, 2560], [0, 400, 800, 1200, 1600]]
   for taps in wrong {
@@ -40,7 +42,7 @@ test "of a missing tap and an odd one, both are marked and the first is noted" {
     ([0, 440, 1280, 2560], "You pounced on the first “APE”", "early", "1 0 0 0 0"),
     ([0, 840, 1280, 2560], "You kept the first “APE”", "late", "0 1 0 0 0"),
   )
-  tab = open_with("\{}")
+  tab = open_with(saved())
   next_phrase(tab)
   answer(tab, taps)
   expect detail(tab).starts_with(said) and tab.texts(css(".habits b")).join(" ") == counts
@@ -49,7 +51,7 @@ test "of a missing tap and an odd one, both are marked and the first is noted" {
 
 test "starting over asks first, and doesn't judge the answer that it interrupted" {
   set_time_limit(120s)
-  tab = open_with(`{"bananas":5}`)
+  tab = open_with(saved(bananas: 5))
   next_phrase(tab)
   drum(tab, [0, 640])
   tab.press_in("Start over", "enter")
@@ -68,9 +70,27 @@ test "a notebook that can't be read is replaced by a new one" {
   expect headline(tab) == "No rhythm? Nonsense." and tab.is_visible("0 of 8 mastered")
 }
 
+test "what a saved notebook leaves out is as in a new one" {
+  expect headline(open_with("\{}")) == "No rhythm? Nonsense."
+  tab = open_with(`{"bananas":5,"pacing":{"speed":"stroll"}}`)
+  expect tab.count(css(".won")) == 5 and speeds(tab) == ["Trot", "Stroll"]
+}
+
+test "the notebook is saved as this very text" {
+  tab = open_with(saved(bananas: 2, slips: [dropped_ape]))
+  next_phrase(tab)
+  answer(tab, [0, 640, 1280, 1600, 1920, 2560])
+
+  // This lesson is CO CO NUT BIG APE CO CO NUT HOO!, and the first NUT is dropped.
+  next_phrase(tab)
+  answer(tab, [0, 320, 1280, 1920, 2560, 2880, 3200, 3840])
+  expect tab.stored(:local, "notebook")
+    == `{"bananas":3,"slips":[[{"fault":"dropped","figure":"big_ape","step":2},1],[{"fault":"dropped","figure":"coconut","step":2},1]],"worry":{"fault":"dropped","figure":"coconut","step":2},"pacing":{"choice":"trot","speed":"trot","wrongs":1,"rights":0},"crossed_off":[{"fault":"dropped","figure":"big_ape","step":2}]}`
+}
+
 test "two tabs write in the same notebook" {
-  first = open_with("\{}")
-  second = open_with("\{}")
+  first = open_with(saved())
+  second = open_with(saved())
   next_phrase(first)
   next_phrase(second)
   for _ in 0..5 {

@@ -1,12 +1,14 @@
 import test_tabs { BrowserTab, css, wait }
+import ./notebooks { saved }
 import ./player { Ear, answer, next_phrase, open_with, thumps_since }
+import ./rules/samples { dropped_lar }
 import ./sound/speaker { Speaker }
 
 with test_tabs, Speaker = Ear {}
 
 test "the longest phrase and the big button fit a phone and a laptop" {
   set_time_limit(120s)
-  tab = open_with(`{"bananas":16}`)
+  tab = open_with(saved(bananas: 16))
   tab.press("space")
   for (width, height) in [(360, 680), (820, 1000), (1280, 650)] {
     tab.resize(width, height)
@@ -18,7 +20,7 @@ test "the longest phrase and the big button fit a phone and a laptop" {
 test "a duet's dot is on the line at the moment that it's due" {
   set_time_limit(120s)
   (notebook, pulse): (Text, Duration) =
-    each((`{"bananas":4}`, 320ms), (`{"bananas":4,"pacing":{"speed":"stroll"}}`, 480ms))
+    each((saved(bananas: 4), 320ms), (saved(bananas: 4, speed: :stroll), 480ms))
   tab = open_with(notebook)
   tab.set_frame_rate(25)
   tab.press_in("Play a duet", "enter")
@@ -29,7 +31,7 @@ test "a duet's dot is on the line at the moment that it's due" {
 
 test "the choice and her speed show without scrolling, on any phone" {
   set_time_limit(120s)
-  tab = open_with(`{"pacing":{"choice":"walk","speed":"stroll"}}`)
+  tab = open_with(saved(choice: :walk, speed: :stroll))
   for (width, height) in [(320, 568), (360, 680), (667, 375), (844, 390)] {
     tab.resize(width, height)
     boxes = tab.bounding_boxes(css(".her-speed, .choices button"))
@@ -40,8 +42,6 @@ test "the choice and her speed show without scrolling, on any phone" {
   }
 }
 
-const dropped_lar = `{"fault":"dropped","figure":"caterpillar","step":3}`
-
 fn bottom(tab: BrowserTab, selector: Str) -> F64 {
   box = tab.bounding_box(css(selector))
   box.y + box.height
@@ -49,9 +49,7 @@ fn bottom(tab: BrowserTab, selector: Str) -> F64 {
 
 test "her longest praise isn't cut off, with a duet, a slip crossed off and a change of speed" {
   set_time_limit(120s)
-  tab = open_with(
-    `{"bananas":11,"pacing":{"speed":"stroll","rights":2},"slips":[[` + dropped_lar + ",1]]}"
-  )
+  tab = open_with(saved(bananas: 11, slips: [dropped_lar], speed: :stroll, rights: 2))
   tab.set_frame_rate(4)
   next_phrase(tab)
   answer(tab, thumps_since(0))
@@ -67,7 +65,7 @@ test "her longest praise isn't cut off, with a duet, a slip crossed off and a ch
 
 test "the notebook fits a laptop, with what's crossed off and a long cure" {
   set_time_limit(120s)
-  tab = open_with(`{"slips":[[` + dropped_lar + `,1]],"worry":` + dropped_lar + "}")
+  tab = open_with(saved(worry: dropped_lar))
   for height in [624, 650, 721] {
     tab.resize(1280, height)
     expect bottom(tab, "aside section:last-child") <= bottom(tab, ".lesson") + 1.0

@@ -1,9 +1,15 @@
 // How long she listens to an answer that has a hole in it.
 import test_tabs { BrowserTab, css, wait }
-import ./player { Ear, answer, drum, headline, next_phrase, once_dropped, open_with }
+import ./notebooks { saved }
+import ./player { Ear, answer, drum, headline, next_phrase, open_with }
+import ./rules/notebook { Slip }
+import ./rules/samples { dropped_ape, dropped_nap }
+import ./rules/speed { Speed }
 import ./sound/speaker { Speaker }
 
 with test_tabs, Speaker = Ear {}
+
+const dropped_man = Slip { fault: :dropped, figure: :mango, step: 0 }
 
 fn turn_with(notebook: Str) -> BrowserTab {
   tab = open_with(notebook)
@@ -26,12 +32,12 @@ fn attribute(tab: BrowserTab, selector: Str, index: Int, name: Str) -> Text {
 
 test "a slow player who misses one beat is heard out, and has dropped only that beat" {
   (notebook, taps, missed): (Text, List<Int>, Int) = each(
-    (once_dropped("nap", 0, bananas: 5), [0, 1600, 4800], 2),
-    (once_dropped("nap", 0, bananas: 5), [0, 2560, 7680], 2),
-    (once_dropped("nap", 0, bananas: 5, speed: "stroll"), [0, 7680], 1),
-    (once_dropped("mango", 0, bananas: 12), [0, 440, 3080, 3520], 2),
-    (once_dropped("big_ape", 2, bananas: 4), [0, 960, 3840], 2),
-    ("\{}", [0, 1280, 3840, 5120], 2),
+    (saved(bananas: 5, slips: [dropped_nap]), [0, 1600, 4800], 2),
+    (saved(bananas: 5, slips: [dropped_nap]), [0, 2560, 7680], 2),
+    (saved(bananas: 5, slips: [dropped_nap], speed: :stroll), [0, 7680], 1),
+    (saved(bananas: 12, slips: [dropped_man]), [0, 440, 3080, 3520], 2),
+    (saved(bananas: 4, slips: [dropped_ape]), [0, 960, 3840], 2),
+    (saved(), [0, 1280, 3840, 5120], 2),
   )
   tab = turn_with(notebook)
   answer(tab, taps)
@@ -46,18 +52,18 @@ test "an answer that's at most one thump short has a prompt verdict" {
     ([0, 640, 1280, 1920, 2560], 800ms, "That's it!"),
     ([0, 640, 1920, 2560], 2400ms, "Aha. Dropped beats."),
   )
-  tab = turn_with("\{}")
+  tab = turn_with(saved())
   drum(tab, taps)
   wait(within)
   expect headline(tab) == verdict
 }
 
 test "in a slow answer with a hole, she names the mistake that she places first" {
-  (speed, lesson, taps, verdict, plan): (Text, Text, List<Int>, Text, Text) = each(
-    ("trot", "Nap Nap Nap", [0, 1600, 4800], "Aha. Dragging.", "dragged"),
-    ("stroll", "Nap Nap", [0, 7680], "Aha. Dropped beats.", "dropped a beat"),
+  (speed, lesson, taps, verdict, plan): (Speed, Text, List<Int>, Text, Text) = each(
+    (:trot, "Nap Nap Nap", [0, 1600, 4800], "Aha. Dragging.", "dragged"),
+    (:stroll, "Nap Nap", [0, 7680], "Aha. Dropped beats.", "dropped a beat"),
   )
-  tab = turn_with(once_dropped("nap", 0, bananas: 5, speed: speed))
+  tab = turn_with(saved(bananas: 5, slips: [dropped_nap], speed: speed))
   expect tab.texts(css(".band")).join(" ") == lesson
   answer(tab, taps)
   expect headline(tab) == verdict and tab.texts(css(".plan")) == ["To cure: you {plan} in Nap."]
@@ -65,7 +71,7 @@ test "in a slow answer with a hole, she names the mistake that she places first"
 
 test "she waits after a lone thump as she would for a hole, and then notes nothing" {
   (notebook, still_waiting): (Text, Duration) =
-    each(("\{}", 3000ms), (once_dropped("nap", 0, bananas: 5), 5200ms))
+    each((saved(), 3000ms), (saved(bananas: 5, slips: [dropped_nap]), 5200ms))
   tab = turn_with(notebook)
   before = tab.stored(:local, "notebook")
   drum(tab, [0])

@@ -1,14 +1,16 @@
 // What the page makes of one odd thump, in an answer whose others are near hers.
 import test_tabs { BrowserTab, becomes_true, css }
-import ./sound/speaker { Speaker }
+import ./notebooks { saved }
 import ./player { Ear, answer, detail, headline, next_phrase, open_with }
+import ./rules/notebook { Slip }
+import ./sound/speaker { Speaker }
 
 with test_tabs, Speaker = Ear {}
 
 // The lesson is BIG APE NAP shh HOO!, at 0 640 1280 2560, since this player once added a thump to
 // Big ape.
 fn answered(taps: [Int]) -> BrowserTab {
-  tab = open_with(`{"bananas":4,"slips":[[{"fault":"extra","figure":"big_ape","step":2},1]]}`)
+  tab = open_with(saved(bananas: 4, slips: [Slip { fault: :extra, figure: :big_ape, step: 2 }]))
   next_phrase(tab)
   answer(tab, taps)
   tab

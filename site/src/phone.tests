@@ -1,7 +1,9 @@
 // A lesson on a phone, which has to be in view all at once.
 import random
 import test_tabs { BoundingBox, BrowserTab, becomes_true, css, open_blank_tab, wait }
+import ./notebooks { saved }
 import ./player { Ear, answer, await_turn, headline, next_phrase, thumps_since }
+import ./rules/samples { dropped_lar }
 import ./sound/speaker { Speaker }
 
 with test_tabs, Speaker = Ear {}
@@ -54,7 +56,7 @@ fn expect_holding(tab: BrowserTab, outer: Str, inner: Str) {
 test "a short phone opens at the top, and has the whole lesson in view at every step" {
   set_time_limit(120s)
   (width, height) = each((844, 390), (667, 375), (375, 553), (360, 560), (320, 568))
-  tab = open_on(width, height, "\{}")
+  tab = open_on(width, height, saved())
   expect_in_view(tab, width, height)
   tab.press("space")
   await_turn(tab)
@@ -64,7 +66,7 @@ test "a short phone opens at the top, and has the whole lesson in view at every 
   tab.click("Walk")
   expect_in_view(tab, width, height)
 
-  tab.store(:local, "notebook", `{"bananas":4}`)
+  tab.store(:local, "notebook", saved(bananas: 4))
   tab.click("Play a duet")
   wait(8s)
   expect headline(tab) == "You!"
@@ -82,20 +84,14 @@ fn expect_in_view_on_any_phone(tab: BrowserTab) {
   }
 }
 
-const dropped_lar = `"slips":[[{"fault":"dropped","figure":"caterpillar","step":3},1]]`
-
 test "any phone has her greeting in view" {
   set_time_limit(120s)
-  expect_in_view_on_any_phone(open_on(320, 553, "\{}"))
+  expect_in_view_on_any_phone(open_on(320, 553, saved()))
 }
 
 test "any phone has her longest praise in view" {
   set_time_limit(120s)
-  tab = open_on(
-    320,
-    553,
-    `{"bananas":11,"pacing":{"speed":"stroll","rights":2},` + dropped_lar + "}",
-  )
+  tab = open_on(320, 553, saved(bananas: 11, slips: [dropped_lar], speed: :stroll, rights: 2))
   next_phrase(tab)
   answer(tab, thumps_since(0))
   expect tab.count(css(".speech p")) == 3
@@ -104,7 +100,7 @@ test "any phone has her longest praise in view" {
 
 test "any phone has her verdict on the longest phrase in view, with a change of speed" {
   set_time_limit(120s)
-  tab = open_on(320, 553, `{"bananas":16,"pacing":{"wrongs":1},` + dropped_lar + "}")
+  tab = open_on(320, 553, saved(bananas: 16, slips: [dropped_lar], wrongs: 1))
   next_phrase(tab)
   answer(tab, thumps_since(0).filter(time => time != 2240))
   expect tab.count(css(".band")) == 4 and tab.count(css(".news")) == 1
@@ -113,7 +109,7 @@ test "any phone has her verdict on the longest phrase in view, with a change of 
 
 test "any phone has the longest duet in view, and then its summary" {
   set_time_limit(120s)
-  tab = open_on(320, 553, `{"bananas":16}`)
+  tab = open_on(320, 553, saved(bananas: 16))
   tab.set_frame_rate(1)
   tab.click("Play a duet")
   expect_in_view_on_any_phone(tab)
@@ -124,7 +120,7 @@ test "any phone has the longest duet in view, and then its summary" {
 test "a window that's too small for the lesson opens at the top too, and no choice scrolls it" {
   set_time_limit(120s)
   (width, height) = each((480, 200), (300, 320), (1280, 400))
-  tab = open_on(width, height, "\{}")
+  tab = open_on(width, height, saved())
   expect tab.bounding_box(css(".page")).y == 0.0 and tab.is_focused(css("#pad"))
   tab.click("Walk")
   expect tab.bounding_box(css(".page")).y == 0.0 and tab.is_focused(css("#pad"))
@@ -136,7 +132,7 @@ test "a window that's too small for the lesson opens at the top too, and no choi
 
 test "a page that was scrolled down opens at the top again" {
   set_time_limit(120s)
-  tab = open_on(844, 390, "\{}")
+  tab = open_on(844, 390, saved())
   tab.scroll_by(css(".sheet"), 0.0, 300.0)
   wait(1s)
   expect tab.bounding_box(css(".page")).y < 0.0

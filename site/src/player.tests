@@ -21,12 +21,6 @@ pub fn open_with(notebook: Str) -> BrowserTab {
   tab
 }
 
-// A notebook with one slip, a dropped beat, whose figure then comes in every lesson.
-pub fn once_dropped(figure: Str, step: Int, bananas: Int, speed: Str = "trot") -> Text {
-  slip = `{"fault":"dropped","figure":"` + figure + `","step":` + "{step}}"
-  `{"slips":[[` + slip + `,1]],"pacing":{"speed":"` + speed + `"},"bananas":` + "{bananas}}"
-}
-
 pub fn headline(tab: BrowserTab) -> Text { tab.texts(css(".headline")).join("") }
 pub fn detail(tab: BrowserTab) -> Text { tab.texts(css(".detail")).join("") }
 

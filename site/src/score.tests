@@ -1,13 +1,14 @@
 import test_tabs { BrowserTab, css, wait }
-import ./sound/speaker { Speaker }
+import ./notebooks { saved }
 import ./player { Ear, answer, drum, headline, next_phrase, open_with }
+import ./rules/notebook { Slip }
+import ./sound/speaker { Speaker }
 
 with test_tabs, Speaker = Ear {}
 
 // The cure for this is NAP shh BIG APE NAP shh HOO!, whose beats are at slots 0 4 6 8 12.
 fn nap_turn() -> BrowserTab {
-  slip = `{"fault":"rest_cut_short","figure":"nap","step":2}`
-  tab = open_with(`{"bananas":4,"slips":[[` + slip + `,1]],"worry":` + slip + "}")
+  tab = open_with(saved(bananas: 4, worry: Slip { fault: :rest_cut_short, figure: :nap, step: 2 }))
   next_phrase(tab)
   tab
 }

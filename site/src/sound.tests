@@ -1,5 +1,6 @@
 import test_tabs { wait }
 import ./acting/show { Note, Sound }
+import ./notebooks { saved }
 import ./player { Ear, answer, await_turn, drum, next_phrase, open_with }
 import ./sound/speaker { Speaker }
 
@@ -12,14 +13,14 @@ fn heard(sound: Sound) -> List<Int> {
 }
 
 test "each of her thumps is sent once and on time, however slow the frames are" {
-  tab = open_with("\{}")
+  tab = open_with(saved())
   tab.set_frame_rate(each(4, 60))
   next_phrase(tab)
   expect heard(:thump) == [0, 640, 1280, 1920, 2560]
 }
 
 test "the button thumps at once, both on the player's turn and on hers" {
-  tab = open_with("\{}")
+  tab = open_with(saved())
   tab.press("space")
   expect Speaker.wake.calls.size == 1 and heard(:small_thump) == []
   drum(tab, [100])
@@ -29,7 +30,7 @@ test "the button thumps at once, both on the player's turn and on hers" {
 }
 
 test "going on in the middle of her replay silences the rest of it" {
-  tab = open_with("\{}")
+  tab = open_with(saved())
   next_phrase(tab)
   answer(tab, [0, 640, 1920, 2560])
   hushes = Speaker.hush.calls.size

@@ -1,12 +1,14 @@
 // What the page makes of an answer that's far from her tempo.
 import test_tabs { BrowserTab, css }
-import ./sound/speaker { Speaker }
+import ./notebooks { saved }
 import ./player { Ear, answer, detail, headline, next_phrase, open_with }
+import ./rules/samples { early_ape }
+import ./sound/speaker { Speaker }
 
 with test_tabs, Speaker = Ear {}
 
 fn answered(taps: [Int]) -> BrowserTab {
-  tab = open_with("\{}")
+  tab = open_with(saved())
   next_phrase(tab)
   answer(tab, taps)
   tab
@@ -52,7 +54,7 @@ test "a slow player who adds a thump is heard to the end, and isn't told that th
 
 test "a player at half her tempo is heard through a rest, and has dropped nothing" {
   // The lesson is BIG APE NAP shh HOO!, since Big ape is where this player once slipped.
-  tab = open_with(`{"bananas":4,"slips":[[{"fault":"early","figure":"big_ape","step":2},1]]}`)
+  tab = open_with(saved(bananas: 4, slips: [early_ape]))
   next_phrase(tab)
   answer(tab, [0, 1280, 2560, 5120])
   expect headline(tab) == "Aha. Dragging." and tab.texts(css(".dot span")) == ["too slow"]

@@ -1,6 +1,7 @@
 // A finger that stays on the big button. A browser keeps the page silent until it lifts, so only
 // the notes that the speaker is given after that are heard in time.
 import test_tabs { BrowserTab, css, wait }
+import ./notebooks { saved }
 import ./player { Ear, answer, await_turn, headline, next_phrase, open_with, thumps_since }
 import ./rules/samples { at_trot }
 import ./sound/speaker { Speaker }
@@ -18,7 +19,7 @@ fn hold(tab: BrowserTab, time: Int) -> Int {
 
 test "however long Start is held, her whole phrase follows, and a copy of it is right" {
   set_time_limit(120s)
-  tab = open_with("\{}")
+  tab = open_with(saved())
   tab.set_frame_rate(4)
   notes = hold(tab, each(100, 1400, 2000, 3000))
   await_turn(tab)
@@ -31,7 +32,7 @@ test "however long Start is held, her whole phrase follows, and a copy of it is 
 type Offer = start | next | cure | carry_on
 
 fn offering(offer: Offer) -> BrowserTab {
-  tab = open_with("\{}")
+  tab = open_with(saved())
   tab.set_frame_rate(4)
   if offer != :start { next_phrase(tab) }
   match offer {
@@ -60,7 +61,7 @@ test "whenever the button has her play, her whole phrase comes after the finger 
 
 test "a duet's count-in comes after the finger lifts too" {
   set_time_limit(120s)
-  tab = open_with(`{"bananas":3}`)
+  tab = open_with(saved(bananas: 3))
   tab.set_frame_rate(4)
   next_phrase(tab)
   answer(tab, thumps_since(0))

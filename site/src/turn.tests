@@ -1,6 +1,8 @@
 // When the player's turn begins, and which thumps are only drumming along with her.
 import test_tabs { BrowserTab, css, wait }
+import ./notebooks { saved }
 import ./player { Ear, answer, detail, drum, headline, open_with }
+import ./rules/notebook { Slip }
 import ./rules/samples { at_trot }
 import ./sound/speaker { Speaker }
 
@@ -11,7 +13,7 @@ const first_beat = 1500
 const hoo = first_beat + 2560
 
 fn started() -> BrowserTab {
-  tab = open_with("\{}")
+  tab = open_with(saved())
   tab.press("space")
   tab
 }
@@ -68,9 +70,8 @@ test "each playing of a phrase starts afresh" {
 
 // Has her play a cure of three figures or two, and returns the time of her HOO!
 fn start_cure(tab: BrowserTab, is_long: Bool) -> Int {
-  slip = `{"fault":"early","figure":"mango","step":1}`
-  count = if is_long { "1" } else { "2" }
-  notebook = `{"bananas":8,"slips":[[` + slip + "," + count + `]],"worry":` + slip + "}"
+  slip = Slip { fault: :early, figure: :mango, step: 1 }
+  notebook = saved(bananas: 8, worry: slip, times: if is_long { 1 } else { 2 })
   tab.store(:local, "notebook", notebook)
   tab.set_frame_rate(1)
   tab.press("space")
@@ -92,7 +93,7 @@ test "after keeping still, a prompt answer ends just as a later one does" (
   set_time_limit(120s)
   taps = List.filled_by(5, i => gaps[..i].sum())
   before = if early_press is some(time) { [time] } else { List<Int>() }
-  tab = open_with("\{}")
+  tab = open_with(saved())
   outcomes = [Int(prompt), 2000].map(delay => {
     drum(tab, before + from(start_cure(tab, is_long) + delay, taps))
     wait(8s)
@@ -113,7 +114,7 @@ test "whatever is pressed while she plays, the answer has the thumps that the ru
   soon_after: Prompt?,
 ) {
   set_time_limit(120s)
-  tab = open_with("\{}")
+  tab = open_with(saved())
   end = start_cure(tab, is_long)
   presses = [
     at_first_beat.map(lag => first_beat + lag),

@@ -20,3 +20,6 @@ pub const coconut_nap = Phrase { figures: [:coconut, :nap] }
 pub const lunch = Phrase { figures: [:coconut, :nap, :fruit_salad] }
 
 pub const dropped_ape = Slip { fault: :dropped, figure: :big_ape, step: 2 }
+pub const early_ape = Slip { fault: :early, figure: :big_ape, step: 2 }
+pub const dropped_nap = Slip { fault: :dropped, figure: :nap, step: 0 }
+pub const dropped_lar = Slip { fault: :dropped, figure: :caterpillar, step: 3 }
