@@ -2,8 +2,8 @@
 import test_tabs { BrowserTab, becomes_true, css, wait }
 import ./notebooks { saved }
 import ./player {
-  Ear, answer, await_turn, await_verdict, detail, headline, next_phrase, open_with, speeds,
-  thumps_since,
+  Ear, answer, await_turn, await_verdict, detail, headline, hear_next, next_phrase, open_with,
+  speeds, thumps_since,
 }
 import ./rules/samples { at_trot, at_walk }
 import ./sound/speaker { Speaker }
@@ -30,9 +30,7 @@ fn play(tab: BrowserTab, answers: [List<Int>]) -> Text {
 fn echo(tab: BrowserTab, times: Int) -> Text {
   List
     .filled_by(times, _ => {
-      notes = Speaker.play.calls.size
-      next_phrase(tab)
-      answer(tab, thumps_since(notes))
+      answer(tab, hear_next(tab))
       speeds(tab)[1]
     })
     .join(" ")

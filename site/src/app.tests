@@ -1,18 +1,13 @@
 import test_tabs { BrowserTab, becomes_true, css, wait }
 import ./notebooks { saved }
 import ./player {
-  Ear, answer, await_turn, await_verdict, detail, drum, headline, next_phrase, open_with,
+  Ear, answer, answered, await_turn, await_verdict, detail, drum, headline, next_phrase, open_with,
+  turn_with,
 }
 import ./rules/samples { at_trot }
 import ./sound/speaker { Speaker }
 
 with test_tabs, Speaker = Ear {}
-
-fn first_turn() -> BrowserTab {
-  tab = open_with(saved())
-  next_phrase(tab)
-  tab
-}
 
 test "she plays, waits as long as it takes, and accepts a right answer" {
   tab = open_with(saved())
@@ -30,8 +25,7 @@ test "she plays, waits as long as it takes, and accepts a right answer" {
 }
 
 test "a steady answer at another tempo is accepted" {
-  tab = first_turn()
-  answer(tab, [0, 720, 1440, 2160, 2880])
+  tab = answered(saved(), [0, 720, 1440, 2160, 2880])
   expect headline(tab) == "That's it!" and detail(tab).starts_with("About 11% slower")
   next_phrase(tab)
   answer(tab, List.filled_by(7, i => i * 580))
@@ -46,14 +40,12 @@ test "she remarks on a steady tempo from 4% off hers" {
     (660, "Every thump in its place, and right at my tempo."),
     (664, "About 4% slower than me, but steady, and steady is what counts."),
   )
-  tab = first_turn()
-  answer(tab, List.filled_by(5, i => i * gap))
+  tab = answered(saved(), List.filled_by(5, i => i * gap))
   expect detail(tab) == praise
 }
 
 test "a dropped beat is named, mimicked, played properly and cured" {
-  tab = first_turn()
-  answer(tab, [0, 640, 1920, 2560])
+  tab = answered(saved(), [0, 640, 1920, 2560])
   expect headline(tab) == "Aha. Dropped beats."
   expect detail(tab).starts_with("You dropped the second “BIG”.")
   expect becomes_true(5s, () => tab.texts(css(".shout")) == ["BONK"])
@@ -79,7 +71,7 @@ test "drumming along with her isn't part of the answer" {
 }
 
 test "a lone thump is a false start, and isn't held against anyone" {
-  tab = first_turn()
+  tab = turn_with(saved())
   drum(tab, [0])
   wait(4s)
   expect headline(tab) == "Just the one?"
@@ -88,19 +80,19 @@ test "a lone thump is a false start, and isn't held against anyone" {
 }
 
 test "she waits through a long hole in the slowest steady answer" {
-  tab = first_turn()
+  tab = turn_with(saved())
   drum(tab, [0, 8 * 368 + 130])
   expect headline(tab) == "Your turn." and tab.count(css(".dot.unjudged")) == 2
 }
 
 test "a late tap doesn't skip the verdict" {
-  tab = first_turn()
+  tab = turn_with(saved())
   drum(tab, at_trot + [3700])
   expect headline(tab) == "That's it!"
 }
 
 test "a held key is one thump" {
-  tab = first_turn()
+  tab = turn_with(saved())
   tab.key_down("space")
   wait(300ms)
   tab.key_repeat("space")
@@ -110,14 +102,13 @@ test "a held key is one thump" {
 }
 
 test "a key that bounces is one thump" {
-  tab = first_turn()
-  answer(tab, at_trot.flat_map(time => [time, time + 30]))
+  tab = answered(saved(), at_trot.flat_map(time => [time, time + 30]))
   expect headline(tab) == "That's it!" and tab.count(css(".dot")) == 5
 }
 
 test "the mouse, a finger, Enter and a screen reader's click each make one thump" {
   set_time_limit(120s)
-  tab = first_turn()
+  tab = turn_with(saved())
   for i in 0..5 {
     match i {
       0 | 3 => tab.click(css("#pad"))
@@ -149,7 +140,7 @@ test "a right click doesn't start her, and adds no thump to an answer" {
 }
 
 test "hearing it again forgets a half-played answer, and gives the space bar back to the drum" {
-  tab = first_turn()
+  tab = turn_with(saved())
   drum(tab, [0, 200])
   tab.press_in("Hear it again", "space")
   expect headline(tab) == "Listen: Big ape." and tab.is_focused(css("#pad"))
@@ -159,8 +150,7 @@ test "hearing it again forgets a half-played answer, and gives the space bar bac
 }
 
 test "a wrong answer can be tried again" {
-  tab = first_turn()
-  answer(tab, [0, 400, 800, 1200, 1600])
+  tab = answered(saved(), [0, 400, 800, 1200, 1600])
   expect headline(tab) == "Aha. Rushing."
   tab.press_in("Try that again", "enter")
   await_turn(tab)
@@ -169,7 +159,7 @@ test "a wrong answer can be tried again" {
 }
 
 test "leaving the tab in the middle of an answer isn't a mistake" {
-  tab = first_turn()
+  tab = turn_with(saved())
   drum(tab, [0, 640])
   tab.hide()
   wait(1m)
@@ -181,14 +171,13 @@ test "leaving the tab in the middle of an answer isn't a mistake" {
 }
 
 test "hammering the button comes to an end" {
-  tab = first_turn()
+  tab = turn_with(saved())
   drum(tab, List.filled_by(34, i => i * 150))
   expect headline(tab) == "Aha. Extra thumps."
 }
 
 test "she remembers her worry after a reload" {
-  tab = first_turn()
-  answer(tab, [0, 640, 1920, 2560])
+  tab = answered(saved(), [0, 640, 1920, 2560])
   tab.reload()
   expect headline(tab) == "There you are."
   tab.press_in("Start", "enter")

@@ -2,19 +2,13 @@
 import test_tabs { BrowserTab, css, open_tab, wait }
 import ./notebooks { from_before_speeds, saved }
 import ./player {
-  Ear, answer, await_turn, await_verdict, drum, headline, next_phrase, open_with, speeds,
-  thumps_since,
+  Ear, answer, answered, await_turn, await_verdict, drum, headline, hear_next, next_phrase,
+  open_with, speeds, thumps_since, turn_with,
 }
 import ./rules/samples { at_stroll, at_trot, at_walk }
 import ./sound/speaker { Speaker }
 
 with test_tabs, Speaker = Ear {}
-
-fn first_turn() -> BrowserTab {
-  tab = open_with(saved())
-  next_phrase(tab)
-  tab
-}
 
 test "a new player starts at Trot, and a choice is saved without starting anything" {
   tab = open_with(saved())
@@ -29,7 +23,7 @@ test "a new player starts at Trot, and a choice is saved without starting anythi
 
 test "choosing during an answer forgets it and plays the phrase again, and is never a thump" {
   set_time_limit(120s)
-  tab = first_turn()
+  tab = turn_with(saved())
   drum(tab, [0, 640])
   notes = Speaker.play.calls.size
   match each("mouse", "finger", "space", "enter") {
@@ -57,8 +51,7 @@ test "choosing while she plays starts the same phrase again, however long it is"
 }
 
 test "a choice during her verdict waits for the next playing" {
-  tab = first_turn()
-  answer(tab, [0, 640, 1920, 2560])
+  tab = answered(saved(), [0, 640, 1920, 2560])
   tab.click("Stroll")
   expect headline(tab) == "Aha. Dropped beats."
   notes = Speaker.play.calls.size
@@ -68,7 +61,7 @@ test "a choice during her verdict waits for the next playing" {
 }
 
 test "a choice while she's paused waits until the player carries on" {
-  tab = first_turn()
+  tab = turn_with(saved())
   drum(tab, [0, 640])
   tab.hide()
   tab.show()
@@ -92,9 +85,7 @@ test "a choice in another window doesn't change how this one's answer is judged"
   expect speeds(tab) == ["Stroll", "Stroll"] and thumps_since(0) == at_trot
   answer(tab, at_trot)
   expect headline(tab) == "That's it!"
-  notes = Speaker.play.calls.size
-  next_phrase(tab)
-  expect thumps_since(notes) == at_stroll
+  expect hear_next(tab) == at_stroll
 }
 
 test "no speed can be chosen until a duet ends or is stopped" {

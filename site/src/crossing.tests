@@ -3,7 +3,7 @@ import json
 import test_tabs { BrowserTab, css, open_tab, wait }
 import ./notebooks { from_before_crossing_off, saved }
 import ./player {
-  Ear, answer, await_turn, detail, headline, next_phrase, open_with, speeds, thumps_since,
+  Ear, answer, await_turn, detail, headline, hear_next, next_phrase, open_with, speeds, turn_with,
 }
 import ./rules/notebook { Notebook, Slip }
 import ./rules/samples { dropped_ape, dropped_nap, early_ape }
@@ -24,13 +24,6 @@ fn figures(tab: BrowserTab) -> Text { tab.texts(css(".band")).join(", ") }
 
 fn saved_as_crossed_off(tab: BrowserTab) -> List<Slip> {
   json.decode<Notebook>(tab.stored(:local, "notebook") else "").crossed_off.keys()
-}
-
-// Listens to her next phrase, and returns the times of its thumps.
-fn hear_next(tab: BrowserTab) -> List<Int> {
-  notes = Speaker.play.calls.size
-  next_phrase(tab)
-  thumps_since(notes)
 }
 
 // Her luck is the same on every run, so the two orders have her pick each slip.
@@ -114,8 +107,7 @@ test "a second try at a lesson crosses off its own slip, and not the one from th
 }
 
 fn with_dropped_ape_crossed_off() -> BrowserTab {
-  tab = open_with(saved(bananas: 2, slips: [dropped_ape, early_ape], crossed_off: [dropped_ape]))
-  next_phrase(tab)
+  tab = turn_with(saved(bananas: 2, slips: [dropped_ape, early_ape], crossed_off: [dropped_ape]))
   expect progress(tab) == "Slips crossed off: 1 of 2" and figures(tab) == "Big ape, Coconut"
   tab
 }
@@ -157,8 +149,7 @@ test "an older notebook has every slip open, a duet leaves them so, and Start ov
 }
 
 test "a lesson that's heard again at another speed still counts" {
-  tab = open_with(saved(bananas: 2, slips: [dropped_ape]))
-  next_phrase(tab)
+  tab = turn_with(saved(bananas: 2, slips: [dropped_ape]))
   tab.press_in("Hear it again", "enter")
   tab.press_in("Walk", "enter")
   await_turn(tab)
@@ -210,8 +201,7 @@ test "a slip that one tab crosses off is open again when another notes it" {
 }
 
 test "a lesson from before another tab started over crosses nothing off" {
-  tab = open_with(saved(bananas: 2, slips: [dropped_ape]))
-  next_phrase(tab)
+  tab = turn_with(saved(bananas: 2, slips: [dropped_ape]))
   tab.store(:local, "notebook", saved())
   answer(tab, ape_coconut)
   expect headline(tab) == "That's it!" and crossing_off(tab) == "" and progress(tab) == ""

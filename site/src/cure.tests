@@ -1,7 +1,7 @@
 // Each habit, from the taps to the cure that the page shows and plays.
 import test_tabs { BrowserTab, becomes_true, css }
 import ./notebooks { saved }
-import ./player { Ear, answer, await_turn, detail, headline, next_phrase, open_with }
+import ./player { Ear, answer, await_turn, detail, headline, turn_with }
 import ./rules/notebook { Slip }
 import ./sound/speaker { Speaker }
 
@@ -12,9 +12,7 @@ data Treatment { verdict: Text, figures: List<Text>, remedy: Text, tip: Text, ha
 // She has played MAN GO shh BIG APE MAN GO shh HOO!, at 0 320 1280 1920 2560 2880 3840, to someone
 // who has mastered Big ape, Coconut, Nap and Fruit salad.
 fn mango_turn() -> BrowserTab {
-  tab = open_with(saved(bananas: 8, worry: Slip { fault: :rest_filled, figure: :mango, step: 2 }))
-  next_phrase(tab)
-  tab
+  turn_with(saved(bananas: 8, worry: Slip { fault: :rest_filled, figure: :mango, step: 2 }))
 }
 
 fn treatment_for(taps: [Int]) -> Treatment {

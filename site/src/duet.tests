@@ -1,6 +1,8 @@
 import test_tabs { BrowserTab, css, wait }
 import ./notebooks { saved }
-import ./player { Ear, answer, await_verdict, detail, drum, headline, next_phrase, open_with }
+import ./player {
+  Ear, answer, await_verdict, detail, drum, headline, next_phrase, open_with, turn_with,
+}
 import ./rules/notebook { Slip }
 import ./rules/phrase { Figure }
 import ./sound/speaker { Speaker }
@@ -127,8 +129,7 @@ test "a duet stops when it's told to, or when the tab is hidden" {
 }
 
 test "an answer that's left for a duet is never judged" {
-  tab = open_with(saved(bananas: 4))
-  next_phrase(tab)
+  tab = turn_with(saved(bananas: 4))
   drum(tab, [0, 200])
   tab.press_in("Play a duet", "enter")
   expect headline(tab) == "Our duet!"

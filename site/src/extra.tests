@@ -1,18 +1,11 @@
 // Which beat an extra thump is blamed on.
 import test_tabs { BrowserTab, becomes_true, css }
 import ./notebooks { saved }
-import ./player { Ear, answer, detail, next_phrase, open_with }
+import ./player { Ear, answered, detail }
 import ./rules/samples { dropped_nap }
 import ./sound/speaker { Speaker }
 
 with test_tabs, Speaker = Ear {}
-
-fn answered(notebook: Str, taps: [Int]) -> BrowserTab {
-  tab = open_with(notebook)
-  next_phrase(tab)
-  answer(tab, taps)
-  tab
-}
 
 // The lesson is NAP shh FRUIT SA LAD HOO!, at 0 1280 1920 2240 2560.
 fn nap_and_salad(taps: [Int]) -> BrowserTab {

@@ -1,6 +1,8 @@
 import test_tabs { css, wait }
 import ./notebooks { saved }
-import ./player { Ear, answer, detail, drum, headline, next_phrase, open_with, speeds }
+import ./player {
+  Ear, answer, answered, detail, drum, headline, next_phrase, open_with, speeds, turn_with,
+}
 import ./rules/samples { dropped_ape }
 import ./sound/speaker { Speaker }
 
@@ -42,17 +44,14 @@ test "of a missing tap and an odd one, both are marked and the first is noted" {
     ([0, 440, 1280, 2560], "You pounced on the first “APE”", "early", "1 0 0 0 0"),
     ([0, 840, 1280, 2560], "You kept the first “APE”", "late", "0 1 0 0 0"),
   )
-  tab = open_with(saved())
-  next_phrase(tab)
-  answer(tab, taps)
+  tab = answered(saved(), taps)
   expect detail(tab).starts_with(said) and tab.texts(css(".habits b")).join(" ") == counts
   expect tab.texts(css(".dot span")) == [label, "dropped"] and tab.count(css(".dot.right")) == 3
 }
 
 test "starting over asks first, and doesn't judge the answer that it interrupted" {
   set_time_limit(120s)
-  tab = open_with(saved(bananas: 5))
-  next_phrase(tab)
+  tab = turn_with(saved(bananas: 5))
   drum(tab, [0, 640])
   tab.press_in("Start over", "enter")
   wait(10s)
@@ -77,9 +76,7 @@ test "what a saved notebook leaves out is as in a new one" {
 }
 
 test "the notebook is saved as this very text" {
-  tab = open_with(saved(bananas: 2, slips: [dropped_ape]))
-  next_phrase(tab)
-  answer(tab, [0, 640, 1280, 1600, 1920, 2560])
+  tab = answered(saved(bananas: 2, slips: [dropped_ape]), [0, 640, 1280, 1600, 1920, 2560])
 
   // This lesson is CO CO NUT BIG APE CO CO NUT HOO!, and the first NUT is dropped.
   next_phrase(tab)

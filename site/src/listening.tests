@@ -1,7 +1,7 @@
 // How long she listens to an answer that has a hole in it.
 import test_tabs { BrowserTab, css, wait }
 import ./notebooks { saved }
-import ./player { Ear, answer, drum, headline, next_phrase, open_with }
+import ./player { Ear, answer, answered, drum, headline, place, ties, turn_with }
 import ./rules/notebook { Slip }
 import ./rules/samples { dropped_ape, dropped_nap }
 import ./rules/speed { Speed }
@@ -11,23 +11,12 @@ with test_tabs, Speaker = Ear {}
 
 const dropped_man = Slip { fault: :dropped, figure: :mango, step: 0 }
 
-fn turn_with(notebook: Str) -> BrowserTab {
-  tab = open_with(notebook)
-  next_phrase(tab)
-  tab
-}
-
 // Which of her beats, counted from 0, have no line to a thump on the score.
 fn untied_beats(tab: BrowserTab) -> List<Int> {
-  ties = List.filled_by(tab.count(css("line")), i => attribute(tab, "line", i, "x1"))
+  tied = ties(tab).map(((hers, _)) => hers)
   List
     .filled_by(tab.count(css(".beat")), i => i)
-    .filter(i => not ties.any(x => attribute(tab, ".beat", i, "style").contains(" {x}")))
-}
-
-fn attribute(tab: BrowserTab, selector: Str, index: Int, name: Str) -> Text {
-  tab.attribute(css("{selector}:nth-child({index + 1} of {selector})"), name)
-    else panic("no {name}")
+    .filter(i => not tied.has(place(tab, ".beat", i, "style")))
 }
 
 test "a slow player who misses one beat is heard out, and has dropped only that beat" {
@@ -39,8 +28,7 @@ test "a slow player who misses one beat is heard out, and has dropped only that 
     (saved(bananas: 4, slips: [dropped_ape]), [0, 960, 3840], 2),
     (saved(), [0, 1280, 3840, 5120], 2),
   )
-  tab = turn_with(notebook)
-  answer(tab, taps)
+  tab = answered(notebook, taps)
   expect untied_beats(tab) == [missed]
   expect tab.count(css("line")) == taps.size and tab.count(css(".hole")) == 1
   expect tab.texts(css(".dot.wrong")) == ["too slow"]

@@ -21,12 +21,41 @@ pub fn open_with(notebook: Str) -> BrowserTab {
   tab
 }
 
+// Opens the page, and listens to her first phrase.
+pub fn turn_with(notebook: Str) -> BrowserTab {
+  tab = open_with(notebook)
+  next_phrase(tab)
+  tab
+}
+
+// Opens the page, and gives this answer to her first phrase.
+pub fn answered(notebook: Str, taps: [Int]) -> BrowserTab {
+  tab = turn_with(notebook)
+  answer(tab, taps)
+  tab
+}
+
 pub fn headline(tab: BrowserTab) -> Text { tab.texts(css(".headline")).join("") }
 pub fn detail(tab: BrowserTab) -> Text { tab.texts(css(".detail")).join("") }
 
 // The choice and her speed, as the page shows them.
 pub fn speeds(tab: BrowserTab) -> List<Text> {
   tab.texts(css("[aria-pressed=true]")) + tab.texts(css(".her-speed b"))
+}
+
+// Where each line on the score leaves her beat and meets the player's thump, as percentages of the
+// score's width.
+pub fn ties(tab: BrowserTab) -> List<(F64, F64)> {
+  List.filled_by(
+    tab.count(css("line")),
+    i => (place(tab, "line", i, "x1"), place(tab, "line", i, "x2")),
+  )
+}
+
+// The percentage in an attribute, such as "12.5%" or "left: 12.5%", of the match at this index.
+pub fn place(tab: BrowserTab, selector: Str, index: Int, name: Str) -> F64 {
+  text = tab.attribute(css("{selector}:nth-child({index + 1} of {selector})"), name) else ""
+  text.replace("left: ", "").cut('%').0.to_float() else panic("no percentage in {name}")
 }
 
 // Goes on to her next phrase, and listens to it.
@@ -68,4 +97,11 @@ pub fn thumps_since(notes: Int) -> List<Int> {
   thumps =
     Speaker.play.calls[notes..].map(call => call.args.note).filter(note => note.sound == :thump)
   thumps.map(note => note.at - thumps[0].at)
+}
+
+// Goes on to her next phrase, and returns the times of its thumps.
+pub fn hear_next(tab: BrowserTab) -> List<Int> {
+  notes = Speaker.play.calls.size
+  next_phrase(tab)
+  thumps_since(notes)
 }

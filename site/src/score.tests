@@ -1,6 +1,6 @@
 import test_tabs { BrowserTab, css, wait }
 import ./notebooks { saved }
-import ./player { Ear, answer, drum, headline, next_phrase, open_with }
+import ./player { Ear, answer, drum, headline, turn_with }
 import ./rules/notebook { Slip }
 import ./sound/speaker { Speaker }
 
@@ -8,9 +8,7 @@ with test_tabs, Speaker = Ear {}
 
 // The cure for this is NAP shh BIG APE NAP shh HOO!, whose beats are at slots 0 4 6 8 12.
 fn nap_turn() -> BrowserTab {
-  tab = open_with(saved(bananas: 4, worry: Slip { fault: :rest_cut_short, figure: :nap, step: 2 }))
-  next_phrase(tab)
-  tab
+  turn_with(saved(bananas: 4, worry: Slip { fault: :rest_cut_short, figure: :nap, step: 2 }))
 }
 
 // The slot above which each match is drawn, measured against her own first and last beats.

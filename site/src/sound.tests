@@ -1,7 +1,7 @@
 import test_tabs { wait }
 import ./acting/show { Note, Sound }
 import ./notebooks { saved }
-import ./player { Ear, answer, await_turn, drum, next_phrase, open_with }
+import ./player { Ear, answered, await_turn, drum, next_phrase, open_with }
 import ./sound/speaker { Speaker }
 
 with test_tabs, Speaker = Ear {}
@@ -30,9 +30,7 @@ test "the button thumps at once, both on the player's turn and on hers" {
 }
 
 test "going on in the middle of her replay silences the rest of it" {
-  tab = open_with(saved())
-  next_phrase(tab)
-  answer(tab, [0, 640, 1920, 2560])
+  tab = answered(saved(), [0, 640, 1920, 2560])
   hushes = Speaker.hush.calls.size
   tab.press("space")
   wait(10s)

@@ -2,7 +2,7 @@
 import test_tabs { BrowserTab, becomes_true, css, wait }
 import ./notebooks { saved }
 import ./player {
-  Ear, answer, await_turn, detail, drum, headline, next_phrase, open_with, thumps_since,
+  Ear, answer, answered, detail, drum, headline, open_with, thumps_since, turn_with,
 }
 import ./rules/samples { at_stroll, at_walk }
 import ./rules/speed { Speed }
@@ -10,24 +10,19 @@ import ./sound/speaker { Speaker }
 
 with test_tabs, Speaker = Ear {}
 
-fn answered_at(speed: Speed, taps: [Int]) -> BrowserTab {
-  tab = open_with(saved(choice: speed))
-  next_phrase(tab)
-  answer(tab, taps)
-  tab
-}
-
 test "at Walk she plays a half beat in 400 ms, and that's her tempo" {
-  tab = answered_at(:walk, at_walk)
+  tab = answered(saved(choice: :walk), at_walk)
   expect thumps_since(0) == at_walk
   expect detail(tab) == "Every thump in its place, and right at my tempo."
   expect tab.count(css(".won")) == 1
 }
 
 test "at Walk, 15% either way is accepted and compared with that playing, and more is dragging" {
-  expect detail(answered_at(:walk, [0, 680, 1360, 2040, 2720])).starts_with("About 18% quicker")
-  expect detail(answered_at(:walk, [0, 920, 1840, 2760, 3680])).starts_with("About 13% slower")
-  expect headline(answered_at(:walk, [0, 1000, 2000, 3000, 4000])) == "Aha. Dragging."
+  expect detail(answered(saved(choice: :walk), [0, 680, 1360, 2040, 2720]))
+    .starts_with("About 18% quicker")
+  expect detail(answered(saved(choice: :walk), [0, 920, 1840, 2760, 3680]))
+    .starts_with("About 13% slower")
+  expect headline(answered(saved(choice: :walk), [0, 1000, 2000, 3000, 4000])) == "Aha. Dragging."
 }
 
 // At Stroll, this is how long after the press she plays the first phrase's HOO!
@@ -45,13 +40,13 @@ test "at Stroll, a late thump and a missing one are each one mistake" {
     ([0, 960, 2116, 2880, 3840], "You kept the second “BIG” waiting.", "late"),
     ([0, 960, 2880, 3840], "You dropped the second “BIG”.", "dropped"),
   )
-  tab = answered_at(:stroll, taps)
+  tab = answered(saved(choice: :stroll), taps)
   expect detail(tab).starts_with(said) and tab.texts(css(".dot span")) == [label]
   expect tab.count(css(".dot.right")) == 4
 }
 
 test "at Stroll she hears out a player at half her tempo" {
-  tab = answered_at(:stroll, [0, 1920, 3840, 5760, 7680])
+  tab = answered(saved(choice: :stroll), [0, 1920, 3840, 5760, 7680])
   expect headline(tab) == "Aha. Dragging." and tab.count(css("line")) == 5
 }
 
@@ -64,8 +59,7 @@ test "after drumming along at Stroll, the turn starts 480 ms after her HOO!" {
 }
 
 test "a lone thump at Stroll is forgotten, and the next try is still judged at Stroll" {
-  tab = open_with(saved(choice: :stroll))
-  next_phrase(tab)
+  tab = turn_with(saved(choice: :stroll))
   drum(tab, [0])
   wait(5s)
   expect headline(tab) == "Just the one?"
@@ -74,15 +68,14 @@ test "a lone thump at Stroll is forgotten, and the next try is still judged at S
 }
 
 test "a thump in time at Stroll is drawn under its beat while the answer goes on" {
-  tab = open_with(saved(choice: :stroll))
-  next_phrase(tab)
+  tab = turn_with(saved(choice: :stroll))
   drum(tab, [0, 960])
   expect tab.attribute(css(".dot:last-child"), "style")
     == tab.attribute(css(".cell:nth-child(3 of .cell)"), "style")
 }
 
 test "her proper replay is at the speed of the playing" {
-  tab = answered_at(:stroll, [0, 960, 2880, 3840])
+  tab = answered(saved(choice: :stroll), [0, 960, 2880, 3840])
   expect becomes_true(15s, () => headline(tab) == "…and I go like this.")
   notes = Speaker.play.calls.size
   expect becomes_true(15s, () => headline(tab) == "I know just the cure.")
