@@ -1,3 +1,4 @@
+// A lesson from start to finish, and the ways to press the big button.
 import test_tabs { BrowserTab, becomes_true, css, wait }
 import ./notebooks { saved }
 import ./player {

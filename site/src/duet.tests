@@ -1,3 +1,4 @@
+// A duet, from her offer to her applause.
 import test_tabs { BrowserTab, css, wait }
 import ./notebooks { saved }
 import ./player {
@@ -70,6 +71,18 @@ test "she says whose turn it is, and the score marks each beat as it goes by" {
     and tab.texts(css(".missed span")) == ["APE"]
   wait(320ms * 21)
   expect headline(tab) == "Together!"
+}
+
+test "a duet's dot is on the line at the moment that it's due" {
+  set_time_limit(120s)
+  (notebook, pulse): (Text, Duration) =
+    each((saved(bananas: 4), 320ms), (saved(bananas: 4, speed: :stroll), 480ms))
+  tab = open_with(notebook)
+  tab.set_frame_rate(25)
+  tab.press_in("Play a duet", "enter")
+  wait(pulse * 24)
+  (dot, line) = (tab.bounding_boxes(css(".yours .beat"))[0], tab.bounding_box(css(".lane .line")))
+  expect ((dot.x + dot.width / 2.0) - (line.x + line.width / 2.0)).abs() < 8.0
 }
 
 test "a missed beat costs one, and only the thumps that land ring a note" {

@@ -1,3 +1,4 @@
+// What the figures and the notebook show, and how the notebook is saved.
 import test_tabs { css, wait }
 import ./notebooks { saved }
 import ./player {

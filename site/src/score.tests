@@ -1,3 +1,4 @@
+// What the score shows of her phrase and of an answer.
 import test_tabs { BrowserTab, css, wait }
 import ./notebooks { saved }
 import ./player { Ear, answer, drum, headline, turn_with }

@@ -1,8 +1,8 @@
+// The other page tests fake the speaker, and these run the real one in Chromium.
 import test_tabs
 import ./notebooks { saved }
 import ./player { answer, headline, next_phrase, open_with }
 
-// The other page tests fake the speaker, and these run the real one in Chromium.
 test "a turn can be played through the browser's own audio" with test_tabs {
   set_time_limit(120s)
   tab = open_with(saved())

@@ -1,3 +1,4 @@
+// Which notes the page hands to the speaker, and when.
 import test_tabs { wait }
 import ./acting/show { Note, Sound }
 import ./notebooks { saved }
