@@ -2,11 +2,9 @@
 import ./judge { judge }
 import ./phrase { Phrase }
 import ./speed { Speed }
-import ./steady {
-  Time, are_times, bounce, her_pulse, is_rising, is_steady, keeps_time, longest_pulse, steady_fit,
-  wobble,
-}
+import ./steady { Time, are_times, bounce, is_rising, is_steady, keeps_time }
 import ./verdict { Verdict }
+import ./waiting { deadline_at_trot }
 
 // That's about twice as many as any phrase has beats.
 const most_taps = 32
@@ -94,6 +92,7 @@ pub fn Answer.deadline(self, phrase: Phrase) -> Int? {
   }
 
   // So at no speed does she cut off someone who's within 15% of her tempo, or one at half of it.
+  // The thumps at both ends of a gap may each be 65 ms off.
   claim if result is some(deadline) {
     @taps[0] + phrase.last_slot() * @speed.pulse * 115 / 100 + 2 * 65 * @speed.pulse / 320
       < deadline
@@ -115,75 +114,4 @@ pub fn Answer.deadline(self, phrase: Phrase) -> Int? {
 
   first = try @taps.first()
   first + @speed.stretch((try deadline_at_trot(phrase, @scaled())) - first)
-}
-
-fn deadline_at_trot(phrase: Phrase, taps: [Int]) -> Int? {
-  proved require are_times(taps)
-  claim never panics
-  claim (result is none) == taps.is_empty()
-
-  // She never cuts off a player who is keeping time, however long a hole their missing taps leave.
-  // Whichever beat the answer began on, every later beat is due before this.
-  claim if result is some(deadline) {
-    every start: Int, pulse: Int, began: Int, later: Int {
-      not (0 <= began <= later <= phrase.last_slot())
-        or not keeps_time([began], [taps[0]], start, pulse)
-        or start + later * pulse + wobble < deadline
-    }
-  }
-
-  // Nor does she cut off a slow one. Any tap may have been an extra, so unless the answer is right
-  // already any beat may be next, and she waits for it at as little as half her tempo.
-  spec beats = phrase.beats()
-  claim if result is some(deadline) and not is_steady(beats, taps) {
-    every next in 1..beats.size {
-      taps[taps.size - 1] + (beats[next] - beats[next - 1]) * 640 + 2 * 65 < deadline
-    }
-  }
-
-  // If they miss the next beat and have more to play, she waits out that hole too.
-  spec made = taps.size
-  claim if result is some(deadline) and made < beats.size - 1 {
-    taps[made - 1] + (beats[made + 1] - beats[made - 1]) * 640 + 2 * 65 < deadline
-  }
-
-  // She does stop, though, and soonest after a right answer.
-  spec patience = if is_steady(beats, taps) {
-    750
-  } else if made >= beats.size - 1 {
-    2700
-  } else {
-    5251
-  }
-
-  claim if result is some(deadline) {
-    deadline <= max(taps[0] + phrase.last_slot() * 368 + 131, taps[made - 1] + patience)
-  }
-
-  // An answer that's at most one tap short never waits for a hole, but only for one of her gaps.
-  claim if result is some(deadline) and made >= beats.size - 1 {
-    deadline <= max(taps[0] + phrase.last_slot() * 368 + 131, taps[made - 1] + 2300)
-      or any next in 1..beats.size {
-        deadline <= taps[made - 1] + (beats[next] - beats[next - 1]) * 640 + 131
-      }
-  }
-
-  (first, last) = (try taps.first(), try taps.last())
-  slowest_end = first + phrase.last_slot() * longest_pulse + 2 * wobble + 1
-  hers = phrase.beats()
-  if steady_fit(hers, taps) is not none { return max(slowest_end, last + 750) }
-
-  // Someone who surely has taps still to make may be hesitating too, even in a phrase of short
-  // gaps.
-  slowest_gap = longest_wait(hers, taps.size) * 2 * her_pulse + 2 * wobble + 1
-  pause = if taps.size < hers.size { max(slowest_gap, 2300) } else { slowest_gap }
-  max(slowest_end, last + pause)
-}
-
-// The most slots that can pass before the next tap, once this many have been made. That's her
-// longest gap, or the hole if the next beat is missed and there's another after it.
-fn longest_wait(beats: [Int], made: Int) -> Int {
-  var longest = if made < beats.size - 1 { beats[made + 1] - beats[made - 1] } else { 0 }
-  for next in 1..beats.size { longest = max(longest, beats[next] - beats[next - 1]) }
-  longest
 }
