@@ -1,9 +1,8 @@
-// A lesson from start to finish, and the ways to press the big button.
+// A lesson from start to finish.
 import test_tabs { BrowserTab, becomes_true, css, wait }
 import ./notebooks { saved }
 import ./player {
-  Ear, answer, answered, await_turn, await_verdict, detail, drum, headline, next_phrase, open_with,
-  turn_with,
+  Ear, answer, answered, await_turn, detail, drum, headline, next_phrase, open_with, turn_with,
 }
 import ./rules/samples { at_trot }
 import ./sound/speaker { Speaker }
@@ -84,60 +83,6 @@ test "she waits through a long hole in the slowest steady answer" {
   tab = turn_with(saved())
   drum(tab, [0, 8 * 368 + 130])
   expect headline(tab) == "Your turn." and tab.count(css(".dot.unjudged")) == 2
-}
-
-test "a late tap doesn't skip the verdict" {
-  tab = turn_with(saved())
-  drum(tab, at_trot + [3700])
-  expect headline(tab) == "That's it!"
-}
-
-test "a held key is one thump" {
-  tab = turn_with(saved())
-  tab.key_down("space")
-  wait(300ms)
-  tab.key_repeat("space")
-  tab.key_up("space")
-  answer(tab, [340, 980, 1620, 2260])
-  expect headline(tab) == "That's it!"
-}
-
-test "a key that bounces is one thump" {
-  tab = answered(saved(), at_trot.flat_map(time => [time, time + 30]))
-  expect headline(tab) == "That's it!" and tab.count(css(".dot")) == 5
-}
-
-test "the mouse, a finger, Enter and a screen reader's click each make one thump" {
-  set_time_limit(120s)
-  tab = turn_with(saved())
-  for i in 0..5 {
-    match i {
-      0 | 3 => tab.click(css("#pad"))
-      1 => tab.tap(css("#pad"))
-      2 => tab.press_in(css("#pad"), "enter")
-      else => tab.fire_event(css("#pad"), "click")
-    }
-
-    wait(640ms)
-  }
-
-  await_verdict(tab)
-  expect headline(tab) == "That's it!"
-}
-
-test "a right click doesn't start her, and adds no thump to an answer" {
-  set_time_limit(120s)
-  tab = open_with(saved())
-  tab.right_click(css("#pad"))
-  wait(2s)
-  expect headline(tab) == "No rhythm? Nonsense."
-  next_phrase(tab)
-  drum(tab, [0, 640])
-  wait(300ms)
-  tab.right_click(css("#pad"))
-  expect tab.count(css(".dot")) == 2
-  answer(tab, [340, 980, 1620])
-  expect headline(tab) == "That's it!"
 }
 
 test "hearing it again forgets a half-played answer, and gives the space bar back to the drum" {

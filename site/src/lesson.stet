@@ -1,4 +1,4 @@
-// Where the lesson has got to, and how the button and the clock move it on.
+// Where the lesson has got to, and how the player and the clock move it on.
 import storage
 import widgets/dialog
 import ./acting/call { call, cheer, lead_in }
@@ -71,41 +71,28 @@ live exercise: Exercise? = match @phase {
   :welcome | :duetting(_, _) | :bowing(_, _) => none
 }
 
-// The one button. It's a drum while there's something to play, and otherwise it goes on.
-pub fn press(time: Int) {
-  if not drum(time) { go_on(time) }
-}
-
-// Thumps if the button is a drum just now, and returns whether it is.
-pub fn drum(time: Int) -> Bool {
-  Speaker.wake()
-  catch_up(time)
+// A press while she plays is either drumming along, or a prompt answer that starts the turn.
+pub fn take_cue(time: Int) {
   if edit @phase is :calling(current, cue)
       and cue.tap(current.phrase, time - playback.began - lead_in) {
     @phase = :listening(current, Answer(cue.speed))
   }
-
-  if edit @phase is :listening(_, answer) { answer.tap(time) }
-  match @phase {
-    :calling(_, _) | :listening(_, _) => playback.thump()
-    :duetting(_, _) => play_along(time)
-    _ if @is_settling => playback.thump()
-    else => return false
-  }
-
-  true
 }
 
-// Has her play whatever comes next, unless the button has become a drum again.
-pub fn go_on(time: Int) {
-  match @phase {
-    :calling(_, _) | :listening(_, _) | :duetting(_, _) => {}
-    _ if @is_settling => {}
-    _ if @is_duet_due => start_duet(time)
-    :welcome | :reviewing(_) | :bowing(_, _) =>
-      demonstrate(invent(@notes, Random.below(1 << 20)), @notes.pacing.speed, time)
-    :paused(_) => repeat(time)
+// Sounds the player's thump, which counts if there's an answer or a duet under way. One that lands
+// on a duet's beat also rings that beat's note of the tune.
+pub fn thump(time: Int) {
+  playback.thump()
+  if edit @phase is :listening(_, answer) { answer.tap(time) }
+  if edit @phase is :duetting(duet, tally)
+      and tally.tap(duet, time - playback.began - count_in(duet)) is some(slot) {
+    playback.ring(tune(duet, slot))
   }
+}
+
+// Has her invent a lesson or a cure, and play it.
+pub fn play_next(time: Int) {
+  demonstrate(invent(@notes, Random.below(1 << 20)), @notes.pacing.speed, time)
 }
 
 // Has her play the same phrase again. An answer that was under way is forgotten.
@@ -125,15 +112,6 @@ pub fn start_duet(time: Int) {
   Speaker.wake()
   playback.play(concert(duet), time)
   @phase = :duetting(duet, Tally())
-}
-
-// A thump that lands on its beat also rings that beat's note of the tune.
-fn play_along(time: Int) {
-  playback.thump()
-  if edit @phase is :duetting(duet, tally)
-      and tally.tap(duet, time - playback.began - count_in(duet)) is some(slot) {
-    playback.ring(tune(duet, slot))
-  }
 }
 
 // Nobody is marked down for a phrase that they were called away from.
@@ -175,7 +153,7 @@ fn demonstrate(take next: Exercise, speed: Speed, time: Int) {
 }
 
 // Makes whatever changes are due by this time.
-fn catch_up(time: Int) {
+pub fn catch_up(time: Int) {
   playback.advance_to(time)
   match @phase {
     :calling(current, cue) if not playback.is_playing =>
