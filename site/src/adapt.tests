@@ -13,7 +13,7 @@ with test_tabs, Speaker = Ear {}
 const dropped = [0, 640, 1920, 2560]
 const dropped_at_walk = [0, 800, 2400, 3200]
 
-fn news(tab: BrowserTab) -> Text { tab.texts(css(".news")).join("") }
+fn speed_news(tab: BrowserTab) -> Text { tab.texts(css(".about-speed")).join("") }
 
 // Gives these answers to her next phrases, and returns her speed after each.
 fn play(tab: BrowserTab, answers: [List<Int>]) -> Text {
@@ -38,19 +38,20 @@ fn echo(tab: BrowserTab, times: Int) -> Text {
 
 fn slowed() -> BrowserTab {
   tab = open_with(saved())
-  expect play(tab, [dropped]) == "Trot" and news(tab) == ""
+  expect play(tab, [dropped]) == "Trot" and speed_news(tab) == ""
   expect play(tab, [dropped]) == "Walk"
   tab
 }
 
 test "after two wrong answers she says that she's slowing down, and plays at Walk" {
   tab = slowed()
-  expect news(tab) == "No hurry. I'll slow down to a Walk." and speeds(tab) == ["Trot", "Walk"]
+  expect speed_news(tab) == "No hurry. I'll slow down to a Walk."
+    and speeds(tab) == ["Trot", "Walk"]
   expect detail(tab).starts_with("You dropped the second “BIG”.")
   notes = Speaker.play.calls.size
   tab.press_in(each("Hear the cure", "Try that again"), "enter")
   await_turn(tab)
-  expect thumps_since(notes) == at_walk and news(tab) == ""
+  expect thumps_since(notes) == at_walk and speed_news(tab) == ""
 }
 
 test "her replay of the answer that slowed her is still at Trot, and the news outlasts it" {
@@ -58,16 +59,16 @@ test "her replay of the answer that slowed her is still at Trot, and the news ou
   expect becomes_true(15s, () => headline(tab) == "…and I go like this.")
   notes = Speaker.play.calls.size
   expect becomes_true(15s, () => headline(tab) == "I know just the cure.")
-  expect thumps_since(notes) == at_trot and news(tab).starts_with("No hurry.")
+  expect thumps_since(notes) == at_trot and speed_news(tab).starts_with("No hurry.")
 }
 
 test "she goes down to Stroll and no further, and comes back a speed for each three right" {
   tab = slowed()
   expect play(tab, [dropped_at_walk, dropped_at_walk]) == "Walk Stroll"
   expect play(tab, [[0, 960, 2880, 3840], [0, 960, 2880, 3840]]) == "Stroll Stroll"
-  expect news(tab) == ""
+  expect speed_news(tab) == ""
   expect echo(tab, 3) == "Stroll Stroll Walk"
-  expect news(tab) == "You're ready. I'll speed up to a Walk."
+  expect speed_news(tab) == "You're ready. I'll speed up to a Walk."
 
   // The fourth right answer masters a second figure, and the duet that follows isn't counted.
   expect echo(tab, 1) == "Walk"
@@ -86,7 +87,7 @@ test "a right answer between two wrong ones keeps her at Trot" {
 test "right answers never make her quicker than the choice" {
   tab = open_with(saved())
   tab.press_in("Walk", "enter")
-  expect echo(tab, 3) == "Walk Walk Walk" and tab.count(css(".won")) == 3 and news(tab) == ""
+  expect echo(tab, 3) == "Walk Walk Walk" and tab.count(css(".won")) == 3 and speed_news(tab) == ""
 }
 
 test "hurried answers are noted as rushing, but don't slow her down" {
@@ -99,7 +100,7 @@ test "three hurried answers bring her back up, and earn no banana" {
   tab = slowed()
   expect play(tab, List.filled(3, [0, 500, 1000, 1500, 2000])) == "Walk Walk Trot"
   expect tab.texts(css(".habits b")) == ["3", "0", "2", "0", "0"] and tab.count(css(".won")) == 0
-  expect news(tab) == "You're ready. I'll speed up to a Trot."
+  expect speed_news(tab) == "You're ready. I'll speed up to a Trot."
 }
 
 test "someone who can go no quicker than 400 ms a half beat gets past the first phrase" {
@@ -111,7 +112,7 @@ test "someone who can go no quicker than 400 ms a half beat gets past the first 
 test "choosing Trot again brings her back to it, and she takes back her news" {
   tab = slowed()
   tab.press_in("Trot", "enter")
-  expect speeds(tab) == ["Trot", "Trot"] and news(tab) == ""
+  expect speeds(tab) == ["Trot", "Trot"] and speed_news(tab) == ""
   expect play(tab, [dropped]) == "Trot"
   tab.press_in("Trot", "enter")
   expect play(tab, [dropped, dropped]) == "Trot Walk"
@@ -144,6 +145,6 @@ test "tabs that answer at once share the count, and an answer at her old speed i
     expect speeds(tab) == ["Trot", "Walk"] and tab.texts(css(".habits b"))[2] == "4"
   }
 
-  expect tabs.count(tab => news(tab) != "") == 1
+  expect tabs.count(tab => speed_news(tab) != "") == 1
   expect play(tabs[0], [dropped_at_walk, dropped_at_walk]) == "Walk Stroll"
 }

@@ -20,7 +20,7 @@ aside { display: flex; flex-direction: column; gap: 1rem }
 
 .headline { margin: 0 0 0.3rem; font-size: clamp(1.1rem, 2vw, 1.55rem); font-weight: 900; line-height: 1.15 }
 .detail { margin: 0; font-size: clamp(0.92rem, 1.4vw, 1.1rem); line-height: 1.35 }
-.news, .crossing-off { margin: 0.2rem 0 0; color: #125c38; font-size: clamp(0.85rem, 1.4vw, 1.1rem); font-weight: 700; line-height: 1.25 }
+.news { margin: 0.2rem 0 0; color: #125c38; font-size: clamp(0.85rem, 1.4vw, 1.1rem); font-weight: 700; line-height: 1.25 }
 
 .sheet { height: 11.5rem; border-radius: 0 0 var(--panel-radius) var(--panel-radius); background: var(--paper); overflow: hidden }
 
@@ -56,7 +56,7 @@ aside { display: flex; flex-direction: column; gap: 1rem }
   .page { gap: 0.4rem; padding: 0.2rem 0.5rem 1rem }
   header { gap: 0.4rem }
   h1 { font-size: clamp(0.8rem, 3.8vw, 1.15rem); line-height: 1.15 }
-  .news, .crossing-off { font-size: clamp(0.75rem, 3.8vw, 0.92rem) }
+  .news { font-size: clamp(0.75rem, 3.8vw, 0.92rem) }
   .steps { grid-template-columns: 1fr; gap: 0.35rem; padding: 0 0.9rem; font-size: 0.82rem }
 }
 
@@ -68,7 +68,7 @@ aside { display: flex; flex-direction: column; gap: 1rem }
   .lesson { height: max(28rem, 100dvh - var(--header) - 0.5rem) }
   .headline { margin-bottom: 0.15rem; font-size: 1.05rem }
   .detail { font-size: 0.875rem; line-height: 1.25 }
-  .news, .crossing-off { font-size: 0.8rem }
+  .news { font-size: 0.8rem }
   .sheet { height: 8.25rem }
   .steps { grid-template-columns: 1fr; gap: 0.25rem; padding: 0 0.7rem; font-size: 0.75rem }
   .steps li { padding-left: 2.1rem; line-height: 1.25; min-height: 1.6rem; align-content: center }

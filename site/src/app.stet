@@ -51,8 +51,7 @@ view Page() {
       >
         <h2 class="headline">{cast.words.headline}</h2>
         <p class="detail">{cast.words.detail}</p>
-        if cast.crossing_off is some(words) { <p class="crossing-off">{words}</p> }
-        if cast.news is some(news) { <p class="news">{news}</p> }
+        for piece in cast.news { <p class="news about-{piece.topic.name}">{piece.words}</p> }
       </Stage>
       <div class="sheet"><Sheet/></div>
       <Controls/>

@@ -4,6 +4,7 @@ import ./acting/speech { Speech }
 import ./lesson { Attempt }
 import ./playback
 import ./rules/mistake { main_mistake }
+import ./rules/speed { Speed }
 
 pub live teacher = match lesson.phase {
   :listening(_, _) => Pose { mood: :listening }
@@ -39,19 +40,29 @@ pub live words: Speech = match lesson.phase {
   :bowing(duet, tally) => speech.applaud(duet, tally)
 }
 
-// This has a line of its own, so that the offer of a duet doesn't take its place.
-pub live crossing_off: Text? = if lesson.phase is :reviewing(attempt) {
-  attempt.crossed_off.map(slip => speech.cross_off(slip))
+pub type Topic = slip | speed
+pub data News { key topic: Topic, words: Text }
+
+// What an answer has changed. Each piece has a line of its own, which stays up beside all else that
+// she says of that answer.
+pub live news: List<News> = if lesson.phase is :reviewing(attempt) {
+  news_of(attempt, lesson.notes.pacing.speed)
 } else {
-  none
+  []
 }
 
-// A change of speed stays up beside all that she says of the answer, unless a choice has undone it.
-pub live news: Text? = if lesson.phase is :reviewing(attempt)
-    and attempt.new_speed == lesson.notes.pacing.speed {
-  speech.change_speed(attempt.speed, lesson.notes.pacing.speed)
-} else {
-  none
+fn news_of(attempt: Attempt, her_speed: Speed) -> List<News> {
+  var pieces = List<News>()
+  if attempt.crossed_off is some(slip) {
+    pieces.push(News { topic: :slip, words: speech.cross_off(slip) })
+  }
+
+  // A choice may have undone her change of speed since.
+  if attempt.new_speed == her_speed {
+    pieces.push(News { topic: :speed, words: speech.change_speed(attempt.speed, her_speed) })
+  }
+
+  pieces
 }
 
 fn comment_on(attempt: Attempt) -> Speech {

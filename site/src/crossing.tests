@@ -18,7 +18,7 @@ const early_coconut = Slip { fault: :early, figure: :coconut, step: 1 }
 const ape_coconut = [0, 640, 1280, 1600, 1920, 2560]
 
 fn progress(tab: BrowserTab) -> Text { tab.texts(css(".progress")).join("") }
-fn crossing_off(tab: BrowserTab) -> Text { tab.texts(css(".crossing-off")).join("") }
+fn crossing_off(tab: BrowserTab) -> Text { tab.texts(css(".about-slip")).join("") }
 fn counts(tab: BrowserTab) -> Text { tab.texts(css(".habits b")).join(" ") }
 fn figures(tab: BrowserTab) -> Text { tab.texts(css(".band")).join(", ") }
 

@@ -117,7 +117,7 @@ test "any phone has her verdict on the longest phrase in view, with a change of 
   tab = open_on(320, 553, saved(bananas: 16, slips: [dropped_lar], wrongs: 1))
   next_phrase(tab)
   answer(tab, thumps_since(0).filter(time => time != 2240))
-  expect tab.count(css(".band")) == 4 and tab.count(css(".news")) == 1
+  expect tab.count(css(".band")) == 4 and tab.count(css(".about-speed")) == 1
   expect_in_view_on_any_phone(tab)
 }
 

@@ -53,7 +53,7 @@
 
 /* Crossing off a slip can come with all her other news, so the bubble makes more room for words. */
 @media (min-width: 641px) {
-  .speech:has(:global(.crossing-off)) { margin: -0.75rem -1rem 0; padding: 0.5rem 0.7rem }
+  .speech:has(:global(.about-slip)) { margin: -0.75rem -1rem 0; padding: 0.5rem 0.7rem }
 }
 
 @media (max-width: 640px) {
@@ -85,7 +85,7 @@
   .pupil { position: absolute; grid-area: 1 / 3 / 2 / 4; bottom: 0 }
 
   .speech { grid-column: auto }
-  .speech:has(:global(.crossing-off)) { margin: 0 }
+  .speech:has(:global(.about-slip)) { margin: 0 }
   .speech::after { top: 1.6rem; right: -12px; bottom: auto; rotate: 45deg }
   .shout { top: 6%; left: 72% }
 }
