@@ -5,8 +5,9 @@ import ./notebooks { from_before_crossing_off, saved }
 import ./player {
   Ear, answer, await_turn, detail, headline, hear_next, next_phrase, open_with, speeds, turn_with,
 }
-import ./rules/notebook { Notebook, Slip }
+import ./rules/notebook { Notebook }
 import ./rules/samples { dropped_ape, dropped_nap, early_ape }
+import ./rules/slip { Slip }
 import ./rules/speed { Speed }
 import ./sound/speaker { Speaker }
 

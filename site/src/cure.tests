@@ -2,7 +2,7 @@
 import test_tabs { BrowserTab, becomes_true, css }
 import ./notebooks { saved }
 import ./player { Ear, answer, await_turn, detail, headline, turn_with }
-import ./rules/notebook { Slip }
+import ./rules/slip { Slip }
 import ./sound/speaker { Speaker }
 
 with test_tabs, Speaker = Ear {}

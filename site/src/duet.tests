@@ -4,8 +4,8 @@ import ./notebooks { saved }
 import ./player {
   Ear, answer, await_verdict, detail, drum, headline, next_phrase, open_with, turn_with,
 }
-import ./rules/notebook { Slip }
 import ./rules/phrase { Figure }
+import ./rules/slip { Slip }
 import ./sound/speaker { Speaker }
 
 with test_tabs, Speaker = Ear {}

@@ -10,10 +10,12 @@ import ./playback
 import ./rules/answer { Answer }
 import ./rules/cue { Cue }
 import ./rules/duet { Duet, Tally, compose, figures_for_duet }
-import ./rules/exercise { Exercise, invent }
+import ./rules/exercise { Exercise }
+import ./rules/invent { invent }
 import ./rules/mistake { main_mistake }
-import ./rules/notebook { Notebook, Slip }
+import ./rules/notebook { Notebook }
 import ./rules/phrase { Figure }
+import ./rules/slip { Slip }
 import ./rules/speed { Speed }
 import ./rules/verdict { Verdict }
 import ./sound/speaker { Speaker }

@@ -2,8 +2,8 @@
 import test_tabs { BrowserTab, css, wait }
 import ./notebooks { saved }
 import ./player { Ear, answer, answered, drum, headline, place, ties, turn_with }
-import ./rules/notebook { Slip }
 import ./rules/samples { dropped_ape, dropped_nap }
+import ./rules/slip { Slip }
 import ./rules/speed { Speed }
 import ./sound/speaker { Speaker }
 

@@ -1,6 +1,7 @@
 // Saved notebooks, for the page tests to open.
 import json { Json }
-import ./rules/notebook { Notebook, Slip }
+import ./rules/notebook { Notebook }
+import ./rules/slip { Slip }
 import ./rules/speed { Speed }
 
 // A Notebook can only be made by playing, so these have its saved form with the fields open.

@@ -2,7 +2,7 @@
 import test_tabs { BrowserTab, css, wait }
 import ./notebooks { saved }
 import ./player { Ear, answer, drum, headline, turn_with }
-import ./rules/notebook { Slip }
+import ./rules/slip { Slip }
 import ./sound/speaker { Speaker }
 
 with test_tabs, Speaker = Ear {}

@@ -2,8 +2,8 @@
 import test_tabs { BrowserTab, css, wait }
 import ./notebooks { saved }
 import ./player { Ear, answer, detail, drum, headline, open_with }
-import ./rules/notebook { Slip }
 import ./rules/samples { at_trot }
+import ./rules/slip { Slip }
 import ./sound/speaker { Speaker }
 
 with test_tabs, Speaker = Ear {}

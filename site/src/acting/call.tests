@@ -1,7 +1,7 @@
 import ./show { Sound }
 import ../rules/mistake { Fault }
-import ../rules/notebook { Slip }
 import ../rules/samples { coconut_nap }
+import ../rules/slip { Slip }
 
 fn times(show: Show, sound: Sound) -> List<Int> {
   show.notes.filter(note => note.sound == sound).map(note => note.at - lead_in)

@@ -1,8 +1,7 @@
 // Mabel's replay of a mistake, first blown out of all proportion and then as it should have gone.
 import ./call { play_slot }
 import ./show { Mood, Show }
-import ../rules/mistake { Fault, Mistake }
-import ../rules/notebook { figure_at_fault }
+import ../rules/mistake { Fault, Mistake, figure_at_fault }
 import ../rules/phrase { Phrase, figure_slots }
 import ../rules/speed { Speed }
 

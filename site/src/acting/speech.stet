@@ -3,8 +3,8 @@ import ./show { Scene }
 import ../rules/duet { Duet, Player, Tally }
 import ../rules/exercise { Exercise }
 import ../rules/mistake { Habit, Mistake }
-import ../rules/notebook { Slip }
 import ../rules/phrase { Figure, Phrase }
+import ../rules/slip { Slip }
 import ../rules/speed { Speed }
 import ../rules/steady { her_pulse }
 import ../rules/verdict { Verdict }

@@ -1,8 +1,9 @@
 // A pretend player, for the tests of the rules.
 import ./exercise { Exercise }
 import ./judge { judge }
-import ./notebook { Notebook, Slip }
+import ./notebook { Notebook }
 import ./phrase { Figure, Phrase }
+import ./slip { Slip }
 
 pub fn phrases_of_three() -> List<Phrase> {
   Figure.all.flat_map(a => Figure.all.flat_map(b => Figure.all.map(c => Phrase {

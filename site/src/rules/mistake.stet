@@ -1,6 +1,6 @@
 // The mistakes that Mabel can tell apart.
 import json { Json }
-import ./phrase { Phrase }
+import ./phrase { Phrase, figure_slots }
 
 pub table Habit | title: Str        | deed: Str {
   rushing       | "Rushing"         | "rushed"
@@ -38,6 +38,14 @@ pub data Mistake { fault: Fault, slot: Int }
 // A swallowed rest is at one of the phrase's rests, and any other mistake is at one of its beats.
 pub spec fn Mistake.lies_in(self, phrase: Phrase) -> Bool {
   if @fault.habit == :swallowing { phrase.rests().has(@slot) } else { phrase.beats().has(@slot) }
+}
+
+// Which of the phrase's figures a mistake was made in. A thump that's mistimed ends a gap of the
+// wrong length, so it belongs to the figure in which that gap began.
+pub fn figure_at_fault(phrase: Phrase, mistake: Mistake) -> Int {
+  is_mistimed = mistake.fault.habit is :rushing | :dragging
+  slot = if is_mistimed { mistake.slot - 1 } else { mistake.slot }
+  slot.clamp(0, phrase.last_slot() - 1) / figure_slots
 }
 
 // No kind of mistake came up more often than this one's, and none that came up as often is earlier.

@@ -1,17 +1,12 @@
 // What Mabel remembers about a player, which is all that the page saves.
 import json { Json }
 import ./exercise { Exercise }
-import ./mistake { Fault, Habit, Mistake, is_main, main_mistake }
+import ./mistake { Habit, is_main, main_mistake }
 import ./pacing { Pacing }
-import ./phrase { Figure, Phrase, figure_slots }
+import ./phrase { Figure, Phrase }
+import ./slip { Slip, slip_of }
 import ./speed { Speed }
-import ./timing { are_too_fast, is_much_faster }
 import ./verdict { Verdict }
-
-// A mistake, placed by its figure so that it means something in another phrase. Step 4 is the
-// thump that follows the figure.
-pub data Slip is Json { fault: Fault, figure: Figure, step: SlipStep }
-pub type SlipStep = Int where 0 <= it <= figure_slots
 
 pub const bananas_to_master = 2
 pub const all_bananas = 16
@@ -182,7 +177,7 @@ pub fn Notebook.adapt(edit self, played: Speed, verdict: Verdict) -> Bool {
 
   // An answer counts as right if it's accepted or hurried. It adds to its run, unless it completes
   // it.
-  spec is_right = verdict.is_accepted() or is_hurried(verdict)
+  spec is_right = verdict.is_accepted() or verdict.is_hurried()
   spec was = old @pacing
   claim if played == was.speed and is_right {
     @pacing.wrongs == 0
@@ -201,48 +196,8 @@ pub fn Notebook.adapt(edit self, played: Speed, verdict: Verdict) -> Bool {
     @pacing.speed.pulse >= was.speed.pulse
   }
 
+  // Slowing down would only make a hurried answer worse.
   before = @pacing.speed
-  @pacing.count(played, is_right: verdict.is_accepted() or is_hurried(verdict))
+  @pacing.count(played, is_right: verdict.is_accepted() or verdict.is_hurried())
   @pacing.speed != before
-}
-
-// Slowing down would only make a hurried answer worse.
-fn is_hurried(verdict: Verdict) -> Bool {
-  claim result
-    == (is_much_faster(verdict.pairs)
-      and main_mistake(verdict.mistakes) is some(noted)
-      and noted.fault.habit == :rushing)
-
-  main_mistake(verdict.mistakes)?.fault.habit == :rushing and are_too_fast(verdict.pairs)
-}
-
-// Which of the phrase's figures a mistake was made in. A thump that's mistimed ends a gap of the
-// wrong length, so it belongs to the figure in which that gap began.
-pub fn figure_at_fault(phrase: Phrase, mistake: Mistake) -> Int {
-  is_mistimed = mistake.fault.habit is :rushing | :dragging
-  slot = if is_mistimed { mistake.slot - 1 } else { mistake.slot }
-  slot.clamp(0, phrase.last_slot() - 1) / figure_slots
-}
-
-pub fn slip_of(phrase: Phrase, mistake: Mistake) -> Slip {
-  require 0 <= mistake.slot <= phrase.last_slot()
-  claim never panics
-
-  // It's the same fault, at the same place in one of the phrase's own figures.
-  claim result.fault == mistake.fault
-  claim any index in 0..phrase.figures.size {
-    phrase.figures[index] == result.figure and index * 4 + result.step == mistake.slot
-  }
-
-  // Where two figures join, a mistimed thump goes to the first, and all else to the second.
-  claim if 0 < mistake.slot < phrase.last_slot() and mistake.slot % 4 == 0 {
-    result.step == (if mistake.fault.habit is :rushing | :dragging { 4 } else { 0 })
-  }
-
-  index = figure_at_fault(phrase, mistake)
-  Slip {
-    fault: mistake.fault,
-    figure: phrase.figures[index],
-    step: mistake.slot - index * figure_slots,
-  }
 }

@@ -27,15 +27,6 @@ test "a mistake is her worry until the next right answer, and stays in the tally
   expect Habit.all.map(habit => notebook.times_caught(habit)) == [0, 0, 0, 2, 0]
 }
 
-test "a mistake on the join between figures goes to the one that caused it" {
-  expect slip_of(coconut_nap, Mistake { fault: :early, slot: 4 })
-    == Slip { fault: :early, figure: :coconut, step: 4 }
-  expect slip_of(coconut_nap, Mistake { fault: :dropped, slot: 4 })
-    == Slip { fault: :dropped, figure: :nap, step: 0 }
-  expect slip_of(coconut_nap, Mistake { fault: :dropped, slot: 8 })
-    == Slip { fault: :dropped, figure: :nap, step: 4 }
-}
-
 test "a notebook reads back, unless its worry was never written down" {
   var notebook = flawless(4)
   notebook.record(coconut_nap, judge(coconut_nap, [0, 640, 1280, 2560]))

@@ -1,6 +1,6 @@
 // The phrases, answers and slips that tests in several files use.
-import ./notebook { Slip }
 import ./phrase { Phrase }
+import ./slip { Slip }
 
 // BIG APE BIG APE HOO! It's the first phrase that she plays to anyone.
 pub const two_apes = Phrase { figures: [:big_ape, :big_ape] }

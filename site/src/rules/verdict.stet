@@ -1,15 +1,25 @@
 // What Mabel makes of an answer, and what has to be true of that however she has read it.
 import ./extra { are_really_filled, are_well_placed, for_extras }
 import ./lineup { Pair, are_drawn_from, are_in_order, taps_left_over }
-import ./mistake { Mistake }
+import ./mistake { Mistake, main_mistake }
 import ./phrase { Phrase }
 import ./steady { Pace, is_rising }
-import ./timing { never_blames_the_opposite }
+import ./timing { are_too_fast, is_much_faster, never_blames_the_opposite }
 
 // `extras` are the times of the taps that answer no beat. `pace` lays the taps beside her beats.
 pub data Verdict { mistakes: List<Mistake>, pairs: List<Pair>, extras: List<Int>, pace: Pace }
 
 pub fn Verdict.is_accepted(self) -> Bool { @mistakes.is_empty() }
+
+// Whether she notes the answer as rushing, and it took under 85% of her time.
+pub fn Verdict.is_hurried(self) -> Bool {
+  claim result
+    == (is_much_faster(@pairs)
+      and main_mistake(@mistakes) is some(noted)
+      and noted.fault.habit == :rushing)
+
+  main_mistake(@mistakes)?.fault.habit == :rushing and are_too_fast(@pairs)
+}
 
 pub spec fn Verdict.is_sound(self, phrase: Phrase, taps: [Int]) -> Bool {
   // The pairs are her beats and the player's taps, in order and once each. Every other tap is an

@@ -1,7 +1,6 @@
 // Works out where everything in the score goes. Positions are percentages of its width.
 import ../rules/exercise { Exercise }
-import ../rules/mistake { Fault, main_mistake }
-import ../rules/notebook { figure_at_fault }
+import ../rules/mistake { Fault, figure_at_fault, main_mistake }
 import ../rules/phrase { Phrase, figure_slots }
 import ../rules/steady { Pace, her_pulse }
 import ../rules/verdict { Verdict }
