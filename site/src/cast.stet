@@ -53,12 +53,12 @@ pub live news: List<News> = if lesson.phase is :reviewing(attempt) {
 
 fn news_of(attempt: Attempt, her_speed: Speed) -> List<News> {
   var pieces = List<News>()
-  if attempt.crossed_off is some(slip) {
+  if attempt.changes.crossed_off is some(slip) {
     pieces.push(News { topic: :slip, words: speech.cross_off(slip) })
   }
 
   // A choice may have undone her change of speed since.
-  if attempt.new_speed == her_speed {
+  if attempt.changes.new_speed == her_speed {
     pieces.push(News { topic: :speed, words: speech.change_speed(attempt.speed, her_speed) })
   }
 

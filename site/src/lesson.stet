@@ -13,22 +13,20 @@ import ./rules/duet { Duet, Tally, compose, figures_for_duet }
 import ./rules/exercise { Exercise }
 import ./rules/invent { invent }
 import ./rules/mistake { main_mistake }
-import ./rules/notebook { Notebook }
+import ./rules/notebook { Changes, Notebook }
 import ./rules/phrase { Figure }
-import ./rules/slip { Slip }
 import ./rules/speed { Speed }
 import ./rules/verdict { Verdict }
 import ./sound/speaker { Speaker }
 
-// `mastered` is the figure that this answer finished off, if any, `crossed_off` is the slip that it
-// had her cross off, and `new_speed` is the one that it had her change to from `speed`.
+// An answer that she has judged. `speed` is that of the playing that it answered, and `mastered` is
+// the figure that it finished off, if any.
 pub data Attempt {
   exercise: Exercise,
   speed: Speed,
   verdict: Verdict,
   mastered: Figure?,
-  crossed_off: Slip?,
-  new_speed: Speed?,
+  changes: Changes,
 }
 
 pub type Phase =
@@ -182,7 +180,7 @@ fn finish(played: Exercise, answer: Answer, time: Int) {
 
   verdict = answer.verdict(played.phrase)
   learning = @notes.learning()
-  (crossed_off, new_speed) = write_down(played, answer.speed, verdict)
+  changes = write_down(played, answer.speed, verdict)
   mastered = if @notes.learning() == learning { none } else { learning }
   reaction = match main_mistake(verdict.mistakes) {
     some(mistake) => parody(played.phrase, mistake, answer.speed)
@@ -190,25 +188,13 @@ fn finish(played: Exercise, answer: Answer, time: Int) {
   }
 
   playback.play(reaction, time)
-  @phase = :reviewing(Attempt {
-    exercise: played,
-    speed: answer.speed,
-    verdict,
-    mastered,
-    crossed_off,
-    new_speed,
-  })
+  @phase = :reviewing(Attempt { exercise: played, speed: answer.speed, verdict, mastered, changes })
 }
 
-// Returns the slip that the answer crosses off, and her new speed if it changes that.
-fn write_down(played: Exercise, speed: Speed, verdict: Verdict) -> (Slip?, Speed?) {
+fn write_down(played: Exercise, speed: Speed, verdict: Verdict) -> Changes {
   proved require every mistake in verdict.mistakes { mistake.lies_in(played.phrase) }
 
-  @saved.change(it => {
-    it.record(played.phrase, verdict)
-    crossed_off = it.cross_off(played, verdict)
-    (crossed_off, if it.adapt(speed, verdict) { some(it.pacing.speed) } else { none })
-  })
+  @saved.change(it => it.note(played, speed, verdict))
 }
 
 fn save_choice(speed: Speed) { @saved.change(it => it.choose(speed)) }

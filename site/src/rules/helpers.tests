@@ -13,15 +13,22 @@ pub fn phrases_of_three() -> List<Phrase> {
 
 pub fn exact_taps(phrase: Phrase) -> List<Int> { phrase.beats().map(slot => slot * 320) }
 
-pub fn play_right(edit notebook: Notebook, phrase: Phrase) {
-  notebook.record(phrase, judge(phrase, exact_taps(phrase)))
+// Answers an exercise that she played at Trot, and returns the slip that's crossed off.
+pub fn answer(edit notebook: Notebook, exercise: Exercise, taps: [Int]) -> Slip? {
+  notebook.note(exercise, :trot, judge(exercise.phrase, taps)).crossed_off
 }
 
-// Returns the slip that the answer crosses off.
-pub fn answer(edit notebook: Notebook, exercise: Exercise, taps: [Int]) -> Slip? {
-  verdict = judge(exercise.phrase, taps)
-  notebook.record(exercise.phrase, verdict)
-  notebook.cross_off(exercise, verdict)
+// Answers a lesson that goes back over no slip.
+pub fn play(edit notebook: Notebook, phrase: Phrase, taps: [Int]) {
+  _ = answer(
+    edit notebook,
+    Exercise { phrase, purpose: :lesson(phrase.figures[0]), target: none },
+    taps,
+  )
+}
+
+pub fn play_right(edit notebook: Notebook, phrase: Phrase) {
+  play(edit notebook, phrase, exact_taps(phrase))
 }
 
 // The notebook of a player who has won this many bananas and never slipped.

@@ -1,11 +1,10 @@
 import random
-import ./helpers { answer, exact_taps, flawless, play_right }
-import ./judge { judge }
+import ./helpers { answer, exact_taps, flawless, play, play_right }
 import ./samples { lunch }
 
 fn after(taps: [Int]) -> Notebook {
   var notebook = flawless(6)
-  notebook.record(lunch, judge(lunch, taps))
+  play(edit notebook, lunch, taps)
   notebook
 }
 
@@ -36,7 +35,7 @@ test "each kind of mistake gets a cure of its own, around the figure that it was
 test "the same slip again gets a shorter cure" {
   taps = [0, 320, 640, 1280, 1920, 2560, 2880, 3200]
   var notebook = after(taps)
-  notebook.record(lunch, judge(lunch, taps))
+  play(edit notebook, lunch, taps)
   expect invent(notebook, 0).phrase.figures == [:nap, :big_ape]
 }
 
@@ -51,8 +50,8 @@ test "once a slip is cured, the next lesson goes back over it" (luck: Size) {
 
 test "lessons go to each open slip once, and to any of them when all are crossed off" (luck: Size) {
   var notebook = after([0, 640, 1280, 2560, 3200, 3520, 3840])
-  notebook.record(lunch, judge(lunch, [0, 320, 640, 1280, 1920, 2560, 2880, 3200]))
-  notebook.record(lunch, judge(lunch, [0, 320, 640, 1280, 2560, 3370, 3520, 3840]))
+  play(edit notebook, lunch, [0, 320, 640, 1280, 1920, 2560, 2880, 3200])
+  play(edit notebook, lunch, [0, 320, 640, 1280, 2560, 3370, 3520, 3840])
   play_right(edit notebook, lunch)
   for open in [3, 2, 1] {
     expect targets(notebook).size == open and not targets(notebook).has_any(notebook.crossed_off)
@@ -93,7 +92,7 @@ test "whatever a player drops, the next exercise has that very word in a trouble
     }
 
     _ = taps.remove(index)
-    notebook.record(phrase, judge(phrase, taps))
+    play(edit notebook, phrase, taps)
     cure = invent(notebook, luck)
     expect cure.trouble_spots().size > 0
     for spot in cure.trouble_spots() {
@@ -122,7 +121,7 @@ test "a shaky beginner masters everything within 25 answers" {
     var rng = random.new(seed), notebook = Notebook(), answers = 0
     while notebook.learning() is not none {
       phrase = invent(notebook, rng.below(1000)).phrase
-      notebook.record(phrase, judge(phrase, shaky_taps(phrase, edit rng)))
+      play(edit notebook, phrase, shaky_taps(phrase, edit rng))
       answers += 1
       expect answers <= 25
     }
@@ -134,7 +133,7 @@ test "at Stroll a lesson is the old slip's figure and then the new one, and can 
 ) {
   var notebook = flawless(9)
   coconut = Phrase { figures: [:coconut, :big_ape] }
-  notebook.record(coconut, judge(coconut, [0, 170, 640, 1280, 1920, 2560]))
+  play(edit notebook, coconut, [0, 170, 640, 1280, 1920, 2560])
   play_right(edit notebook, coconut)
   expect notebook.slips.keys() == [Slip { fault: :early, figure: :coconut, step: 1 }]
 
@@ -149,7 +148,7 @@ test "at Stroll a lesson is the old slip's figure and then the new one, and can 
 
 test "a cure is long at Walk, and short at Stroll" (luck: Size) {
   var notebook = flawless(8)
-  notebook.record(lunch, judge(lunch, [0, 320, 640, 1280, 1920, 2560, 2880, 3200]))
+  play(edit notebook, lunch, [0, 320, 640, 1280, 1920, 2560, 2880, 3200])
   notebook.choose(:walk)
   expect invent(notebook, luck).phrase.figures == [:nap, :big_ape, :nap]
   notebook.choose(:stroll)

@@ -72,7 +72,40 @@ pub fn Notebook.times_caught(self, habit: Habit) -> Int {
   total
 }
 
-pub fn Notebook.record(edit self, phrase: Phrase, verdict: Verdict) {
+pub fn Notebook.choose(edit self, speed: Speed) {
+  claim @pacing.choice == speed and @pacing.speed == speed
+  claim @pacing.wrongs == 0 and @pacing.rights == 0
+  claim identical(self, Notebook { ..old self, pacing: @pacing })
+
+  @pacing = Pacing(speed)
+}
+
+// What an answer has changed that she tells the player of.
+pub data Changes { crossed_off: Slip?, new_speed: Speed? }
+
+// Notes her verdict on an answer to an exercise that she played at `played`.
+pub fn Notebook.note(edit self, exercise: Exercise, played: Speed, verdict: Verdict) -> Changes {
+  proved require every mistake in verdict.mistakes { mistake.lies_in(exercise.phrase) }
+  claim never panics
+
+  // She tells of just what has changed.
+  claim every slip: Slip {
+    (result.crossed_off == slip) == (@crossed_off.has(slip) and not (old @crossed_off).has(slip))
+  }
+
+  claim every speed: Speed {
+    (result.new_speed == speed) == (@pacing.speed == speed and old @pacing.speed != speed)
+  }
+
+  // This comes first, since a slip can't be crossed off while it's still her worry.
+  @record(exercise.phrase, verdict)
+  crossed_off = @cross_off(exercise, verdict)
+  has_changed_speed = @adapt(played, verdict)
+  Changes { crossed_off, new_speed: if has_changed_speed { some(@pacing.speed) } else { none } }
+}
+
+// Adds a slip for a wrong answer, or a banana for a right one that has earned it.
+fn Notebook.record(edit self, phrase: Phrase, verdict: Verdict) {
   proved require every mistake in verdict.mistakes { 0 <= mistake.slot <= phrase.last_slot() }
   claim never panics
   claim @pacing == old @pacing
@@ -128,8 +161,8 @@ pub fn Notebook.record(edit self, phrase: Phrase, verdict: Verdict) {
   }
 }
 
-// Follows `record`, and returns the slip that the answer crosses off, if any.
-pub fn Notebook.cross_off(edit self, exercise: Exercise, verdict: Verdict) -> Slip? {
+// Returns the slip that the answer crosses off, if any.
+fn Notebook.cross_off(edit self, exercise: Exercise, verdict: Verdict) -> Slip? {
   proved require if verdict.is_accepted() { @worry is none }
   claim never panics
 
@@ -157,16 +190,8 @@ pub fn Notebook.cross_off(edit self, exercise: Exercise, verdict: Verdict) -> Sl
   if @slips.has(slip) and @crossed_off.add(slip) { slip } else { none }
 }
 
-pub fn Notebook.choose(edit self, speed: Speed) {
-  claim @pacing.choice == speed and @pacing.speed == speed
-  claim @pacing.wrongs == 0 and @pacing.rights == 0
-  claim identical(self, Notebook { ..old self, pacing: @pacing })
-
-  @pacing = Pacing(speed)
-}
-
-// Counts an answer to a phrase that she played at `played`, and returns whether she changed speed.
-pub fn Notebook.adapt(edit self, played: Speed, verdict: Verdict) -> Bool {
+// Counts an answer, and returns whether she changed speed.
+fn Notebook.adapt(edit self, played: Speed, verdict: Verdict) -> Bool {
   claim never panics
   claim result == (@pacing.speed != old @pacing.speed)
   claim identical(self, Notebook { ..old self, pacing: @pacing })

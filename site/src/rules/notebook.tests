@@ -1,4 +1,4 @@
-import ./helpers { answer, flawless, play_right }
+import ./helpers { answer, flawless, play, play_right }
 import ./judge { judge }
 import ./samples { at_trot, coconut_nap, dropped_ape, two_apes }
 
@@ -17,9 +17,7 @@ test "a right answer without the new figure wins no banana" {
 
 test "a mistake is her worry until the next right answer, and stays in the tally" {
   var notebook = flawless(4)
-  for _ in 0..2 {
-    notebook.record(coconut_nap, judge(coconut_nap, [0, 320, 640, 1280, 1920]))
-  }
+  for _ in 0..2 { play(edit notebook, coconut_nap, [0, 320, 640, 1280, 1920]) }
 
   expect notebook.worry == Slip { fault: :rest_cut_short, figure: :nap, step: 2 }
   play_right(edit notebook, coconut_nap)
@@ -29,7 +27,7 @@ test "a mistake is her worry until the next right answer, and stays in the tally
 
 test "a notebook reads back, unless its worry was never written down" {
   var notebook = flawless(4)
-  notebook.record(coconut_nap, judge(coconut_nap, [0, 640, 1280, 2560]))
+  play(edit notebook, coconut_nap, [0, 640, 1280, 2560])
   expect json.try_decode<Notebook>(json.encode(notebook)) == notebook
   expect json.try_decode<Notebook>(`{"worry":{"fault":"early","figure":"nap","step":4}}`) is none
 }
@@ -37,9 +35,7 @@ test "a notebook reads back, unless its worry was never written down" {
 // What she notes of an answer at Trot, and whether it counts as a right one.
 fn counted(phrase: Phrase, taps: [Int]) -> (Habit?, Bool) {
   var notebook = Notebook()
-  verdict = judge(phrase, taps)
-  notebook.record(phrase, verdict)
-  _ = notebook.adapt(:trot, verdict)
+  play(edit notebook, phrase, taps)
   expect notebook.pacing.rights + notebook.pacing.wrongs == 1
   (notebook.worry?.fault.habit, notebook.pacing.rights == 1)
 }
@@ -85,7 +81,7 @@ const without_ape = [0, 1280, 1920, 2560]
 
 fn with_dropped_ape() -> Notebook {
   var notebook = Notebook()
-  notebook.record(two_apes, judge(two_apes, without_ape))
+  play(edit notebook, two_apes, without_ape)
   notebook
 }
 
