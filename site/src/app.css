@@ -20,7 +20,7 @@ aside { display: flex; flex-direction: column; gap: 1rem }
 
 .headline { margin: 0 0 0.3rem; font-size: clamp(1.1rem, 2vw, 1.55rem); font-weight: 900; line-height: 1.15 }
 .detail { margin: 0; font-size: clamp(0.92rem, 1.4vw, 1.1rem); line-height: 1.35 }
-.news { margin: 0.2rem 0 0; color: #125c38; font-size: clamp(0.85rem, 1.4vw, 1.1rem); font-weight: 700; line-height: 1.25 }
+.news { margin: 0.2rem 0 0; color: var(--dark-good); font-size: clamp(0.85rem, 1.4vw, 1.1rem); font-weight: 700; line-height: 1.25 }
 
 .sheet { height: 11.5rem; border-radius: 0 0 var(--panel-radius) var(--panel-radius); background: var(--paper); overflow: hidden }
 

@@ -1,9 +1,10 @@
 .gorilla {
-  --fur: #4b4663;
-  --skin: #9b90ad;
+  --fur: var(--mabel-fur);
+  --skin: var(--mabel-skin);
   --face: #c4b5c6;
   --belly: #625c7e;
   --outline: #221e33;
+  --gold: #ffd15c;
   display: block;
   width: 100%;
   height: 100%;
@@ -12,7 +13,7 @@
   stroke-linejoin: round;
 }
 
-.pupil { --fur: #8d5535; --skin: #e3b084; --face: #f4cda4; --belly: #a96d47; --outline: #3b2013 }
+.pupil { --fur: var(--pupil-fur); --skin: #e3b084; --face: #f4cda4; --belly: var(--pupil-belly); --outline: #3b2013 }
 
 .shadow { fill: #06231b; opacity: 0.3 }
 .fur { fill: var(--fur); stroke: var(--outline); stroke-width: 5 }
@@ -29,9 +30,9 @@
 .white { fill: #fffdf6 }
 .iris { fill: var(--outline) }
 .brow { fill: none; stroke: var(--outline); stroke-width: 7; transform-origin: -27px -326px; transition: transform 150ms }
-.spectacles { fill: #ffffff30; stroke: #ffd15c; stroke-width: 3.5 }
+.spectacles { fill: #ffffff30; stroke: var(--gold); stroke-width: 3.5 }
 .petal { fill: #ff6b81; stroke: #b92d4d; stroke-width: 2.5 }
-.pollen { fill: #ffd15c }
+.pollen { fill: var(--gold) }
 .finger { display: none }
 
 /* Joints. Each mood sets the angles of the shoulder and the elbow. */

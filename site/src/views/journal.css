@@ -10,7 +10,7 @@ li { margin: 0; align-items: center }
 
 .figures li { display: flex; gap: 0.7rem; height: clamp(1.85rem, 5.1dvh, 2.9rem); padding: 0 0.5rem; border-radius: 0.6rem; color: var(--faint) }
 .figures .mastered, .figures [aria-current] { color: var(--ink); font-weight: 700 }
-.figures [aria-current] { background: #ffe6a6 }
+.figures [aria-current] { background: var(--pale-mango) }
 .title { flex: 1 }
 
 .pattern { display: flex; gap: 3px }
@@ -24,8 +24,8 @@ li { margin: 0; align-items: center }
 
 .habits li { display: grid; grid-template-columns: 8.8rem 1fr 1.6rem; gap: 0.3rem; padding: 0.15rem 0.3rem; font-size: 0.9rem }
 .habits b { text-align: end }
-.bar { height: 0.55rem; border-radius: 1rem; background: #f1ead5; overflow: hidden }
-.bar i { display: block; height: 100%; border-radius: inherit; background: #9b90ad; transition: width 400ms }
+.bar { height: 0.55rem; border-radius: 1rem; background: var(--dark-paper); overflow: hidden }
+.bar i { display: block; height: 100%; border-radius: inherit; background: var(--mabel-skin); transition: width 400ms }
 .worry { color: var(--wrong); font-weight: 700 }
 .worry i { background: var(--wrong) }
 

@@ -2,11 +2,11 @@
 .line { position: absolute; inset: 0.5rem auto 0.5rem var(--now); width: 0.6rem; border-radius: 1rem; background: var(--mango); translate: -50% }
 .belt { position: absolute; inset: 0 auto 0 var(--now); display: flex; will-change: translate }
 .slot { position: relative; flex: none; width: var(--slot) }
-.bar::before { content: ""; position: absolute; inset: 0.8rem auto 0.8rem calc(var(--slot) / -2); border-left: 2px dotted #d9ceb2 }
+.bar::before { content: ""; position: absolute; inset: 0.8rem auto 0.8rem calc(var(--slot) / -2); border-left: 2px dotted var(--dotted-line) }
 
 .hers, .yours { position: absolute }
-.hers { top: 3.8rem; color: #4b4663 }
-.yours { top: 8.8rem; color: #8d5535 }
+.hers { top: 3.8rem; color: var(--mabel-fur) }
+.yours { top: 8.8rem; color: var(--pupil-fur) }
 .name { left: 0; width: 6.5rem; padding: 2.4rem 0 2.4rem 1.25rem; background: linear-gradient(90deg, var(--paper) 70%, transparent); font-size: 0.95rem; translate: 0 -50% }
 
 span { position: absolute; bottom: 1.05rem; translate: -50%; font-size: 0.9rem; font-weight: 800 }
@@ -18,9 +18,9 @@ i { position: absolute; width: var(--dot); height: var(--dot); border-radius: 50
 .missed .beat { border: 3px dashed var(--wrong); background: none }
 
 .recap { display: flex; flex-wrap: wrap; gap: 0.6rem; place-content: center; height: 100%; margin: 0; padding: 0 1rem; list-style: none }
-.recap li { min-width: 20%; margin: 0; padding: 0.55rem 0.4rem; border-radius: 0.8rem; background: #f1ead5; text-align: center }
+.recap li { min-width: 20%; margin: 0; padding: 0.55rem 0.4rem; border-radius: 0.8rem; background: var(--dark-paper); text-align: center }
 .recap b { display: block; font-size: 1.4em; font-weight: 900 }
-.recap .whole { background: #d3efd9; color: #125c38 }
+.recap .whole { background: #d3efd9; color: var(--dark-good) }
 
 @keyframes ring { from { box-shadow: 0 0 0 0 var(--good) } to { box-shadow: 0 0 0 1.2rem transparent } }
 

@@ -8,16 +8,16 @@
 }
 
 .name { position: absolute; left: 1.25rem; translate: 0 -50%; font-size: 0.95rem }
-.hers { top: var(--her-row); color: #4b4663 }
-.yours { top: var(--your-row); color: #8d5535 }
+.hers { top: var(--her-row); color: var(--mabel-fur) }
+.yours { top: var(--your-row); color: var(--pupil-fur) }
 
 .track { position: relative; height: 100% }
-.track::before { content: ""; position: absolute; inset: var(--your-row) 0 auto; border-top: 2px dotted #d9ceb2 }
+.track::before { content: ""; position: absolute; inset: var(--your-row) 0 auto; border-top: 2px dotted var(--dotted-line) }
 .band, .cell, .dot { position: absolute; transition: left 500ms, width 500ms }
 
-.band { top: 0.7rem; height: 5.3rem; padding: 0.15rem 0.6rem; border-radius: 0.8rem; background: #f1ead5; overflow: hidden; white-space: nowrap }
+.band { top: 0.7rem; height: 5.3rem; padding: 0.15rem 0.6rem; border-radius: 0.8rem; background: var(--dark-paper); overflow: hidden; white-space: nowrap }
 .band small { color: var(--faint); font-size: 0.75rem; font-weight: 600 }
-.band.trouble { background: #ffe6a6 }
+.band.trouble { background: var(--pale-mango) }
 
 .cell { top: var(--her-row) }
 .dot { top: var(--your-row) }
@@ -26,14 +26,14 @@ span { position: absolute; translate: -50%; white-space: nowrap; font-weight: 80
 
 .cell span { bottom: 1.1rem; font-size: 0.95rem }
 .cell i { transition: scale 250ms, background-color 250ms }
-.beat i { background: #4b4663 }
+.beat i { background: var(--mabel-fur) }
 .gap i { --dot: 0.35rem; background: #c4b999 }
 .rest i { border: 2px dashed var(--faint) }
 .rest span { color: var(--faint); font-style: italic; font-weight: 600 }
 .spot i { outline: 3px solid #e08a00; outline-offset: 2px }
 .lit i { scale: 1.35; background: #f59f00; transition: none }
 
-.dot i { background: #a96d47; animation: land 180ms ease-out }
+.dot i { background: var(--pupil-belly); animation: land 180ms ease-out }
 .dot span { top: 1.05rem; color: var(--wrong); font-size: 0.85rem }
 .dot i::after { position: absolute; inset: 0; color: white; font: 900 calc(var(--dot) * 0.6) / var(--dot) var(--font-sans); text-align: center }
 .right i { background: var(--good) }
