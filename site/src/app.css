@@ -42,43 +42,78 @@ aside { display: flex; flex-direction: column; gap: 1rem }
   font-weight: 900;
 }
 
+/* A small laptop has no room for the motto. */
 @media (max-width: 1240px) {
   header p { display: none }
 }
 
+/* On a tablet or a phone, the figures and the notebook go under the lesson. */
 @media (max-width: 1040px) {
   .page { grid-template-columns: minmax(0, 1fr); height: auto }
   .lesson { height: clamp(36rem, 100dvh - 4rem, 42rem) }
   aside { display: grid; grid-template-columns: repeat(auto-fit, minmax(17rem, 1fr)) }
 }
 
-@media (max-width: 640px) {
-  .page { gap: 0.4rem; padding: 0.2rem 0.5rem 1rem }
-  header { gap: 0.4rem }
-  h1 { font-size: clamp(0.8rem, 3.8vw, 1.15rem); line-height: 1.15 }
-  .news { font-size: clamp(0.75rem, 3.8vw, 0.92rem) }
-  .steps { grid-template-columns: 1fr; gap: 0.35rem; padding: 0 0.9rem; font-size: 0.82rem }
+/*
+The phones' sizes are written only here. Each gives the page some of these names, and any style
+sheet can ask for one with `@container NAME (width)`. The `(width)` is always true, and is there
+because most browsers won't take a name alone.
+
+  phone      any of them
+  upright    or else sideways
+  tall       or else short, where the header and the lesson have to fill the window exactly
+  cramped    short, or too slim for a row of small buttons
+
+In a sheet, the phones' blocks follow those for larger screens. No two that fit the same phone set
+the same property, so their own order doesn't matter.
+*/
+@media (max-width: 640px) and (height > 740px) {
+  .page { container: phone upright tall / inline-size; gap: 0.4rem; padding: 0.2rem 0.5rem 1rem }
+
+  @media (max-width: 359px) {
+    .page { container-name: phone upright tall cramped }
+  }
 }
 
-/* On a short phone, the header and the lesson fill the window. The views shrink at these sizes too. */
-@media (max-width: 640px) and (max-height: 740px), (max-width: 1040px) and (max-height: 640px) {
-  .page { --header: 3.3rem; gap: 0.3rem; padding: 0.2rem 0.5rem 1rem }
-  header { gap: 0.4rem; min-height: var(--header) }
-  h1 { font-size: clamp(0.8rem, 3.8vw, 1.1rem); line-height: 1.15 }
-  .lesson { height: max(28rem, 100dvh - var(--header) - 0.5rem) }
+@media (max-width: 640px) and (max-height: 740px) and (orientation: portrait) {
+  .page { container: phone upright short cramped / inline-size; --header: 3.3rem; gap: 0.3rem; padding: 0.2rem 0.5rem 1rem }
+}
+
+@media (max-width: 1040px) and (max-height: 640px) and (orientation: landscape) {
+  .page { container: phone sideways short cramped / inline-size; --header: 2.4rem; gap: 0.3rem; padding: 0.2rem 0.5rem 1rem }
+}
+
+@container phone (width) {
+  header { gap: 0.4rem }
+  h1 { line-height: 1.15 }
+  .steps { grid-template-columns: 1fr }
+}
+
+@container tall (width) {
+  h1 { font-size: clamp(0.8rem, 3.8vw, 1.15rem) }
+  .news { font-size: clamp(0.75rem, 3.8vw, 0.92rem) }
+  .steps { gap: 0.35rem; padding: 0 0.9rem; font-size: 0.82rem }
+}
+
+@container short (width) {
+  header { min-height: var(--header) }
   .headline { margin-bottom: 0.15rem; font-size: 1.05rem }
   .detail { font-size: 0.875rem; line-height: 1.25 }
   .news { font-size: 0.8rem }
   .sheet { height: 8.25rem }
-  .steps { grid-template-columns: 1fr; gap: 0.25rem; padding: 0 0.7rem; font-size: 0.75rem }
+  .steps { gap: 0.25rem; padding: 0 0.7rem; font-size: 0.75rem }
   .steps li { padding-left: 2.1rem; line-height: 1.25; min-height: 1.6rem; align-content: center }
   .steps b { display: inline; margin-right: 0.4em }
   .steps li::before { top: calc(50% - 0.8rem); width: 1.6rem; height: 1.6rem }
+
+  @container upright (width) {
+    h1 { font-size: clamp(0.8rem, 3.8vw, 1.1rem) }
+    .lesson { height: max(28rem, 100dvh - var(--header) - 0.5rem) }
+  }
 }
 
-/* Held sideways, it has the buttons beside the score. */
-@media (max-width: 1040px) and (max-height: 640px) and (orientation: landscape) {
-  .page { --header: 2.4rem }
+/* The buttons go beside the score, and her words can make the lesson taller than the window. */
+@container sideways (width) {
   h1 { font-size: clamp(0.8rem, 2.3vw, 1.1rem) }
 
   .lesson {

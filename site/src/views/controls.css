@@ -1,6 +1,7 @@
-.controls { display: grid; grid-template-columns: 1fr minmax(0, 22rem) 1fr; gap: 0.6rem 1rem; align-items: center; padding: 0.9rem 0 0.4rem }
-.side { display: flex; justify-content: end }
-.side:last-child { justify-content: start }
+.controls { display: grid; grid-template: "again pad duet" / 1fr minmax(0, 22rem) 1fr; gap: 0.6rem 1rem; align-items: center; padding: 0.9rem 0 0.4rem }
+.side { display: flex }
+.side:first-child { grid-area: again; justify-content: end }
+.side:last-child { grid-area: duet; justify-content: start }
 
 button:not(.pad) { border: 2px solid #ffffff40; border-radius: 2rem; background: none; color: var(--paper); font-weight: 700; white-space: nowrap }
 button:not(.pad):hover { background: #ffffff1f }
@@ -11,6 +12,7 @@ button:focus-visible { outline: 3px solid var(--paper); outline-offset: 2px }
 
 .pad {
   --edge: #a79a78;
+  grid-area: pad;
   display: flex;
   flex-direction: column;
   gap: 0;
@@ -35,25 +37,34 @@ button:focus-visible { outline: 3px solid var(--paper); outline-offset: 2px }
 .resting { --edge: #0a2a21; background: #27604d; color: #d5eadf }
 .hit, .pad:active { translate: 0 5px; box-shadow: 0 2px 0 var(--edge) }
 
+/* In a narrow window, the small buttons go in a row under the big one, and keep to its edges. */
 @media (max-width: 760px) {
-  .controls { grid-template: auto 2.5rem / 1fr 1fr; gap: 1rem 0.5rem }
-  .pad { grid-area: 1 / 1 / 2 / 3; height: 5.25rem }
-  .side { justify-content: start }
+  .controls { grid-template: "pad pad" auto "again duet" 2.5rem / 1fr 1fr; gap: 1rem 0.5rem }
+  .pad { height: 5.25rem }
+  .side:first-child { justify-content: start }
   .side:last-child { justify-content: end }
 }
 
-/* With no room for a row of small buttons, they go on each side of the big one. */
-@media (max-width: 359px), (max-width: 640px) and (max-height: 740px), (max-width: 1040px) and (max-height: 640px) {
-  .controls { grid-template: 4rem / minmax(0, 1fr) minmax(0, 2.2fr) minmax(0, 1fr); gap: 0.35rem; padding: 0.45rem 0 0.75rem }
-  .pad { grid-area: auto; height: 4rem; padding: 0; font-size: clamp(1rem, 5vw, 1.3rem) }
-  .side :is(button, .locked) { flex: 1; flex-direction: column; gap: 0.1rem; font-size: 0.7rem; line-height: 1.1; text-align: center }
-  .side button { height: auto; padding: 0.3rem 0.15rem; border-radius: 1rem; white-space: normal }
+/* With no room for such a row, they shrink and their words wrap. */
+@container cramped (width) {
+  .pad { padding: 0 }
+  .side :is(button, .locked) { flex: 1; font-size: 0.7rem; line-height: 1.1; text-align: center }
+  .side button { height: auto; padding-block: 0.3rem; border-radius: 1rem; white-space: normal }
+
+  /* They go on each side of the big one. */
+  @container upright (width) {
+    .controls { grid-template: "again pad duet" 4rem / minmax(0, 1fr) minmax(0, 2.2fr) minmax(0, 1fr); gap: 0.35rem; padding: 0.45rem 0 0.75rem }
+    .pad { height: 4rem; font-size: clamp(1rem, 5vw, 1.3rem) }
+    .side :is(button, .locked) { flex-direction: column; gap: 0.1rem }
+    .side button { padding-inline: 0.15rem }
+  }
 }
 
-@media (max-width: 1040px) and (max-height: 640px) and (orientation: landscape) {
-  .controls { grid-template: minmax(0, 1fr) 2.6rem / repeat(2, minmax(0, 1fr)); gap: 0.75rem 0.35rem; padding: 0.45rem 0 0 }
-  .pad { grid-area: 1 / 1 / 2 / 3; height: 100%; font-size: clamp(1rem, 3vw, 1.3rem) }
-  .side :is(button, .locked) { flex-direction: row; gap: 0.25rem; padding-inline: 0.4rem }
+/* They go under the big one, which is beside the score. */
+@container sideways (width) {
+  .controls { grid-template: "pad pad" minmax(0, 1fr) "again duet" 2.6rem / minmax(0, 1fr) minmax(0, 1fr); gap: 0.75rem 0.35rem; padding: 0.45rem 0 0 }
+  .pad { height: 100%; font-size: clamp(1rem, 3vw, 1.3rem) }
+  .side :is(button, .locked) { gap: 0.25rem; padding-inline: 0.4rem }
 }
 
 @media (forced-colors: active) {

@@ -24,14 +24,14 @@ i { position: absolute; width: var(--dot); height: var(--dot); border-radius: 50
 
 @keyframes ring { from { box-shadow: 0 0 0 0 var(--good) } to { box-shadow: 0 0 0 1.2rem transparent } }
 
-@media (max-width: 640px), (max-width: 1040px) and (max-height: 640px) {
+@container phone (width) {
   .lane { --slot: 2.1rem; --dot: 1.25rem }
   .name { width: 3.8rem; padding-left: 0.6rem; font-size: 0.75rem }
   span { bottom: 0.85rem; font-size: 0.7rem }
   .recap { gap: 0.35rem; padding: 0 0.3rem; font-size: 0.75rem }
 }
 
-@media (max-width: 640px) and (max-height: 740px), (max-width: 1040px) and (max-height: 640px) {
+@container short (width) {
   .hers { top: 2.8rem }
   .yours { top: 6.5rem }
   .name { padding-block: 1.8rem }

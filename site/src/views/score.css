@@ -49,15 +49,15 @@ line.wrong { stroke: var(--wrong) }
 @keyframes land { from { scale: 1.7 } }
 @keyframes appear { 0%, 60% { opacity: 0 } }
 
+/* On a small laptop or a tablet, the longest phrase's words would run together. */
 @media (max-width: 1140px) {
   .cell span { font-size: 0.8rem }
 }
 
-@media (max-width: 640px), (max-width: 1040px) and (max-height: 640px) {
-  .chart { --dot: 1.05rem; padding: 0 0.6rem }
+@container phone (width) {
+  .chart { --dot: 1.05rem; padding-right: 0.6rem }
   .name { left: 0.7rem; font-size: 0.7rem }
   .hers { display: none }
-  .yours { top: calc(var(--your-row) + 2.3rem) }
   .band { padding: 0 0.3rem }
   .band small { font-size: 0.62rem }
   .cell span { bottom: 0.8rem; font-size: 0.65rem }
@@ -65,7 +65,12 @@ line.wrong { stroke: var(--wrong) }
   .dot span { top: 0.75rem; font-size: 0.7rem }
 }
 
-@media (max-width: 640px) and (max-height: 740px), (max-width: 1040px) and (max-height: 640px) {
+@container tall (width) {
+  .chart { padding-left: 0.6rem }
+  .yours { top: calc(var(--your-row) + 2.3rem) }
+}
+
+@container short (width) {
   .chart { --her-row: 3.7rem; --your-row: 5.7rem; padding-left: 1.3rem }
   .yours { top: calc(var(--your-row) + 1.95rem) }
   .band { top: 0.3rem; height: 4.3rem; line-height: 1 }

@@ -6,6 +6,7 @@
 .choices { display: flex; gap: 0.25rem }
 .choices :global(button[aria-pressed="true"]) { border-color: var(--mango); background: var(--mango); color: var(--ink) }
 
+/* In a narrow window, her speed goes above the choices. */
 @media (max-width: 760px) {
   .speeds { flex-direction: column }
   .her-speed { font-size: 0.75rem; line-height: 1.35 }
@@ -13,6 +14,7 @@
   .choices :global(button) { padding-inline: 0.45rem; font-size: 0.8rem }
 }
 
-@media (max-width: 1040px) and (max-height: 640px) and (orientation: landscape) {
+/* The header has height for only one row. */
+@container sideways (width) {
   .speeds { flex-direction: row; gap: 0.3rem }
 }

@@ -1,4 +1,6 @@
 .stage {
+  /* The margin of a full bubble, which spreads into this padding. */
+  --spread: -0.75rem -1rem 0;
   position: relative;
   display: grid;
   grid-template: minmax(0, 1fr) / minmax(0, 37fr) minmax(0, 42fr) minmax(0, 21fr);
@@ -51,31 +53,44 @@
 
 @keyframes pop { from { scale: 1.35 } }
 
-/* Crossing off a slip can come with all her other news, so the bubble makes more room for words. */
+/* Crossing off a slip can come with all her other news. So in a window that's wider than an upright
+   phone, the bubble makes more room for words. */
 @media (min-width: 641px) {
-  .speech:has(:global(.about-slip)) { margin: -0.75rem -1rem 0; padding: 0.5rem 0.7rem }
+  .speech:has(:global(.about-slip)) { margin: var(--spread); padding: 0.5rem 0.7rem }
 }
 
+/* In one that's no wider, the pupil is drawn larger. */
 @media (max-width: 640px) {
-  .stage { grid-template: minmax(8.6rem, auto) minmax(0, 1fr) / 62fr 38fr; padding: 0.6rem 0.7rem 0.4rem }
-  .speech { grid-column: 1 / -1; padding: 0.55rem 0.8rem 0.65rem }
-  .speech::after { top: auto; right: 66%; bottom: -12px; rotate: 135deg }
   .pupil { max-height: 58% }
-  .shout { top: 8%; left: 82% }
 }
 
-@media (max-width: 640px) and (max-height: 740px), (max-width: 1040px) and (max-height: 640px) {
+/* Her words go above the gorillas. */
+@container upright (width) {
+  .stage { grid-template-columns: 62fr 38fr; padding: 0.6rem 0.7rem 0.4rem }
+  .speech { grid-column: 1 / -1 }
+  .speech::after { top: auto; right: 66%; bottom: -12px; rotate: 135deg }
+  .shout { top: 8%; left: 82% }
+
+  @container short (width) {
+    .stage { grid-template-rows: minmax(6.4rem, auto) minmax(0, 1fr) }
+  }
+}
+
+@container tall (width) {
+  .stage { grid-template-rows: minmax(8.6rem, auto) minmax(0, 1fr) }
+  .speech { padding: 0.55rem 0.8rem 0.65rem }
+}
+
+@container short (width) {
   .speech { padding: 0.45rem 0.7rem 0.55rem }
 }
 
-@media (max-width: 640px) and (max-height: 740px) {
-  .stage { grid-template-rows: minmax(6.4rem, auto) minmax(0, 1fr) }
-}
-
-@media (max-width: 1040px) and (max-height: 640px) and (orientation: landscape) {
+/* The clearing runs across the top of both the score and the buttons. */
+@container sideways (width) {
   .stage {
+    --spread: 0;
     grid-column: 1 / -1;
-    grid-template: minmax(0, 1fr) / minmax(0, 52fr) minmax(0, 32fr) minmax(0, 16fr);
+    grid-template-columns: minmax(0, 52fr) minmax(0, 32fr) minmax(0, 16fr);
     padding: 0.5rem 0.7rem 0.3rem;
     border-bottom-right-radius: var(--panel-radius);
   }
@@ -84,9 +99,7 @@
   .teacher { position: absolute; grid-area: 1 / 2 / 2 / 3; bottom: 0 }
   .pupil { position: absolute; grid-area: 1 / 3 / 2 / 4; bottom: 0 }
 
-  .speech { grid-column: auto }
-  .speech:has(:global(.about-slip)) { margin: 0 }
-  .speech::after { top: 1.6rem; right: -12px; bottom: auto; rotate: 45deg }
+  .speech::after { top: 1.6rem }
   .shout { top: 6%; left: 72% }
 }
 
