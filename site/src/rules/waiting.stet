@@ -84,7 +84,7 @@ spec fn has_reason_to_wait(phrase: Phrase, taps: [Int], time: Int) -> Bool {
   // A right answer may be 15% slow, which is 368 ms a slot.
   could_end_right = time - taps[0] <= just_over(phrase.last_slot(), 368)
   could_add_one = waited <= 750
-  could_hesitate = waited <= 2300
+  could_hesitate = made < beats.size and waited <= 2300
 
   // Half her tempo is 640 ms a slot. No gap is longer than a Nap's four slots, or 2691 ms.
   could_be_slow = any next in 1..beats.size {
