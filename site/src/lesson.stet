@@ -38,7 +38,7 @@ pub type Phase =
   | duetting(Duet, Tally)
   | bowing(Duet, Tally)
 
-// For this long after a verdict the button only thumps, so that a late tap can't skip it.
+// For this long after a verdict or a duet the button only thumps, so that a late tap can't skip it.
 const settling_time = 1200
 
 live saved = storage.slot("notebook", Notebook())

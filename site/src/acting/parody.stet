@@ -37,7 +37,7 @@ pub fn parody(phrase: Phrase, mistake: Mistake, speed: Speed) -> Show {
 }
 
 // The first and last slots of the troublesome part, which is the figure at fault and a neighbor.
-pub fn excerpt(phrase: Phrase, mistake: Mistake) -> (Int, Int) {
+fn excerpt(phrase: Phrase, mistake: Mistake) -> (Int, Int) {
   claim if mistake.lies_in(phrase) {
     0 <= result.0 <= mistake.slot <= result.1 <= phrase.last_slot()
   }

@@ -1,14 +1,14 @@
 // CO CO NUT, NAP, FRUIT SA LAD, HOO!
 const beats = [0, 1, 2, 4, 8, 10, 11, 12]
 
-fn answered(taps: [Int]) -> List<Int> { line_up(beats, taps).pairs.map(pair => pair.slot) }
+fn paired_beats(taps: [Int]) -> List<Int> { line_up(beats, taps).pairs.map(pair => pair.slot) }
 
 test "two missing taps leave the others on their own beats" {
-  expect answered([0, 640, 1280, 2560, 3520, 3840]) == [0, 2, 4, 8, 11, 12]
+  expect paired_beats([0, 640, 1280, 2560, 3520, 3840]) == [0, 2, 4, 8, 11, 12]
 }
 
 test "the taps after a rest that's left out stay on their own beats" {
-  expect answered([0, 320, 640, 1280, 1920, 2560, 2880, 3200]) == beats
+  expect paired_beats([0, 320, 640, 1280, 1920, 2560, 2880, 3200]) == beats
 }
 
 test "an extra tap is left without a beat" {
@@ -23,7 +23,7 @@ test "a much faster answer is lined up at its own tempo" {
 
 test "an answer that trails off is taken as the start of the phrase" {
   expect line_up([0, 2, 4, 6, 8], [0, 640, 1280]).pairs.map(pair => pair.slot) == [0, 2, 4]
-  expect answered([]).is_empty()
+  expect paired_beats([]).is_empty()
 }
 
 test "pairs never cross or share a beat or a tap" (gaps: [u8]) {

@@ -89,7 +89,7 @@ test "one odd thump is the only one that's marked, and it's drawn on the side wh
   var taps = List.filled_by(beats.size, i => beats[i] * 320 + (shakes.get(i - 1) else 0))
   taps[odd] = beats[odd] * 320 + (if is_early { -oddness } else { oddness })
 
-  // A thump can't overtake its neighbor, and a small slip may still be a right answer.
+  // A thump can't overtake its neighbor, and one that's a little off may still be a right answer.
   verdict = judge(phrase, taps)
   if not (taps[odd - 1] < taps[odd] < taps[odd + 1]) or verdict.is_accepted() { return }
 
