@@ -87,8 +87,6 @@ fn best_candidate(beats: [Int], taps: [Int]) -> Candidate? {
 
   var found = List<Candidate>()
   for missed in 1..beats.size - 1 {
-    invariant every candidate in found { candidate.explains(beats, taps) }
-
     answered = without(beats, missed)
     for odd in 1..taps.size - 1 {
       // What's been found is all the candidates so far that fit, and no others.

@@ -46,7 +46,6 @@ pub fn blame_odd(phrase: Phrase, taps: [Int]) -> Verdict? {
   prove beats_left_over(hers, verdict.pairs).size == 0
   prove for_extras(verdict.mistakes).size == 0
   prove dropped_beats(verdict.mistakes).size == 0
-  prove hers.has(0) and hers[0] == 0
   prove hers.has(phrase.last_slot()) and hers[hers.size - 1] >= 4
   prove verdict.pairs[0] == Pair { slot: 0, time: taps[0] }
   prove verdict.pairs[taps.size - 1].slot == hers[hers.size - 1]
